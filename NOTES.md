@@ -1,0 +1,19 @@
+# Notes
+
+## Open questions
+- **Is old memory ever collected?** SPEC.md describes only young collections, so it isn't. An old
+  object lasts as long as the heap, and so does whatever it points at. When old memory runs out, the
+  caller can grow it.
+- **Which survivors choose the promotion age, and for which collection?** A collection tallies the
+  survivors that it leaves young, since those that it promotes take none of the target space. The
+  age that it chooses applies to the next collection, so the young survivors of one collection can
+  exceed the target.
+
+## Rules that always hold
+1. A collection never loses or alters an object that a root or an old object can reach.
+2. Every old field that points at a young object lies on a flagged card, even inside a huge array.
+3. A collection scans no old memory but the flagged cards, and its report says truly how much that
+   saved.
+4. The promotion age is the highest whose younger survivors fit the target space.
+5. Running out of old space midway loses nothing.
+6. A reference to an object that has since moved or died never reads or writes another object.
