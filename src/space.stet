@@ -1,0 +1,53 @@
+// A stretch of memory that is filled from its start, one object after another.
+
+import ./header { Shape, word_bytes }
+
+// What a reference field holds. Addresses count words, and no object has address 0.
+pub type Address = Int
+
+pub const null: Address = 0
+
+// `words[i]` has the address `base + i`, and the objects are in `words[..top]`.
+pub type Space { pub words: List<Int>, pub readonly base: Address, pub readonly top: Size = 0 }
+
+pub fn Space.new(bytes: Size, base: Address) -> Space {
+  Space { words: List.filled(bytes / word_bytes, 0), base }
+}
+
+pub fn Space.has_room(self, size: Size) -> Bool { size <= @words.size - @top }
+
+// Adds an object whose references are null and whose data is zero, if there's room for it.
+pub fn Space.allocate(edit self, shape: Shape) -> Address? {
+  if not @has_room(shape.words()) { return none }
+
+  at = @top
+  @top += shape.words()
+  @words[at] = header.encode(shape, 0)
+  @words[at + 1..@top].fill(0)
+  @base + at
+}
+
+// Returns where in `words` an object starts.
+pub fn Space.offset_of(self, address: Address) -> Size {
+  at = address - @base
+  if not 0 <= at < @top { panic("this Ref is stale, or belongs to another heap") }
+  at
+}
+
+// Returns where in `words` one of an object's reference fields is.
+pub fn Space.field_offset(self, address: Address, index: Int) -> Size {
+  at = @offset_of(address)
+  if not 0 <= index < header.shape_of(@words[at]).references {
+    panic("the object has no such reference field")
+  }
+
+  at + 1 + index
+}
+
+pub fn Space.header_of(self, address: Address) -> Int { @words[@offset_of(address)] }
+
+pub fn Space.data_of(self, address: Address) -> edit [Int] {
+  at = @offset_of(address)
+  shape = header.shape_of(@words[at])
+  @words[at + 1 + shape.references..at + shape.words()]
+}
