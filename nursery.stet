@@ -2,7 +2,9 @@
 
 pub module
 
-import ./src/header
+part collector
+
+import ./src/header { word_bytes }
 import ./src/space { Address, Space, null }
 
 pub type Shape = header.Shape
@@ -12,20 +14,31 @@ pub type FieldCount = header.FieldCount
 const first_young: Address = 1 << 57
 
 // Refers to an object. Use it only with the heap that it came from.
+//
+// A collection moves the young objects, and updates the roots that it's given. Any other Ref to one
+// of those objects is then stale, and using it panics.
 pub type Ref { address: Address }
 
 Ref is Equal
 
 // Each size is rounded down to whole words of 8 bytes.
 pub data Sizes {
-  // The room for young objects.
+  // The room for young objects. The heap takes twice this, so that survivors always have a place.
   young_bytes: Size,
 }
 
-pub type ObjectHeap { young: Space }
+// It's unique so that a whole heap can't be copied by accident.
+pub unique type ObjectHeap {
+  young: Space,
+  // Unused between collections. Each one copies its survivors here, and then swaps the two.
+  spare: Space,
+}
 
 pub fn ObjectHeap.new(sizes: Sizes) -> ObjectHeap {
-  ObjectHeap { young: Space.new(sizes.young_bytes, first_young) }
+  ObjectHeap {
+    young: Space.new(sizes.young_bytes, first_young),
+    spare: Space.new(sizes.young_bytes, first_young),
+  }
 }
 
 // Makes a young object, or returns none if the nursery has no room for it. The object's references
@@ -46,9 +59,17 @@ pub fn ObjectHeap.get(self, object: Ref, index: Int) -> Ref? {
 
 // Stores into one of an object's reference fields. It panics if the object has no such field.
 pub fn ObjectHeap.set(edit self, object: Ref, index: Int, target: Ref?) {
+  address = @checked_address(target)
   at = @young.field_offset(object.address, index)
-  @young.words[at] = target?.address else null
+  @young.words[at] = address
 }
 
 // Lends an object's data words, to read or to change in place, as in `heap.data(object)[0] = 7`.
 pub fn ObjectHeap.data(self, object: Ref) -> edit [Int] { @young.data_of(object.address) }
+
+// The collector trusts every address that it follows, so a stale one is stopped on its way in.
+fn ObjectHeap.checked_address(self, target: Ref?) -> Address {
+  object = target else return null
+  _ = @young.offset_of(object.address)
+  object.address
+}

@@ -11,16 +11,28 @@ fn ObjectHeap.young_cell(edit self, number: Int, next: Ref? = none) -> Ref {
   object
 }
 
-// Whether a call panics. It's made on a copy of the heap.
-fn panics(heap: ObjectHeap, call: concurrent fn(edit ObjectHeap)) -> Bool {
+// Whether a call panics, when it's given a heap whose only object is a young cell.
+fn panics(call: concurrent fn(edit ObjectHeap, Ref)) -> Bool {
   sim.allow_panics(1)
   tasks.isolated(() => {
-    var scratch = copy heap
-    call(edit scratch)
+    var heap = ObjectHeap.new(Sizes { young_bytes: 1024 })
+    object = heap.young_cell(1)
+    call(edit heap, object)
     false
   }) catch _ {
     true
   }
+}
+
+// The numbers in a list of cells.
+fn ObjectHeap.numbers(self, first: Ref?) -> List<Int> {
+  var numbers = List<Int>(), next = first
+  while next is some(object) {
+    numbers.push(@data(object)[0])
+    next = @get(object, 0)
+  }
+
+  numbers
 }
 
 test "an object starts empty, and holds what's stored in it" {
@@ -46,9 +58,66 @@ test "the nursery can be filled to its last word" {
 }
 
 test "a data word can't be used as a reference, and nor can the header" {
+  index = each(-1, 0, 1)
+  expect panics((edit heap, object) => { _ = heap.get(object, index) }) == (index != 0)
+  expect panics((edit heap, object) => heap.set(object, index, none)) == (index != 0)
+}
+
+test "a collection keeps what the roots reach, and frees the rest" {
+  var heap = ObjectHeap.new(Sizes { young_bytes: 1024 })
+  tail = heap.young_cell(2)
+  _ = heap.young_cell(99, tail)
+  var roots: List<Ref?> = [none, heap.young_cell(1, tail)]
+  expect heap.collect(edit roots) is Report { freed_bytes: 24, kept_bytes: 48, .. }
+  expect roots[0] is none and heap.numbers(roots[1]) == [1, 2]
+}
+
+test "an object that is shared, or in a cycle, is copied once" {
   var heap = ObjectHeap.new(Sizes { young_bytes: 1024 })
   object = heap.young_cell(1)
-  index = each(-1, 1)
-  expect panics(heap, (edit same) => { _ = same.get(object, index) })
-  expect panics(heap, (edit same) => same.set(object, index, none))
+  heap.set(object, 0, object)
+  var roots: List<Ref?> = [object, object]
+  expect heap.collect(edit roots).kept_bytes == 24
+  expect roots[0] == roots[1] and heap.get(try roots[0], 0) == roots[0]
+}
+
+test "data that looks like an address is neither followed nor changed" {
+  var heap = ObjectHeap.new(Sizes { young_bytes: 1024 })
+  garbage = heap.young_cell(1)
+  var roots: List<Ref?> = [heap.young_cell(garbage.address)]
+  expect heap.collect(edit roots).freed_bytes == 24
+  expect heap.numbers(roots[0]) == [garbage.address]
+}
+
+test "memory that is used again starts empty" {
+  var heap = ObjectHeap.new(Sizes { young_bytes: 48 }), roots = List<Ref?>()
+  _ = heap.young_cell(7, heap.young_cell(8))
+  for _ in 0..2 { heap.collect(edit roots) }
+  object = try heap.allocate_young(Shape { references: 4, data_words: 1 })
+  expect heap.data(object) == [0] and [0, 1, 2, 3].all(index => heap.get(object, index) is none)
+}
+
+type Use = get | set | store | data | shape | root
+
+test "a stale Ref panics, even when another object has taken its place" {
+  use = each(Use.all)
+  collections = each(0..4)
+  did_panic = panics((edit heap, object) => {
+    var roots: List<Ref?> = [object]
+    for _ in 0..collections { heap.collect(edit roots) }
+    fresh = heap.young_cell(2)
+    match use {
+      :get => _ = heap.get(object, 0)
+      :set => heap.set(object, 0, fresh)
+      :store => heap.set(fresh, 0, object)
+      :data => heap.data(object)[0] = 3
+      :shape => _ = heap.shape(object)
+      :root => {
+        roots.push(object)
+        heap.collect(edit roots)
+      }
+    }
+  })
+
+  expect did_panic == (collections > 0)
 }

@@ -5,6 +5,8 @@
 //     bits 0 to 28    how many reference fields the object has
 //     bits 29 to 57   how many data words it has
 //     bits 58 to 61   its age
+//
+// Once a collection has copied an object, the original's header is the copy's address, negated.
 
 pub const word_bytes = 8
 pub const max_age = 15

@@ -27,6 +27,21 @@ pub fn Space.allocate(edit self, shape: Shape) -> Address? {
   @base + at
 }
 
+// Adds a copy of an object under a new header, and returns its address. The room has to be there.
+pub fn Space.add_copy(edit self, new_header: Int, fields: [Int]) -> Address {
+  at = @top
+  @top += 1 + fields.size
+  @words[at] = new_header
+  @words[at + 1..@top].copy_from(fields)
+  @base + at
+}
+
+// Forgets every object, and gives the space new addresses.
+pub fn Space.reset(edit self, base: Address) {
+  @base = base
+  @top = 0
+}
+
 // Returns where in `words` an object starts.
 pub fn Space.offset_of(self, address: Address) -> Size {
   at = address - @base
