@@ -4,11 +4,16 @@ pub module
 
 part collector
 
+import ./src/cards { card_words }
 import ./src/header { word_bytes }
+import ./src/old_space { OldSpace }
 import ./src/space { Address, Space, null }
 
 pub type Shape = header.Shape
 pub type FieldCount = header.FieldCount
+
+// The stretch of old memory that one flag stands for.
+pub const card_bytes = card_words * word_bytes
 
 // Young addresses start above any that old memory could have, so one comparison tells them apart.
 const first_young: Address = 1 << 57
@@ -25,6 +30,8 @@ Ref is Equal
 pub data Sizes {
   // The room for young objects. The heap takes twice this, so that survivors always have a place.
   young_bytes: Size,
+  // The room for old objects.
+  old_bytes: Size,
 }
 
 // It's unique so that a whole heap can't be copied by accident.
@@ -32,12 +39,14 @@ pub unique type ObjectHeap {
   young: Space,
   // Unused between collections. Each one copies its survivors here, and then swaps the two.
   spare: Space,
+  tenured: OldSpace,
 }
 
 pub fn ObjectHeap.new(sizes: Sizes) -> ObjectHeap {
   ObjectHeap {
     young: Space.new(sizes.young_bytes, first_young),
     spare: Space.new(sizes.young_bytes, first_young),
+    tenured: OldSpace.new(sizes.old_bytes),
   }
 }
 
@@ -47,29 +56,45 @@ pub fn ObjectHeap.allocate_young(edit self, shape: Shape) -> Ref? {
   Ref { address: try @young.allocate(shape) }
 }
 
+// Makes an object that is old from the start, or returns none if old memory has no room for it.
+pub fn ObjectHeap.allocate_old(edit self, shape: Shape) -> Ref? {
+  Ref { address: try @tenured.allocate(shape) }
+}
+
+// An old object never moves, so a Ref to one never goes stale.
+pub fn Ref.is_old(self) -> Bool { @address < first_young }
+
 pub fn ObjectHeap.shape(self, object: Ref) -> Shape {
-  header.shape_of(@young.header_of(object.address))
+  header.shape_of(@space_of(object).header_of(object.address))
 }
 
 // Reads one of an object's reference fields. It panics if the object has no such field.
 pub fn ObjectHeap.get(self, object: Ref, index: Int) -> Ref? {
-  address = @young.words[@young.field_offset(object.address, index)]
+  home = @space_of(object)
+  address = home.words[home.field_offset(object.address, index)]
   if address == null { none } else { Ref { address } }
 }
 
-// Stores into one of an object's reference fields. It panics if the object has no such field.
+// Stores into one of an object's reference fields, and flags the field's card if the object is old.
+// It panics if the object has no such field.
 pub fn ObjectHeap.set(edit self, object: Ref, index: Int, target: Ref?) {
   address = @checked_address(target)
-  at = @young.field_offset(object.address, index)
-  @young.words[at] = address
+  field = @space_of(object).field_offset(object.address, index)
+  if object.is_old() { @tenured.store(field, address) } else { @young.words[field] = address }
 }
 
 // Lends an object's data words, to read or to change in place, as in `heap.data(object)[0] = 7`.
-pub fn ObjectHeap.data(self, object: Ref) -> edit [Int] { @young.data_of(object.address) }
+pub fn ObjectHeap.data(self, object: Ref) -> edit [Int] {
+  @space_of(object).data_of(object.address)
+}
+
+fn ObjectHeap.space_of(self, object: Ref) -> edit Space {
+  if object.is_old() { @tenured.space } else { @young }
+}
 
 // The collector trusts every address that it follows, so a stale one is stopped on its way in.
 fn ObjectHeap.checked_address(self, target: Ref?) -> Address {
   object = target else return null
-  _ = @young.offset_of(object.address)
+  _ = @space_of(object).offset_of(object.address)
   object.address
 }

@@ -4,6 +4,8 @@ import tasks
 // Three words: a header, a reference and a number.
 const cell = Shape { references: 1, data_words: 1 }
 
+fn small_heap() -> ObjectHeap { ObjectHeap.new(Sizes { young_bytes: 1024, old_bytes: 4096 }) }
+
 fn ObjectHeap.young_cell(edit self, number: Int, next: Ref? = none) -> Ref {
   object = @allocate_young(cell) else panic("the test's nursery is too small")
   @data(object)[0] = number
@@ -15,7 +17,7 @@ fn ObjectHeap.young_cell(edit self, number: Int, next: Ref? = none) -> Ref {
 fn panics(call: concurrent fn(edit ObjectHeap, Ref)) -> Bool {
   sim.allow_panics(1)
   tasks.isolated(() => {
-    var heap = ObjectHeap.new(Sizes { young_bytes: 1024 })
+    var heap = small_heap()
     object = heap.young_cell(1)
     call(edit heap, object)
     false
@@ -36,7 +38,7 @@ fn ObjectHeap.numbers(self, first: Ref?) -> List<Int> {
 }
 
 test "an object starts empty, and holds what's stored in it" {
-  var heap = ObjectHeap.new(Sizes { young_bytes: 1024 })
+  var heap = small_heap()
   shape = Shape { references: 2, data_words: 3 }
   object = try heap.allocate_young(shape)
   expect heap.shape(object) == shape
@@ -50,7 +52,7 @@ test "an object starts empty, and holds what's stored in it" {
 }
 
 test "the nursery can be filled to its last word" {
-  var heap = ObjectHeap.new(Sizes { young_bytes: 39 })
+  var heap = ObjectHeap.new(Sizes { young_bytes: 39, old_bytes: 0 })
   _ = heap.young_cell(1)
   expect heap.allocate_young(Shape { data_words: 1 }) is none
   expect heap.allocate_young(Shape {}) is not none
@@ -64,7 +66,7 @@ test "a data word can't be used as a reference, and nor can the header" {
 }
 
 test "a collection keeps what the roots reach, and frees the rest" {
-  var heap = ObjectHeap.new(Sizes { young_bytes: 1024 })
+  var heap = small_heap()
   tail = heap.young_cell(2)
   _ = heap.young_cell(99, tail)
   var roots: List<Ref?> = [none, heap.young_cell(1, tail)]
@@ -73,7 +75,7 @@ test "a collection keeps what the roots reach, and frees the rest" {
 }
 
 test "an object that is shared, or in a cycle, is copied once" {
-  var heap = ObjectHeap.new(Sizes { young_bytes: 1024 })
+  var heap = small_heap()
   object = heap.young_cell(1)
   heap.set(object, 0, object)
   var roots: List<Ref?> = [object, object]
@@ -82,7 +84,7 @@ test "an object that is shared, or in a cycle, is copied once" {
 }
 
 test "data that looks like an address is neither followed nor changed" {
-  var heap = ObjectHeap.new(Sizes { young_bytes: 1024 })
+  var heap = small_heap()
   garbage = heap.young_cell(1)
   var roots: List<Ref?> = [heap.young_cell(garbage.address)]
   expect heap.collect(edit roots).freed_bytes == 24
@@ -90,7 +92,7 @@ test "data that looks like an address is neither followed nor changed" {
 }
 
 test "memory that is used again starts empty" {
-  var heap = ObjectHeap.new(Sizes { young_bytes: 48 }), roots = List<Ref?>()
+  var heap = ObjectHeap.new(Sizes { young_bytes: 48, old_bytes: 0 }), roots = List<Ref?>()
   _ = heap.young_cell(7, heap.young_cell(8))
   for _ in 0..2 { heap.collect(edit roots) }
   object = try heap.allocate_young(Shape { references: 4, data_words: 1 })
@@ -120,4 +122,54 @@ test "a stale Ref panics, even when another object has taken its place" {
   })
 
   expect did_panic == (collections > 0)
+}
+
+test "an old object keeps a young one alive, for as long as it points at it" {
+  var heap = small_heap(), roots = List<Ref?>()
+  holder = try heap.allocate_old(cell)
+  heap.set(holder, 0, heap.young_cell(1, heap.young_cell(2)))
+  for _ in 0..3 {
+    expect heap.collect(edit roots) is Report { scanned_cards: 1, kept_bytes: 48, .. }
+    expect heap.numbers(holder) == [0, 1, 2]
+  }
+
+  heap.set(holder, 0, holder)
+  expect heap.collect(edit roots) is Report { scanned_cards: 1, freed_bytes: 48, .. }
+  expect heap.collect(edit roots) is Report { scanned_cards: 0, skipped_bytes: 24, .. }
+}
+
+test "a store into a huge array costs one card" {
+  length = 100_000
+  index = each(0, 59, 60, 61, 4091, 4092, 50_000, length - 1)
+  var heap = ObjectHeap.new(Sizes { young_bytes: 1024, old_bytes: 1 << 20 }), roots = List<Ref?>()
+  _ = heap.allocate_old(cell)
+  array = try heap.allocate_old(Shape { references: length, data_words: 100 })
+  heap.set(array, index, heap.young_cell(7))
+
+  report = heap.collect(edit roots)
+  expect report.scanned_cards == 1 and report.scanned_bytes == card_bytes
+  expect report.skipped_bytes == 24 + heap.shape(array).bytes() - card_bytes
+  expect heap.numbers(heap.get(array, index)) == [7]
+}
+
+test "a card that starts inside an object's data doesn't take that for references" {
+  var heap = small_heap(), roots = List<Ref?>()
+  garbage = heap.young_cell(1)
+  buffer = try heap.allocate_old(Shape { data_words: 100 })
+  heap.data(buffer).fill(garbage.address)
+  holder = try heap.allocate_old(cell)
+  heap.set(holder, 0, heap.young_cell(2))
+
+  expect heap.collect(edit roots) is Report { scanned_cards: 1, freed_bytes: 24, .. }
+  expect heap.numbers(holder) == [0, 2] and heap.data(buffer).all(word => word == garbage.address)
+}
+
+// This goes behind the barrier's back, to show that the report isn't all that skips the card.
+test "a card that isn't flagged isn't read" {
+  var heap = small_heap(), roots = List<Ref?>()
+  array = try heap.allocate_old(Shape { references: 200 })
+  heap.set(array, 100, heap.young_cell(1))
+  hidden = heap.young_cell(2)
+  heap.tenured.space.words[each(63, 128)] = hidden.address
+  expect heap.collect(edit roots) is Report { kept_bytes: 24, freed_bytes: 24, .. }
 }

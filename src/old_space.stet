@@ -1,0 +1,29 @@
+// Old memory, with its cards. Objects are only ever added to it, and never move.
+
+import ./cards { CardFlags, ObjectStarts, card_words }
+import ./header { Shape }
+import ./space { Address, Space }
+
+const first_old: Address = 1
+
+pub type OldSpace { pub space: Space, pub flags: CardFlags, pub readonly starts: ObjectStarts }
+
+pub fn OldSpace.new(bytes: Size) -> OldSpace {
+  memory = Space.new(bytes, first_old)
+  words = memory.words.size
+  OldSpace { space: memory, flags: CardFlags.new(words), starts: ObjectStarts.new(words) }
+}
+
+pub fn OldSpace.allocate(edit self, shape: Shape) -> Address? {
+  start = @space.top
+  address = try @space.allocate(shape)
+  @starts.record(start, @space.top)
+  address
+}
+
+// The write barrier. It flags the field's card, and not the header's, so that a store into a huge
+// array costs the next collection just one card.
+pub fn OldSpace.store(edit self, field: Size, address: Address) {
+  @space.words[field] = address
+  @flags.flag(field / card_words)
+}
