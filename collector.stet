@@ -2,48 +2,57 @@
 
 part of nursery
 
-// What one collection did.
+// What one collection did. Each young object's bytes were either freed, kept or promoted.
 pub data Report {
-  // The young objects that were unreachable.
   freed_bytes: Size = 0,
-  // The survivors that are still young.
+  // The survivors that are still young, in all and by their new age.
   kept_bytes: Size = 0,
+  kept_bytes_by_age: Tally = [0; max_age + 1],
+  promoted_bytes: Size = 0,
+  // The part of `kept_bytes` that was old enough to promote, but found no room in old memory.
+  stranded_bytes: Size = 0,
   // The flagged cards, and the old objects' bytes that lay on them.
   scanned_cards: Size = 0,
   scanned_bytes: Size = 0,
-  // The scanning saved, which is the rest of the bytes that old objects had as the collection
-  // began.
+  // The scanning saved: the bytes of old objects that lay on the other cards.
   skipped_bytes: Size = 0,
 }
 
-// Frees the young objects that no root or old object can reach, moves the rest, and updates the
-// roots.
+// Frees the young objects that no root or old object can reach, moves the rest, updates the roots,
+// and chooses the next promotion age.
+//
+// It can't fail. The spare space is as large as the nursery, so a survivor that old memory has no
+// room for just stays young.
 pub fn ObjectHeap.collect(edit self, edit roots: [Ref?]) -> ignorable Report {
+  claim @promotion_age == ages.choose_promotion_age(result.kept_bytes_by_age, old @target_bytes)
   claim never allocates
 
   for root in roots { _ = @checked_address(root) }
 
   // No young address is ever used twice, which is how a stale Ref is known.
   @spare.reset(@young.base + @young.top)
+  @last_collection = Report {}
+  old_top = @tenured.space.top
+
   for edit root in roots {
     if edit root is some(object) and not object.is_old() {
       object.address = @evacuate(object.address)
     }
   }
 
-  old_top = @tenured.space.top
-  (scanned_cards, scanned_words) = @scan_flagged_cards(old_top)
-  @scan_copies()
-  report = Report {
-    freed_bytes: (@young.top - @spare.top) * word_bytes,
-    kept_bytes: @spare.top * word_bytes,
-    scanned_cards,
-    scanned_bytes: scanned_words * word_bytes,
-    skipped_bytes: (old_top - scanned_words) * word_bytes,
-  }
+  @scan_flagged_cards(old_top)
+  @scan_copies(old_top)
+
+  promoted_words = @tenured.space.top - old_top
+  edit report = @last_collection
+  report.freed_bytes = (@young.top - @spare.top - promoted_words) * word_bytes
+  report.kept_bytes = @spare.top * word_bytes
+  report.promoted_bytes = promoted_words * word_bytes
+  report.skipped_bytes = old_top * word_bytes - report.scanned_bytes
 
   swap(edit @young, edit @spare)
-  report
+  @promotion_age = ages.choose_promotion_age(@last_collection.kept_bytes_by_age, @target_bytes)
+  @last_collection
 }
 
 // Returns the new address of a young object, and copies it there on the first visit.
@@ -52,15 +61,27 @@ fn ObjectHeap.evacuate(edit self, address: Address) -> Address {
   first = @young.words[at]
   if first < 0 { return -first }
 
-  moved = @spare.add_copy(first, @young.words[at + 1..at + header.shape_of(first).words()])
+  size = header.shape_of(first).words()
+  fields = @young.words[at + 1..at + size]
+  is_due = header.age_of(first) >= @promotion_age
+  moved = if is_due and @tenured.space.has_room(size) {
+    @tenured.add_copy(first, fields)
+  } else {
+    if is_due { @last_collection.stranded_bytes += size * word_bytes }
+    aged = header.aged(first)
+    @last_collection.kept_bytes_by_age[header.age_of(aged)] += size * word_bytes
+    @spare.add_copy(aged, fields)
+  }
+
   @young.words[at] = -moved
   moved
 }
 
-// Scans the flagged cards below `old_top`, and returns how many cards and words that was.
-fn ObjectHeap.scan_flagged_cards(edit self, old_top: Size) -> (Size, Size) {
+// Scans the flagged cards. What's above `old_top` was promoted in this collection, and is left for
+// `scan_copies`, since no field may be evacuated twice.
+fn ObjectHeap.scan_flagged_cards(edit self, old_top: Size) {
   card_count = old_top.ceil_div(card_words)
-  var scanned_cards = 0, scanned_words = 0, next = 0
+  var next = 0
   while @tenured.flags.next_flagged(next, card_count) is some(card) {
     start = card * card_words
     end = min(start + card_words, old_top)
@@ -74,12 +95,10 @@ fn ObjectHeap.scan_flagged_cards(edit self, old_top: Size) -> (Size, Size) {
       at += shape.words()
     }
 
-    scanned_cards += 1
-    scanned_words += end - start
+    @last_collection.scanned_cards += 1
+    @last_collection.scanned_bytes += (end - start) * word_bytes
     next = card + 1
   }
-
-  (scanned_cards, scanned_words)
 }
 
 // Evacuates what some old fields point at, and flags the cards of those that still point at a young
@@ -87,20 +106,36 @@ fn ObjectHeap.scan_flagged_cards(edit self, old_top: Size) -> (Size, Size) {
 fn ObjectHeap.scan_old_fields(edit self, start: Size, end: Size) {
   for field in start..end {
     address = @tenured.space.words[field]
-    if address >= first_young { @tenured.store(field, @evacuate(address)) }
+    if address < first_young { continue }
+
+    moved = @evacuate(address)
+    if moved >= first_young {
+      @tenured.store(field, moved)
+    } else {
+      @tenured.space.words[field] = moved
+    }
   }
 }
 
-// Evacuates what the copies point at, until that makes no more copies.
-fn ObjectHeap.scan_copies(edit self) {
-  var at = 0
-  while at < @spare.top {
-    shape = header.shape_of(@spare.words[at])
-    for field in at + 1..at + 1 + shape.references {
-      address = @spare.words[field]
-      if address >= first_young { @spare.words[field] = @evacuate(address) }
+// Evacuates what the copies point at, until that makes no more copies. The promoted ones start at
+// `old_top`.
+fn ObjectHeap.scan_copies(edit self, old_top: Size) {
+  var kept = 0, promoted: Size = old_top
+  while kept < @spare.top or promoted < @tenured.space.top {
+    while kept < @spare.top {
+      shape = header.shape_of(@spare.words[kept])
+      for field in kept + 1..kept + 1 + shape.references {
+        address = @spare.words[field]
+        if address >= first_young { @spare.words[field] = @evacuate(address) }
+      }
+
+      kept += shape.words()
     }
 
-    at += shape.words()
+    while promoted < @tenured.space.top {
+      shape = header.shape_of(@tenured.space.words[promoted])
+      @scan_old_fields(promoted + 1, promoted + 1 + shape.references)
+      promoted += shape.words()
+    }
   }
 }

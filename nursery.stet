@@ -4,13 +4,17 @@ pub module
 
 part collector
 
+import ./src/ages
 import ./src/cards { card_words }
-import ./src/header { word_bytes }
+import ./src/header { max_age, word_bytes }
 import ./src/old_space { OldSpace }
 import ./src/space { Address, Space, null }
 
 pub type Shape = header.Shape
 pub type FieldCount = header.FieldCount
+pub type Age = header.Age
+pub type PromotionAge = ages.PromotionAge
+pub type Tally = ages.Tally
 
 // The stretch of old memory that one flag stands for.
 pub const card_bytes = card_words * word_bytes
@@ -26,12 +30,14 @@ pub type Ref { address: Address }
 
 Ref is Equal
 
-// Each size is rounded down to whole words of 8 bytes.
+// The two rooms are rounded down to whole words of 8 bytes.
 pub data Sizes {
   // The room for young objects. The heap takes twice this, so that survivors always have a place.
   young_bytes: Size,
   // The room for old objects.
   old_bytes: Size,
+  // How much of the nursery survivors should take. The less it is, the sooner they're promoted.
+  target_bytes: Size,
 }
 
 // It's unique so that a whole heap can't be copied by accident.
@@ -40,6 +46,11 @@ pub unique type ObjectHeap {
   // Unused between collections. Each one copies its survivors here, and then swaps the two.
   spare: Space,
   tenured: OldSpace,
+  target_bytes: Size,
+  // The next collection promotes the survivors that are at least this old.
+  pub readonly promotion_age: PromotionAge = max_age,
+  // All its counts are zero until the first collection.
+  pub readonly last_collection: Report = Report {},
 }
 
 pub fn ObjectHeap.new(sizes: Sizes) -> ObjectHeap {
@@ -47,6 +58,7 @@ pub fn ObjectHeap.new(sizes: Sizes) -> ObjectHeap {
     young: Space.new(sizes.young_bytes, first_young),
     spare: Space.new(sizes.young_bytes, first_young),
     tenured: OldSpace.new(sizes.old_bytes),
+    target_bytes: sizes.target_bytes,
   }
 }
 
@@ -63,6 +75,11 @@ pub fn ObjectHeap.allocate_old(edit self, shape: Shape) -> Ref? {
 
 // An old object never moves, so a Ref to one never goes stale.
 pub fn Ref.is_old(self) -> Bool { @address < first_young }
+
+// How many collections a young object has survived, up to 15. It's none for an old object.
+pub fn ObjectHeap.age(self, object: Ref) -> Age? {
+  if object.is_old() { none } else { header.age_of(@young.header_of(object.address)) }
+}
 
 pub fn ObjectHeap.shape(self, object: Ref) -> Shape {
   header.shape_of(@space_of(object).header_of(object.address))

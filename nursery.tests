@@ -4,7 +4,13 @@ import tasks
 // Three words: a header, a reference and a number.
 const cell = Shape { references: 1, data_words: 1 }
 
-fn small_heap() -> ObjectHeap { ObjectHeap.new(Sizes { young_bytes: 1024, old_bytes: 4096 }) }
+fn small_heap(
+  young_bytes: Size = 1024,
+  old_bytes: Size = 4096,
+  target_bytes: Size = 512,
+) -> ObjectHeap {
+  ObjectHeap.new(Sizes { young_bytes, old_bytes, target_bytes })
+}
 
 fn ObjectHeap.young_cell(edit self, number: Int, next: Ref? = none) -> Ref {
   object = @allocate_young(cell) else panic("the test's nursery is too small")
@@ -24,6 +30,13 @@ fn panics(call: concurrent fn(edit ObjectHeap, Ref)) -> Bool {
   }) catch _ {
     true
   }
+}
+
+// Makes a list of young cells.
+fn ObjectHeap.young_list(edit self, numbers: [Int]) -> Ref? {
+  var first: Ref? = none
+  for number in reverse numbers { first = @young_cell(number, first) }
+  first
 }
 
 // The numbers in a list of cells.
@@ -52,7 +65,7 @@ test "an object starts empty, and holds what's stored in it" {
 }
 
 test "the nursery can be filled to its last word" {
-  var heap = ObjectHeap.new(Sizes { young_bytes: 39, old_bytes: 0 })
+  var heap = small_heap(young_bytes: 39)
   _ = heap.young_cell(1)
   expect heap.allocate_young(Shape { data_words: 1 }) is none
   expect heap.allocate_young(Shape {}) is not none
@@ -92,7 +105,7 @@ test "data that looks like an address is neither followed nor changed" {
 }
 
 test "memory that is used again starts empty" {
-  var heap = ObjectHeap.new(Sizes { young_bytes: 48, old_bytes: 0 }), roots = List<Ref?>()
+  var heap = small_heap(young_bytes: 48), roots = List<Ref?>()
   _ = heap.young_cell(7, heap.young_cell(8))
   for _ in 0..2 { heap.collect(edit roots) }
   object = try heap.allocate_young(Shape { references: 4, data_words: 1 })
@@ -141,7 +154,7 @@ test "an old object keeps a young one alive, for as long as it points at it" {
 test "a store into a huge array costs one card" {
   length = 100_000
   index = each(0, 59, 60, 61, 4091, 4092, 50_000, length - 1)
-  var heap = ObjectHeap.new(Sizes { young_bytes: 1024, old_bytes: 1 << 20 }), roots = List<Ref?>()
+  var heap = small_heap(old_bytes: 1 << 20), roots = List<Ref?>()
   _ = heap.allocate_old(cell)
   array = try heap.allocate_old(Shape { references: length, data_words: 100 })
   heap.set(array, index, heap.young_cell(7))
@@ -172,4 +185,61 @@ test "a card that isn't flagged isn't read" {
   hidden = heap.young_cell(2)
   heap.tenured.space.words[each(63, 128)] = hidden.address
   expect heap.collect(edit roots) is Report { kept_bytes: 24, freed_bytes: 24, .. }
+}
+
+test "a survivor that fits the target stays young for 15 collections" {
+  var heap = small_heap()
+  var roots: List<Ref?> = [heap.young_cell(1)]
+  for age in 1..=15 {
+    expect heap.collect(edit roots).kept_bytes_by_age[age] == 24
+    expect heap.age(try roots[0]) == age and heap.promotion_age == 15
+  }
+
+  expect heap.collect(edit roots) is Report { promoted_bytes: 24, kept_bytes: 0, .. }
+  expect (try roots[0]).is_old() and heap.numbers(roots[0]) == [1]
+}
+
+test "the promotion age falls when survivors overflow the target, and rises again afterward" {
+  var heap = small_heap(target_bytes: 48), roots = List<Ref?>()
+  for number, promotion_age in [15, 15, 3] {
+    roots.push(heap.young_cell(number))
+    expect heap.collect(edit roots).promoted_bytes == 0 and heap.promotion_age == promotion_age
+  }
+
+  expect heap.collect(edit roots).promoted_bytes == 24 and heap.promotion_age == 15
+  expect roots.map(root => root?.is_old()) == [true, false, false]
+}
+
+test "a promoted object that points at a young one gets a flagged card, until that's promoted too" {
+  var heap = small_heap(target_bytes: 0)
+  var roots: List<Ref?> = [heap.young_cell(1)]
+  heap.collect(edit roots)
+  heap.set(try roots[0], 0, heap.young_cell(2))
+  expect heap.collect(edit roots) is Report { scanned_cards: 0, promoted_bytes: 24, .. }
+  expect heap.collect(edit roots) is Report { scanned_cards: 1, promoted_bytes: 24, .. }
+  expect heap.collect(edit roots).scanned_cards == 0
+  expect heap.numbers(roots[0]) == [1, 2]
+}
+
+test "old memory can run out at any point of a collection, and nothing is lost" {
+  numbers = [1, 2, 3, 4, 5]
+  old_bytes = 8 * each(0..15)
+  var heap = small_heap(old_bytes: old_bytes, target_bytes: 0)
+  var roots = List.filled(1, heap.young_list(numbers))
+  heap.collect(edit roots)
+
+  report = heap.collect(edit roots)
+  expect report.promoted_bytes == old_bytes / 24 * 24
+  expect report.stranded_bytes == 120 - report.promoted_bytes == report.kept_bytes
+  for _ in 0..20 {
+    expect heap.numbers(roots[0]) == numbers
+    expect heap.collect(edit roots).freed_bytes == 0
+  }
+}
+
+test "a survivor that is too large for old memory doesn't hold back a smaller one" {
+  var heap = small_heap(old_bytes: 32, target_bytes: 0)
+  var roots: List<Ref?> = [heap.allocate_young(Shape { data_words: 4 }), heap.young_cell(1)]
+  heap.collect(edit roots)
+  expect heap.collect(edit roots) is Report { stranded_bytes: 40, promoted_bytes: 24, .. }
 }

@@ -42,5 +42,13 @@ pub fn shape_of(header: Int) -> Shape {
 
 pub fn age_of(header: Int) -> Age { (header >> age_shift) & max_age }
 
+// Returns the header of an object that has survived one more collection.
+pub fn aged(header: Int) -> Int {
+  claim shape_of(result) == shape_of(header) and (result >= 0) == (header >= 0)
+  claim age_of(result) == min(age_of(header) + 1, 15)
+
+  if age_of(header) == max_age { header } else { header + (1 << age_shift) }
+}
+
 expect Shape {}.bytes() == 8
 expect Shape { references: 2, data_words: 3 }.bytes() == 48

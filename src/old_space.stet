@@ -21,6 +21,15 @@ pub fn OldSpace.allocate(edit self, shape: Shape) -> Address? {
   address
 }
 
+// Adds a copy of an object, and returns its address. The room has to be there. No card is flagged,
+// so the caller has to `store` each field that points at a young object.
+pub fn OldSpace.add_copy(edit self, new_header: Int, fields: [Int]) -> Address {
+  start = @space.top
+  address = @space.add_copy(new_header, fields)
+  @starts.record(start, @space.top)
+  address
+}
+
 // The write barrier. It flags the field's card, and not the header's, so that a store into a huge
 // array costs the next collection just one card.
 pub fn OldSpace.store(edit self, field: Size, address: Address) {
