@@ -18,6 +18,22 @@ pub data Report {
   skipped_bytes: Size = 0,
 }
 
+// The sums of all the reports so far. Each collection can skip all of old memory, so a long run
+// could overflow an Int.
+pub data Totals {
+  collections: Int = 0,
+  promoted_bytes: i128 = 0,
+  scanned_bytes: i128 = 0,
+  skipped_bytes: i128 = 0,
+}
+
+fn Totals.add(edit self, report: Report) {
+  @collections += 1
+  @promoted_bytes += report.promoted_bytes
+  @scanned_bytes += report.scanned_bytes
+  @skipped_bytes += report.skipped_bytes
+}
+
 // Frees the young objects that no root or old object can reach, moves the rest, updates the roots,
 // and chooses the next promotion age.
 //
@@ -49,6 +65,7 @@ pub fn ObjectHeap.collect(edit self, edit roots: [Ref?]) -> ignorable Report {
   report.kept_bytes = @spare.top * word_bytes
   report.promoted_bytes = promoted_words * word_bytes
   report.skipped_bytes = old_top * word_bytes - report.scanned_bytes
+  @totals.add(report)
 
   swap(edit @young, edit @spare)
   @promotion_age = ages.choose_promotion_age(@last_collection.kept_bytes_by_age, @target_bytes)

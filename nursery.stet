@@ -4,6 +4,7 @@ pub module
 
 part collector
 
+import hint
 import ./src/ages
 import ./src/cards { card_words }
 import ./src/header { max_age, word_bytes }
@@ -40,6 +41,21 @@ pub data Sizes {
   target_bytes: Size,
 }
 
+// What's used includes the objects that have died and haven't been freed.
+pub data Usage {
+  young_used_bytes: Size,
+  young_free_bytes: Size,
+  old_used_bytes: Size,
+  old_free_bytes: Size,
+}
+
+// Neither the nursery nor old memory had room for an object of this size.
+pub data OutOfMemory { bytes: Size }
+
+OutOfMemory is Shown {
+  fn text(self) -> Text { "the heap has no room for an object of {@bytes} bytes" }
+}
+
 // It's unique so that a whole heap can't be copied by accident.
 pub unique type ObjectHeap {
   young: Space,
@@ -51,6 +67,7 @@ pub unique type ObjectHeap {
   pub readonly promotion_age: PromotionAge = max_age,
   // All its counts are zero until the first collection.
   pub readonly last_collection: Report = Report {},
+  pub readonly totals: Totals = Totals {},
 }
 
 pub fn ObjectHeap.new(sizes: Sizes) -> ObjectHeap {
@@ -62,8 +79,24 @@ pub fn ObjectHeap.new(sizes: Sizes) -> ObjectHeap {
   }
 }
 
-// Makes a young object, or returns none if the nursery has no room for it. The object's references
-// start as none, and its data as zero.
+// Makes an object whose references are none and whose data is zero.
+//
+// If the nursery is full, this collects it once, so `roots` has to hold every young Ref that the
+// caller will use again. An object that still doesn't fit goes into old memory, and one that's
+// larger than the whole nursery goes there at once. After a failure, the heap and the roots are
+// still good.
+pub fn ObjectHeap.allocate(edit self, shape: Shape, edit roots: [Ref?]) -> Ref fails OutOfMemory {
+  @allocate_young(shape) else @allocate_slowly(shape, edit roots)
+}
+
+fn ObjectHeap.allocate_slowly(edit self, shape: Shape, edit roots: [Ref?]) -> Ref {
+  hint.no_inline()
+
+  if shape.words() <= @young.words.size { @collect(edit roots) }
+  @allocate_young(shape) else @allocate_old(shape) else fail OutOfMemory { bytes: shape.bytes() }
+}
+
+// Makes a young object, or returns none if the nursery has no room for it. It never collects.
 pub fn ObjectHeap.allocate_young(edit self, shape: Shape) -> Ref? {
   Ref { address: try @young.allocate(shape) }
 }
@@ -71,6 +104,18 @@ pub fn ObjectHeap.allocate_young(edit self, shape: Shape) -> Ref? {
 // Makes an object that is old from the start, or returns none if old memory has no room for it.
 pub fn ObjectHeap.allocate_old(edit self, shape: Shape) -> Ref? {
   Ref { address: try @tenured.allocate(shape) }
+}
+
+// Adds room to old memory, rounded down to whole words. Every Ref stays good.
+pub fn ObjectHeap.grow_old(edit self, more_bytes: Size) { @tenured.grow(more_bytes / word_bytes) }
+
+pub fn ObjectHeap.usage(self) -> Usage {
+  Usage {
+    young_used_bytes: @young.top * word_bytes,
+    young_free_bytes: @young.free_words() * word_bytes,
+    old_used_bytes: @tenured.space.top * word_bytes,
+    old_free_bytes: @tenured.space.free_words() * word_bytes,
+  }
 }
 
 // An old object never moves, so a Ref to one never goes stale.

@@ -243,3 +243,63 @@ test "a survivor that is too large for old memory doesn't hold back a smaller on
   heap.collect(edit roots)
   expect heap.collect(edit roots) is Report { stranded_bytes: 40, promoted_bytes: 24, .. }
 }
+
+test "garbage can be made without end, and the totals add up the collections" {
+  var heap = small_heap(young_bytes: 240)
+  var roots: List<Ref?> = [heap.young_cell(1)]
+  array = try heap.allocate_old(Shape { references: 127 })
+  heap.set(array, 0, roots[0])
+
+  // Nine fit beside the root for 16 collections. Then it's promoted, and ten fit.
+  for _ in 0..9 * 16 + 10 + 1 { expect not heap.allocate(cell, edit roots).is_old() }
+  expect heap.totals == Totals {
+    collections: 17,
+    promoted_bytes: 24,
+    scanned_bytes: 16 * 512,
+    skipped_bytes: 16 * 512 + 1024 + 24,
+  }
+
+  expect heap.numbers(roots[0]) == [1] and heap.get(array, 0) == roots[0]
+}
+
+test "an object that is larger than the nursery is old from the start" {
+  var heap = small_heap(), roots = List<Ref?>()
+  expect not heap.allocate(Shape { references: 127 }, edit roots).is_old()
+  expect heap.allocate(Shape { references: 128 }, edit roots).is_old()
+  expect heap.totals.collections == 0
+  expect not heap.allocate(Shape { references: 127 }, edit roots).is_old()
+}
+
+test "a full heap refuses an object, keeps what it has, and carries on once it's grown" {
+  var heap = small_heap(young_bytes: 72, old_bytes: 24, target_bytes: 0)
+  var roots = List.filled(1, heap.young_list([1, 2, 3]))
+  expect heap.allocate(cell, edit roots).is_old()
+  expect heap.allocate(cell, edit roots) fails OutOfMemory { bytes: 24 }
+  expect heap.last_collection.stranded_bytes == 72 and heap.numbers(roots[0]) == [1, 2, 3]
+
+  heap.grow_old(80)
+  expect not heap.allocate(cell, edit roots).is_old()
+  expect heap.numbers(roots[0]) == [1, 2, 3]
+  expect heap.usage()
+    == Usage { young_used_bytes: 24, young_free_bytes: 48, old_used_bytes: 96, old_free_bytes: 8 }
+}
+
+test "growing old memory keeps its flags, and gives the new part cards too" {
+  var heap = small_heap(), roots = List<Ref?>()
+  holder = try heap.allocate_old(cell)
+  heap.set(holder, 0, heap.young_cell(1))
+  heap.grow_old(80_000)
+  array = try heap.allocate_old(Shape { references: 10_000 })
+  heap.set(array, 9_999, heap.young_cell(2))
+  expect heap.collect(edit roots).scanned_cards == 2
+  expect heap.numbers(holder) == [0, 1] and heap.numbers(heap.get(array, 9_999)) == [2]
+}
+
+test "the largest shape is refused, even by a heap with no memory" {
+  var heap = small_heap(0, 0, 0), roots = List<Ref?>()
+  largest = Shape { references: (1 << 29) - 1, data_words: (1 << 29) - 1 }
+  expect heap.allocate(largest, edit roots) fails OutOfMemory { bytes: 8_589_934_584 }
+  expect heap.collect(edit roots) == Report {}
+}
+
+expect "{OutOfMemory { bytes: 24 }}" == "the heap has no room for an object of 24 bytes"

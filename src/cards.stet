@@ -11,6 +11,10 @@ pub fn CardFlags.new(words: Size) -> CardFlags {
   CardFlags { groups: List.filled(words.ceil_div(card_words * group_cards), u64(0)) }
 }
 
+pub fn CardFlags.grow_to(edit self, words: Size) {
+  @groups.grow_to(words.ceil_div(card_words * group_cards), 0)
+}
+
 pub fn CardFlags.is_flagged(self, card: Size) -> Bool {
   (@groups[card / group_cards] & bit_of(card)) != 0
 }
@@ -43,6 +47,10 @@ pub type ObjectStarts { distances: List<u32> }
 
 pub fn ObjectStarts.new(words: Size) -> ObjectStarts {
   ObjectStarts { distances: List.filled(words.ceil_div(card_words), u32(0)) }
+}
+
+pub fn ObjectStarts.grow_to(edit self, words: Size) {
+  @distances.grow_to(words.ceil_div(card_words), 0)
 }
 
 // Notes that there's an object in `start..end`.

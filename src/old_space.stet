@@ -14,6 +14,12 @@ pub fn OldSpace.new(bytes: Size) -> OldSpace {
   OldSpace { space: memory, flags: CardFlags.new(words), starts: ObjectStarts.new(words) }
 }
 
+pub fn OldSpace.grow(edit self, more_words: Size) {
+  @space.words.grow_by(more_words, 0)
+  @flags.grow_to(@space.words.size)
+  @starts.grow_to(@space.words.size)
+}
+
 pub fn OldSpace.allocate(edit self, shape: Shape) -> Address? {
   start = @space.top
   address = try @space.allocate(shape)

@@ -14,7 +14,9 @@ pub fn Space.new(bytes: Size, base: Address) -> Space {
   Space { words: List.filled(bytes / word_bytes, 0), base }
 }
 
-pub fn Space.has_room(self, size: Size) -> Bool { size <= @words.size - @top }
+pub fn Space.free_words(self) -> Int { @words.size - @top }
+
+pub fn Space.has_room(self, size: Size) -> Bool { size <= @free_words() }
 
 // Adds an object whose references are null and whose data is zero, if there's room for it.
 pub fn Space.allocate(edit self, shape: Shape) -> Address? {
