@@ -1,0 +1,83 @@
+// A plain version of the heap, in which nothing moves and a collection reads every old object. It's
+// written from the spec, and calls none of the package's code.
+
+// A position in `Model.objects`.
+pub type Id = Int
+
+pub data Object {
+  references: List<Id?>,
+  words: List<Int>,
+  age: Int = 0,
+  // How many bytes into old memory it starts, if it's old.
+  old_offset: Int? = none,
+}
+
+pub fn Object.bytes(self) -> Int { 8 * (1 + @references.size + @words.size) }
+
+// The card that one of the object's reference fields lies on, if it's old.
+pub fn Object.card_of(self, index: Int) -> Int? { ((try @old_offset) + 8 * (1 + index)) / 512 }
+
+pub data Model {
+  roots: List<Id?>,
+  young_bytes: Int,
+  old_bytes: Int,
+  target_bytes: Int,
+  objects: List<Object> = [],
+  // The objects that haven't been freed, whether or not they can be reached.
+  young: List<Id> = [],
+  promotion_age: Int = 15,
+  flagged: Set<Int> = Set(),
+}
+
+pub fn Model.bytes_of(self, ids: [Id]) -> Int { ids.sum(id => @objects[id].bytes()) }
+
+pub fn Model.is_old(self, id: Id) -> Bool { @objects[id].old_offset is not none }
+
+pub fn Model.old_ids(self) -> List<Id> {
+  List.filled_by(@objects.size, id => id).filter(id => @is_old(id))
+}
+
+pub fn Model.young_room(self) -> Int { @young_bytes - @bytes_of(@young) }
+
+pub fn Model.old_used(self) -> Int { @bytes_of(@old_ids()) }
+
+pub fn Model.old_room(self) -> Int { @old_bytes - @old_used() }
+
+// Every old object, and all that those and the roots lead to.
+pub fn Model.reachable(self) -> Set<Id> {
+  var found = Set<Id>(), waiting = @old_ids() + @roots.filter_map(root => root)
+  while waiting.pop() is some(id) {
+    if found.has(id) { continue }
+    found.add(id)
+    waiting.append(@objects[id].references.filter_map(target => target))
+  }
+
+  found
+}
+
+pub fn Model.store(edit self, id: Id, index: Int, target: Id?) {
+  @objects[id].references[index] = target
+  if @objects[id].card_of(index) is some(card) { @flagged.add(card) }
+}
+
+// The cards on which an old field points at a young object.
+pub fn Model.needed_cards(self) -> Set<Int> {
+  var needed = Set<Int>()
+  for object in @objects {
+    for index, field in object.references {
+      if field is some(target) and not @is_old(target) and object.card_of(index) is some(card) {
+        needed.add(card)
+      }
+    }
+  }
+
+  needed
+}
+
+pub fn Model.best_promotion_age(self) -> Int {
+  for age in reverse 2..16 {
+    if @bytes_of(@young.filter(id => @objects[id].age < age)) <= @target_bytes { return age }
+  }
+
+  1
+}
