@@ -2,6 +2,9 @@
 
 part of nursery
 
+// Flagged cards are scattered, so each is fetched from memory this many cards before it's scanned.
+const prefetch_distance = 4
+
 // What one collection did. Each young object's bytes were either freed, kept or promoted.
 pub data Report {
   freed_bytes: Size = 0,
@@ -98,8 +101,13 @@ fn ObjectHeap.evacuate(edit self, address: Address) -> Address {
 // `scan_copies`, since no field may be evacuated twice.
 fn ObjectHeap.scan_flagged_cards(edit self, old_top: Size) {
   card_count = old_top.ceil_div(card_words)
-  var next = 0
+  var next = 0, prefetched = 0
+  for _ in 0..prefetch_distance {
+    prefetched = @tenured.prefetch_flagged(prefetched, card_count)
+  }
+
   while @tenured.flags.next_flagged(next, card_count) is some(card) {
+    prefetched = @tenured.prefetch_flagged(prefetched, card_count)
     start = card * card_words
     end = min(start + card_words, old_top)
     @tenured.flags.clear(card)

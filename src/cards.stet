@@ -64,3 +64,5 @@ pub fn ObjectStarts.record(edit self, start: Size, end: Size) {
 pub fn ObjectStarts.first_object(self, card: Size) -> Int {
   card * card_words - Int(@distances[card])
 }
+
+pub fn ObjectStarts.prefetch(self, card: Size) { @distances.prefetch(card) }

@@ -5,6 +5,7 @@ import ./header { Shape }
 import ./space { Address, Space }
 
 const first_old: Address = 1
+const cache_line_words = 8
 
 pub type OldSpace { pub space: Space, pub flags: CardFlags, pub readonly starts: ObjectStarts }
 
@@ -41,4 +42,12 @@ pub fn OldSpace.add_copy(edit self, new_header: Int, fields: [Int]) -> Address {
 pub fn OldSpace.store(edit self, field: Size, address: Address) {
   @space.words[field] = address
   @flags.flag(field / card_words)
+}
+
+// Starts loading the first flagged card in `from..end`, and returns where to look for the next.
+pub fn OldSpace.prefetch_flagged(self, from: Size, end: Size) -> Size {
+  card = @flags.next_flagged(from, end) else return end
+  @starts.prefetch(card)
+  for word in 0..=card_words by cache_line_words { @space.words.prefetch(card * card_words + word) }
+  card + 1
 }
