@@ -132,8 +132,12 @@ pub fn ObjectHeap.shape(self, object: Ref) -> Shape {
 
 // Reads one of an object's reference fields. It panics if the object has no such field.
 pub fn ObjectHeap.get(self, object: Ref, index: Int) -> Ref? {
-  home = @space_of(object)
-  address = home.words[home.field_offset(object.address, index)]
+  address = if object.is_old() {
+    @tenured.space.field(object.address, index)
+  } else {
+    @young.field(object.address, index)
+  }
+
   if address == null { none } else { Ref { address } }
 }
 
@@ -141,13 +145,20 @@ pub fn ObjectHeap.get(self, object: Ref, index: Int) -> Ref? {
 // It panics if the object has no such field.
 pub fn ObjectHeap.set(edit self, object: Ref, index: Int, target: Ref?) {
   address = @checked_address(target)
-  field = @space_of(object).field_offset(object.address, index)
-  if object.is_old() { @tenured.store(field, address) } else { @young.words[field] = address }
+  if object.is_old() {
+    @tenured.store(@tenured.space.field_offset(object.address, index), address)
+  } else {
+    @young.words[@young.field_offset(object.address, index)] = address
+  }
 }
 
 // Lends an object's data words, to read or to change in place, as in `heap.data(object)[0] = 7`.
 pub fn ObjectHeap.data(self, object: Ref) -> edit [Int] {
-  @space_of(object).data_of(object.address)
+  if object.is_old() {
+    @tenured.space.data_of(object.address)
+  } else {
+    @young.data_of(object.address)
+  }
 }
 
 fn ObjectHeap.space_of(self, object: Ref) -> edit Space {

@@ -20,6 +20,7 @@ fn print_time(name: Str, start: MonotonicTime, objects: Int, heap: ObjectHeap, s
 }
 
 // Builds a full tree in `roots[at]`, and uses the roots after that as a stack.
+// allow(deep-input): the trees here are at most 20 deep.
 fn build_tree(edit heap: ObjectHeap, edit roots: [Ref?], at: Size, depth: Int) {
   decreases depth
 

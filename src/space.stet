@@ -3,12 +3,14 @@
 import ./header { Shape, word_bytes }
 
 // What a reference field holds. Addresses count words, and no object has address 0.
-pub type Address = Int
+// The nursery never reuses one, and would take a century of allocating to reach this limit.
+pub type Address = Int where 0 <= it <= 1 << 62
 
 pub const null: Address = 0
 
 // `words[i]` has the address `base + i`, and the objects are in `words[..top]`.
 pub type Space { pub words: List<Int>, pub readonly base: Address, pub readonly top: Size = 0 }
+  where top <= words.size
 
 pub fn Space.new(bytes: Size, base: Address) -> Space {
   Space { words: List.filled(bytes / word_bytes, 0), base }
@@ -59,6 +61,10 @@ pub fn Space.field_offset(self, address: Address, index: Int) -> Size {
   }
 
   at + 1 + index
+}
+
+pub fn Space.field(self, address: Address, index: Int) -> Address {
+  @words[@field_offset(address, index)]
 }
 
 pub fn Space.header_of(self, address: Address) -> Int { @words[@offset_of(address)] }
