@@ -21,9 +21,10 @@ pub fn OldSpace.grow(edit self, more_words: Size) {
   @starts.grow_to(@space.words.size)
 }
 
+// Old memory is never reused, so a huge array costs only the pages of it that get touched.
 pub fn OldSpace.allocate(edit self, shape: Shape) -> Address? {
   start = @space.top
-  address = try @space.allocate(shape)
+  address = try @space.allocate_uncleared(shape)
   @starts.record(start, @space.top)
   address
 }

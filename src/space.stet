@@ -22,12 +22,19 @@ pub fn Space.has_room(self, size: Size) -> Bool { size <= @free_words() }
 
 // Adds an object whose references are null and whose data is zero, if there's room for it.
 pub fn Space.allocate(edit self, shape: Shape) -> Address? {
+  at = @top
+  address = try @allocate_uncleared(shape)
+  @words[at + 1..@top].fill(0)
+  address
+}
+
+// The same, for memory that has never been used, and so is zero already.
+pub fn Space.allocate_uncleared(edit self, shape: Shape) -> Address? {
   if not @has_room(shape.words()) { return none }
 
   at = @top
   @top += shape.words()
   @words[at] = header.encode(shape, 0)
-  @words[at + 1..@top].fill(0)
   @base + at
 }
 
