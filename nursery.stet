@@ -144,6 +144,22 @@ pub fn ObjectHeap.get(self, object: Ref, index: Int) -> Ref? {
 // Stores into one of an object's reference fields, and flags the field's card if the object is old.
 // It panics if the object has no such field.
 pub fn ObjectHeap.set(edit self, object: Ref, index: Int, target: Ref?) {
+  // The old word that's stored into lies on a flagged card, and no card loses its flag.
+  spec field = object.address - old @tenured.space.base + 1 + index
+
+  claim if object.is_old() {
+    @tenured.space.words[field] == (target?.address else 0)
+      and @tenured.flags.is_flagged(field / 64)
+  }
+
+  claim every other, word in old @tenured.space.words {
+    (object.is_old() and other == field) or @tenured.space.words[other] == word
+  }
+
+  claim every card in 0..old @tenured.flags.card_count() {
+    if (old @tenured.flags).is_flagged(card) { @tenured.flags.is_flagged(card) }
+  }
+
   address = @checked_address(target)
   if object.is_old() {
     @tenured.store(@tenured.space.field_offset(object.address, index), address)

@@ -15,21 +15,46 @@ pub fn CardFlags.grow_to(edit self, words: Size) {
   @groups.grow_to(words.ceil_div(card_words * group_cards), 0)
 }
 
+pub spec fn CardFlags.card_count(self) -> Int { @groups.size * group_cards }
+
 pub fn CardFlags.is_flagged(self, card: Size) -> Bool {
   (@groups[card / group_cards] & bit_of(card)) != 0
 }
 
-pub fn CardFlags.flag(edit self, card: Size) { @groups[card / group_cards] |= bit_of(card) }
+pub fn CardFlags.flag(edit self, card: Size) {
+  claim @is_flagged(card) and @card_count() == (old self).card_count()
+  claim every other in 0..@card_count() {
+    other == card or @is_flagged(other) == (old self).is_flagged(other)
+  }
 
-pub fn CardFlags.clear(edit self, card: Size) { @groups[card / group_cards] &= ~bit_of(card) }
+  @groups[card / group_cards] |= bit_of(card)
+}
+
+pub fn CardFlags.clear(edit self, card: Size) {
+  claim not @is_flagged(card) and @card_count() == (old self).card_count()
+  claim every other in 0..@card_count() {
+    other == card or @is_flagged(other) == (old self).is_flagged(other)
+  }
+
+  @groups[card / group_cards] &= ~bit_of(card)
+}
 
 // Returns the first flagged card in `from..end`.
 pub fn CardFlags.next_flagged(self, from: Size, end: Size) -> Size? {
+  claim if result is some(card) { from <= card < end and @is_flagged(card) }
+  claim every passed in from..(result else end) { not @is_flagged(passed) }
+
   if from >= end { return none }
 
   var group = from / group_cards
   var bits = @groups[group] & (u64.max_value() <<% (from % group_cards))
   while bits == 0 {
+    invariant from / group_cards <= group < @groups.size
+    invariant every passed in from..group * group_cards { not @is_flagged(passed) }
+    invariant every card in group * group_cards..(group + 1) * group_cards {
+      ((bits & bit_of(card)) != 0) == (card >= from and @is_flagged(card))
+    }
+
     group += 1
     if group * group_cards >= end { return none }
     bits = @groups[group]
@@ -55,6 +80,12 @@ pub fn ObjectStarts.grow_to(edit self, words: Size) {
 
 // Notes that there's an object in `start..end`.
 pub fn ObjectStarts.record(edit self, start: Size, end: Size) {
+  claim @distances.size == old @distances.size
+  claim every card in 0..@distances.size {
+    @first_object(card)
+      == if start <= card * card_words < end { start } else { (old self).first_object(card) }
+  }
+
   for card in start.ceil_div(card_words)..end.ceil_div(card_words) {
     @distances[card] = u32(card * card_words - start)
   }
