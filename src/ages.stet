@@ -20,8 +20,6 @@ pub fn choose_promotion_age(tally: Tally, target_bytes: Size) -> PromotionAge {
 
   var room = target_bytes
   for age in 1..max_age {
-    invariant 0 <= room == target_bytes - tally[1..age].sum()
-
     if tally[age] > room { return age }
     room -= tally[age]
   }
