@@ -4,7 +4,6 @@ pub module
 
 part collector
 
-import hint
 import ./src/ages
 import ./src/cards { card_words }
 import ./src/header { max_age, word_bytes }
@@ -85,19 +84,18 @@ pub fn ObjectHeap.new(sizes: Sizes) -> ObjectHeap {
 // caller will use again. An object that still doesn't fit goes into old memory, and one that's
 // larger than the whole nursery goes there at once. After a failure, the heap and the roots are
 // still good.
-pub fn ObjectHeap.allocate(edit self, shape: Shape, edit roots: [Ref?]) -> Ref fails OutOfMemory {
+pub inline fn ObjectHeap.allocate(edit self, shape: Shape, edit roots: [Ref?]) -> Ref
+    fails OutOfMemory {
   @allocate_young(shape) else @allocate_slowly(shape, edit roots)
 }
 
 fn ObjectHeap.allocate_slowly(edit self, shape: Shape, edit roots: [Ref?]) -> Ref {
-  hint.no_inline()
-
   if shape.words() <= @young.words.size { @collect(edit roots) }
   @allocate_young(shape) else @allocate_old(shape) else fail OutOfMemory { bytes: shape.bytes() }
 }
 
 // Makes a young object, or returns none if the nursery has no room for it. It never collects.
-pub fn ObjectHeap.allocate_young(edit self, shape: Shape) -> Ref? {
+pub inline fn ObjectHeap.allocate_young(edit self, shape: Shape) -> Ref? {
   Ref { address: try @young.allocate(shape) }
 }
 
