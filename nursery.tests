@@ -137,6 +137,16 @@ test "a stale Ref panics, even when another object has taken its place" {
   expect did_panic == (collections > 0)
 }
 
+test "a Ref to a dead object panics, even one to the last word of a full nursery" {
+  expect panics((edit heap, _) => {
+    var last: Ref? = none, roots = List<Ref?>()
+    while heap.allocate_young(Shape {}) is some(object) { last = object }
+    heap.collect(edit roots)
+    while heap.allocate_young(Shape {}) is not none {}
+    if last is some(object) { _ = heap.shape(object) }
+  })
+}
+
 test "an old object keeps a young one alive, for as long as it points at it" {
   var heap = small_heap(), roots = List<Ref?>()
   holder = try heap.allocate_old(cell)
