@@ -17,3 +17,16 @@
 4. The promotion age is the highest whose younger survivors fit the target space.
 5. Running out of old space midway loses nothing.
 6. A reference to an object that has since moved or died never reads or writes another object.
+
+## Other rules
+- An object's age is the number of collections that it has survived. A collection promotes the
+  survivors that had reached the promotion age before it began, so none is promoted by its first.
+- A new heap's promotion age is 15. Survivors that exactly fill the target space fit it.
+- Any store into an old reference field flags its card, even of none or of an old object. A
+  collection leaves a card flagged only if a field on it still points at a young object.
+- A flagged card counts as scanned in full, up to the end of the last old object. The rest of the
+  old objects' bytes count as skipped, so unused old memory counts as neither.
+- When not all the survivors that are due fit in old memory, which of them stay young is unspecified,
+  but none stays that would have fitted in the room that's left. Each later collection tries again.
+- `allocate` collects at most once. An object that doesn't fit beside the survivors goes into old
+  memory, and one that's larger than the nursery goes there with no collection.
