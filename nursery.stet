@@ -7,7 +7,7 @@ part collector
 import ./src/ages
 import ./src/cards { card_words }
 import ./src/header { max_age, word_bytes }
-import ./src/old_space { OldSpace }
+import ./src/old_space { OldSpace, first_old }
 import ./src/space { Address, Space, null }
 
 pub type Shape = header.Shape
@@ -26,7 +26,7 @@ const first_young: Address = 1 << 57
 //
 // A collection moves the young objects, and updates the roots that it's given. Any other Ref to one
 // of those objects is then stale, and using it panics.
-pub type Ref { address: Address }
+pub type Ref { address: Int }
 
 Ref is Equal
 
@@ -68,6 +68,8 @@ pub unique type ObjectHeap {
   pub readonly last_collection: Report = Report {},
   pub readonly totals: Totals = Totals {},
 }
+  // No address is in both generations, so access can look in the nursery first.
+  claim @young.base >= first_young and @tenured.space.base == first_old
 
 pub fn ObjectHeap.new(sizes: Sizes) -> ObjectHeap {
   ObjectHeap {
@@ -121,19 +123,27 @@ pub fn Ref.is_old(self) -> Bool { @address < first_young }
 
 // How many collections a young object has survived, up to 15. It's none for an old object.
 pub fn ObjectHeap.age(self, object: Ref) -> Age? {
-  if object.is_old() { none } else { header.age_of(@young.header_of(object.address)) }
+  if object.is_old() {
+    none
+  } else {
+    header.age_of(@young.words[@young.offset_of(object.address)])
+  }
 }
 
-pub fn ObjectHeap.shape(self, object: Ref) -> Shape {
-  header.shape_of(@space_of(object).header_of(object.address))
+pub inline fn ObjectHeap.shape(self, object: Ref) -> Shape {
+  if @young.find(object.address) is some(at) {
+    @young.shape_at(at)
+  } else {
+    @tenured.space.shape_at(@tenured.space.offset_of(object.address))
+  }
 }
 
 // Reads one of an object's reference fields. It panics if the object has no such field.
-pub fn ObjectHeap.get(self, object: Ref, index: Int) -> Ref? {
-  address = if object.is_old() {
-    @tenured.space.field(object.address, index)
+pub inline fn ObjectHeap.get(self, object: Ref, index: Int) -> Ref? {
+  address = if @young.find(object.address) is some(at) {
+    @young.words[@young.field_at(at, index)]
   } else {
-    @young.field(object.address, index)
+    @tenured.space.words[@old_field(object, index)]
   }
 
   if address == null { none } else { Ref { address } }
@@ -141,47 +151,47 @@ pub fn ObjectHeap.get(self, object: Ref, index: Int) -> Ref? {
 
 // Stores into one of an object's reference fields, and flags the field's card if the object is old.
 // It panics if the object has no such field.
-pub fn ObjectHeap.set(edit self, object: Ref, index: Int, target: Ref?) {
+pub inline fn ObjectHeap.set(edit self, object: Ref, index: Int, target: Ref?) {
   // The old word that's stored into lies on a flagged card, and no card loses its flag.
   spec field = object.address - old @tenured.space.base + 1 + index
 
-  claim if object.is_old() {
+  tested claim if object.is_old() {
     @tenured.space.words[field] == (target?.address else 0)
       and @tenured.flags.is_flagged(field / 64)
   }
 
-  claim every other, word in old @tenured.space.words {
+  tested claim every other, word in old @tenured.space.words {
     (object.is_old() and other == field) or @tenured.space.words[other] == word
   }
 
-  claim every card in 0..old @tenured.flags.card_count() {
+  tested claim every card in 0..old @tenured.flags.card_count() {
     if (old @tenured.flags).is_flagged(card) { @tenured.flags.is_flagged(card) }
   }
 
   address = @checked_address(target)
-  if object.is_old() {
-    @tenured.store(@tenured.space.field_offset(object.address, index), address)
+  if @young.find(object.address) is some(at) {
+    @young.words[@young.field_at(at, index)] = address
   } else {
-    @young.words[@young.field_offset(object.address, index)] = address
+    @tenured.store(@old_field(object, index), address)
   }
 }
 
 // Lends an object's data words, to read or to change in place, as in `heap.data(object)[0] = 7`.
-pub fn ObjectHeap.data(self, object: Ref) -> edit [Int] {
-  if object.is_old() {
-    @tenured.space.data_of(object.address)
+pub inline fn ObjectHeap.data(self, object: Ref) -> edit [Int] {
+  if @young.find(object.address) is some(at) {
+    @young.data_at(at)
   } else {
-    @young.data_of(object.address)
+    @tenured.space.data_at(@tenured.space.offset_of(object.address))
   }
 }
 
-fn ObjectHeap.space_of(self, object: Ref) -> edit Space {
-  if object.is_old() { @tenured.space } else { @young }
+inline fn ObjectHeap.old_field(self, object: Ref, index: Int) -> Size {
+  @tenured.space.field_at(@tenured.space.offset_of(object.address), index)
 }
 
 // The collector trusts every address that it follows, so a stale one is stopped on its way in.
-fn ObjectHeap.checked_address(self, target: Ref?) -> Address {
+inline fn ObjectHeap.checked_address(self, target: Ref?) -> Int {
   object = target else return null
-  _ = @space_of(object).offset_of(object.address)
+  if @young.find(object.address) is none { _ = @tenured.space.offset_of(object.address) }
   object.address
 }

@@ -4,7 +4,7 @@ import ./cards { CardFlags, ObjectStarts, card_words }
 import ./header { Shape }
 import ./space { Address, Space }
 
-const first_old: Address = 1
+pub const first_old: Address = 1
 const cache_line_words = 8
 
 pub type OldSpace { pub space: Space, pub flags: CardFlags, pub readonly starts: ObjectStarts }

@@ -53,31 +53,31 @@ pub fn Space.reset(edit self, base: Address) {
   @top = 0
 }
 
-// Returns where in `words` an object starts.
-pub fn Space.offset_of(self, address: Address) -> Size {
-  at = address - @base
-  if not 0 <= at < @top { panic("this Ref is stale, or belongs to another heap") }
-  at
+// Returns where in `words` an object starts, or none if it isn't in this space.
+pub inline fn Space.find(self, address: Int) -> Size? {
+  // An address below the base wraps to a huge offset, so one comparison tests both ends.
+  at = u64.wrap(address -% @base)
+  if at < u64(@top) { Int(at) } else { none }
 }
 
-// Returns where in `words` one of an object's reference fields is.
-pub fn Space.field_offset(self, address: Address, index: Int) -> Size {
-  at = @offset_of(address)
-  if not 0 <= index < header.shape_of(@words[at]).references {
-    panic("the object has no such reference field")
-  }
+pub inline fn Space.offset_of(self, address: Int) -> Size {
+  @find(address) else panic("this Ref is stale, or belongs to another heap")
+}
 
+pub inline fn Space.shape_at(self, at: Size) -> Shape { header.shape_of(@words[at]) }
+
+// Returns where in `words` one of an object's reference fields is.
+pub inline fn Space.field_at(self, at: Size, index: Int) -> Int {
+  if not 0 <= index < @shape_at(at).references { panic("the object has no such reference field") }
   at + 1 + index
 }
 
-pub fn Space.field(self, address: Address, index: Int) -> Address {
-  @words[@field_offset(address, index)]
-}
+pub inline fn Space.data_at(self, at: Size) -> edit [Int] {
+  shape = @shape_at(at)
+  start = at + 1 + shape.references
+  end = start + shape.data_words
 
-pub fn Space.header_of(self, address: Address) -> Int { @words[@offset_of(address)] }
-
-pub fn Space.data_of(self, address: Address) -> edit [Int] {
-  at = @offset_of(address)
-  shape = header.shape_of(@words[at])
-  @words[at + 1 + shape.references..at + shape.words()]
+  // This one test takes the place of the slice's three.
+  if end > @words.size { panic("this Ref belongs to another heap") }
+  @words[start..end]
 }
