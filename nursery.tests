@@ -112,6 +112,20 @@ test "memory that is used again starts empty" {
   expect heap.data(object) == [0] and [0, 1, 2, 3].all(index => heap.get(object, index) is none)
 }
 
+test "a nursery that is cleared a stretch at a time starts every object empty" {
+  words = each(0, 6, 511, 512, 513, 1500)
+  var heap = small_heap(young_bytes: 32_000), roots: List<Ref?> = [heap.young_cell(1)]
+  for _ in 0..4 {
+    while heap.allocate_young(Shape { data_words: words }) is some(object) {
+      expect heap.data(object).all(word => word == 0)
+      heap.data(object).fill(-1)
+    }
+
+    expect heap.usage().young_free_bytes <= 8 * words and heap.numbers(roots[0]) == [1]
+    heap.collect(edit roots)
+  }
+}
+
 type Use = get | set | store | data | shape | root
 
 test "a stale Ref panics, even when another object has taken its place" {

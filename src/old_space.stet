@@ -16,15 +16,15 @@ pub fn OldSpace.new(bytes: Size) -> OldSpace {
 }
 
 pub fn OldSpace.grow(edit self, more_words: Size) {
-  @space.words.grow_by(more_words, 0)
+  @space.grow(more_words)
   @flags.grow_to(@space.words.size)
   @starts.grow_to(@space.words.size)
 }
 
 // Old memory is never reused, so a huge array costs only the pages of it that get touched.
-pub fn OldSpace.allocate(edit self, shape: Shape) -> Address? {
+pub fn OldSpace.allocate(edit self, shape: Shape) -> Int? {
   start = @space.top
-  address = try @space.allocate_uncleared(shape)
+  address = try @space.allocate(shape)
   @starts.record(start, @space.top)
   address
 }

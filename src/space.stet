@@ -8,12 +8,29 @@ pub type Address = Int where 0 <= it <= 1 << 62
 
 pub const null: Address = 0
 
-// `words[i]` has the address `base + i`, and the objects are in `words[..top]`.
-pub type Space { pub words: List<Int>, pub readonly base: Address, pub readonly top: Size = 0 }
-  where top <= words.size
+// Used memory is cleared this many words ahead of allocation, which costs less than clearing each
+// object. It's fetched further ahead still, so that clearing doesn't wait for it.
+const clear_distance = 512
+const prefetch_distance = 2 * clear_distance
+
+// `words[i]` has the address `base + i`, and the objects are in `words[..top]`. The words from
+// there up to `cleared` are zero.
+pub type Space {
+  pub words: List<Int>,
+  pub readonly base: Address,
+  pub readonly top: Size = 0,
+  cleared: Size,
+} where top <= words.size, cleared <= words.size
 
 pub fn Space.new(bytes: Size, base: Address) -> Space {
-  Space { words: List.filled(bytes / word_bytes, 0), base }
+  size = bytes / word_bytes
+  Space { words: List.filled(size, 0), base, cleared: size }
+}
+
+pub fn Space.grow(edit self, more_words: Size) {
+  is_clear = @cleared == @words.size
+  @words.grow_by(more_words, 0)
+  if is_clear { @cleared = @words.size }
 }
 
 pub fn Space.free_words(self) -> Int { @words.size - @top }
@@ -21,21 +38,27 @@ pub fn Space.free_words(self) -> Int { @words.size - @top }
 pub fn Space.has_room(self, size: Size) -> Bool { size <= @free_words() }
 
 // Adds an object whose references are null and whose data is zero, if there's room for it.
-pub fn Space.allocate(edit self, shape: Shape) -> Address? {
+pub inline fn Space.allocate(edit self, shape: Shape) -> Int? {
   at = @top
-  address = try @allocate_uncleared(shape)
-  @words[at + 1..@top].fill(0)
-  address
+  end = at + shape.words()
+  if end > @cleared and not @clear_past(end) { return none }
+
+  @top = end
+  @words[at] = header.encode(shape, 0)
+  @words.prefetch(at + prefetch_distance)
+  @base + at
 }
 
-// The same, for memory that has never been used, and so is zero already.
-pub fn Space.allocate_uncleared(edit self, shape: Shape) -> Address? {
-  if not @has_room(shape.words()) { return none }
+// Returns false if `end` is beyond the space.
+fn Space.clear_past(edit self, end: Int) -> Bool {
+  claim @top == old @top and result == (end <= @words.size)
 
-  at = @top
-  @top += shape.words()
-  @words[at] = header.encode(shape, 0)
-  @base + at
+  if end > @words.size { return false }
+
+  limit = min(end + clear_distance, @words.size)
+  @words[max(@top, @cleared)..limit].fill(0)
+  @cleared = limit
+  true
 }
 
 // Adds a copy of an object under a new header, and returns its address. The room has to be there.
@@ -51,6 +74,7 @@ pub fn Space.add_copy(edit self, new_header: Int, fields: [Int]) -> Address {
 pub fn Space.reset(edit self, base: Address) {
   @base = base
   @top = 0
+  @cleared = 0
 }
 
 // Returns where in `words` an object starts, or none if it isn't in this space.
