@@ -2,8 +2,9 @@
 
 part of nursery
 
-// Flagged cards are scattered, so each is fetched from memory this many cards before it's scanned.
-const prefetch_distance = 4
+// Flagged cards and listed fields are scattered, so each is fetched from memory this many ahead.
+const cards_ahead = 4
+const fields_ahead = 32
 
 // What one collection did. Each young object's bytes were either freed, kept or promoted.
 pub data Report {
@@ -43,7 +44,8 @@ fn Totals.add(edit self, report: Report) {
 // It can't fail. The spare space is as large as the nursery, so a survivor that old memory has no
 // room for just stays young.
 pub fn ObjectHeap.collect(edit self, edit roots: [Ref?]) -> ignorable Report {
-  claim @promotion_age == ages.choose_promotion_age(result.kept_bytes_by_age, old @target_bytes)
+  tested claim @promotion_age
+    == ages.choose_promotion_age(result.kept_bytes_by_age, old @target_bytes)
   claim never allocates
 
   for root in roots { _ = @checked_address(root) }
@@ -97,49 +99,81 @@ fn ObjectHeap.evacuate(edit self, address: Address) -> Address {
   moved
 }
 
-// Scans the flagged cards. What's above `old_top` was promoted in this collection, and is left for
-// `scan_copies`, since no field may be evacuated twice.
+// Scans the flagged cards, in rising order. What's above `old_top` was promoted in this collection,
+// and is left for `scan_copies`, since no field may be evacuated twice.
 fn ObjectHeap.scan_flagged_cards(edit self, old_top: Size) {
+  swap(edit @tenured.listed, edit @spare_list)
+  @tenured.listed.clear()
+
   card_count = old_top.ceil_div(card_words)
-  var next = 0, prefetched = 0
-  for _ in 0..prefetch_distance {
+  var next = 0, prefetched = 0, position = 0
+  for _ in 0..cards_ahead {
     prefetched = @tenured.prefetch_flagged(prefetched, card_count)
   }
 
   while @tenured.flags.next_flagged(next, card_count) is some(card) {
     prefetched = @tenured.prefetch_flagged(prefetched, card_count)
-    start = card * card_words
-    end = min(start + card_words, old_top)
-    @tenured.flags.clear(card)
-
-    // The first and last objects may reach beyond the card, and only their part of it is scanned.
-    var at = @tenured.starts.first_object(card)
-    while at < end {
-      shape = header.shape_of(@tenured.space.words[at])
-      @scan_old_fields(max(at + 1, start), min(at + 1 + shape.references, end))
-      at += shape.words()
-    }
-
-    @last_collection.scanned_cards += 1
-    @last_collection.scanned_bytes += (end - start) * word_bytes
+    position = @scan_listed_fields(position, card, old_top)
+    @scan_card(card, old_top)
     next = card + 1
   }
+
+  _ = @scan_listed_fields(position, card_count, old_top)
 }
 
-// Evacuates what some old fields point at, and flags the cards of those that still point at a young
-// object.
-fn ObjectHeap.scan_old_fields(edit self, start: Size, end: Size) {
-  for field in start..end {
-    address = @tenured.space.words[field]
-    if address < first_young { continue }
-
-    moved = @evacuate(address)
-    if moved >= first_young {
-      @tenured.store(field, moved)
-    } else {
-      @tenured.space.words[field] = moved
+// Scans the fields that the last collection listed, from `position` up to the start of `end_card`.
+// Returns the position of the first that lies beyond that card, since `scan_card` finds its own.
+fn ObjectHeap.scan_listed_fields(edit self, position: Size, end_card: Size, old_top: Size) -> Size {
+  var next = position, counted_card = -1, cards = 0
+  while @spare_list.fields().get(next) is some(field) and field / card_words <= end_card {
+    if @spare_list.fields().get(next + fields_ahead) is some(later) {
+      @tenured.space.words.prefetch(later)
     }
+
+    next += 1
+    card = field / card_words
+    if card == end_card { continue }
+
+    cards += Int(card != counted_card)
+    counted_card = card
+    @scan_old_field(field)
   }
+
+  @count_scanned(cards, counted_card, old_top)
+  next
+}
+
+fn ObjectHeap.scan_card(edit self, card: Size, old_top: Size) {
+  start = card * card_words
+  end = min(start + card_words, old_top)
+  @tenured.flags.clear(card)
+
+  // The first and last objects may reach beyond the card, and only their part of it is scanned.
+  var at = @tenured.starts.first_object(card)
+  while at < end {
+    shape = header.shape_of(@tenured.space.words[at])
+    for field in max(at + 1, start)..min(at + 1 + shape.references, end) { @scan_old_field(field) }
+    at += shape.words()
+  }
+
+  @count_scanned(1, card, old_top)
+}
+
+// A card counts in full, however little of it had to be read. Only the last can pass `old_top`.
+fn ObjectHeap.count_scanned(edit self, cards: Size, last_card: Int, old_top: Size) {
+  unused_words = max((last_card + 1) * card_words - old_top, 0)
+  @last_collection.scanned_cards += cards
+  @last_collection.scanned_bytes += (cards * card_words - unused_words) * word_bytes
+}
+
+// Evacuates what an old field points at, and keeps its card flagged if that's still young.
+inline fn ObjectHeap.scan_old_field(edit self, field: Size) {
+  address = @tenured.space.words[field]
+  if address < first_young { return }
+
+  moved = @evacuate(address)
+  @tenured.space.words[field] = moved
+  if moved >= first_young { @tenured.keep_flagged(field) }
 }
 
 // Evacuates what the copies point at, until that makes no more copies. The promoted ones start at
@@ -159,7 +193,7 @@ fn ObjectHeap.scan_copies(edit self, old_top: Size) {
 
     while promoted < @tenured.space.top {
       shape = header.shape_of(@tenured.space.words[promoted])
-      @scan_old_fields(promoted + 1, promoted + 1 + shape.references)
+      for field in promoted + 1..promoted + 1 + shape.references { @scan_old_field(field) }
       promoted += shape.words()
     }
   }

@@ -207,7 +207,8 @@ fn Trial.run(edit self, steps: [Step]) {
     }
 
     cards_in_all = List.filled_by(@model.old_bytes.ceil_div(512), card => card)
-    flagged = Set.of(cards_in_all.filter(card => @heap.tenured.flags.is_flagged(card)))
+    var flagged = Set.of(cards_in_all.filter(card => @heap.tenured.flags.is_flagged(card)))
+    for field in @heap.tenured.listed.fields() { flagged.add(field / 64) }
     expect flagged.has_all(@model.needed_cards())
     expect flagged == @model.flagged
   }

@@ -5,7 +5,7 @@ pub module
 part collector
 
 import ./src/ages
-import ./src/cards { card_words }
+import ./src/cards { FieldList, card_words }
 import ./src/header { max_age, word_bytes }
 import ./src/old_space { OldSpace, first_old }
 import ./src/space { Address, Space, null }
@@ -21,6 +21,10 @@ pub const card_bytes = card_words * word_bytes
 
 // Young addresses start above any that old memory could have, so one comparison tells them apart.
 const first_young: Address = 1 << 57
+
+// Sets the room for listing old fields. It's no limit: a card whose fields don't fit is just
+// scanned in full.
+const young_bytes_per_listed_field = 64
 
 // Refers to an object. Use it only with the heap that it came from.
 //
@@ -61,6 +65,8 @@ pub unique type ObjectHeap {
   // Unused between collections. Each one copies its survivors here, and then swaps the two.
   spare: Space,
   tenured: OldSpace,
+  // Also unused between collections. Each one reads `tenured.listed` from here, as it lists afresh.
+  spare_list: FieldList,
   target_bytes: Size,
   // The next collection promotes the survivors that are at least this old.
   pub readonly promotion_age: PromotionAge = max_age,
@@ -72,10 +78,12 @@ pub unique type ObjectHeap {
   claim @young.base >= first_young and @tenured.space.base == first_old
 
 pub fn ObjectHeap.new(sizes: Sizes) -> ObjectHeap {
+  list_room = sizes.young_bytes / young_bytes_per_listed_field
   ObjectHeap {
     young: Space.new(sizes.young_bytes, first_young),
     spare: Space.new(sizes.young_bytes, first_young),
-    tenured: OldSpace.new(sizes.old_bytes),
+    tenured: OldSpace.new(sizes.old_bytes, list_room),
+    spare_list: FieldList.new(list_room),
     target_bytes: sizes.target_bytes,
   }
 }

@@ -211,6 +211,36 @@ test "a card that isn't flagged isn't read" {
   expect heap.collect(edit roots) is Report { kept_bytes: 24, freed_bytes: 24, .. }
 }
 
+test "a store into a card whose fields are listed is found, and so are they" {
+  var heap = small_heap(), roots = List<Ref?>()
+  array = try heap.allocate_old(Shape { references: 200 })
+  for index in [10, 100, 199] { heap.set(array, index, heap.young_cell(index)) }
+  heap.collect(edit roots)
+
+  later = each(9, 11, 99, 101, 198)
+  heap.set(array, later, heap.young_cell(later))
+  for _ in 0..2 {
+    expect heap.collect(edit roots)
+      is Report { scanned_cards: 3, scanned_bytes: 1096, kept_bytes: 96, .. }
+    for index in [10, 100, 199, later] { expect heap.numbers(heap.get(array, index)) == [index] }
+  }
+}
+
+test "more old fields can point at young objects than there's room to list" {
+  length = each(15, 16, 17, 63, 64, 400)
+  var heap = small_heap(), roots = List<Ref?>()
+  array = try heap.allocate_old(Shape { references: length })
+  object = heap.young_cell(7)
+  for index in 0..length { heap.set(array, index, object) }
+
+  for _ in 0..16 {
+    expect heap.collect(edit roots).scanned_bytes == 8 + 8 * length
+    for index in 0..length { expect heap.numbers(heap.get(array, index)) == [7] }
+  }
+
+  expect heap.collect(edit roots).scanned_bytes == 0
+}
+
 test "a survivor that fits the target stays young for 15 collections" {
   var heap = small_heap()
   var roots: List<Ref?> = [heap.young_cell(1)]

@@ -1,18 +1,31 @@
 // Old memory, with its cards. Objects are only ever added to it, and never move.
 
-import ./cards { CardFlags, ObjectStarts, card_words }
+import ./cards { CardFlags, FieldList, ObjectStarts, card_words }
 import ./header { Shape }
 import ./space { Address, Space }
 
 pub const first_old: Address = 1
 const cache_line_words = 8
 
-pub type OldSpace { pub space: Space, pub flags: CardFlags, pub readonly starts: ObjectStarts }
+// A card is flagged in one of two ways. A store sets its bit in `flags`, and the next collection
+// scans all of it. If that leaves fields on it pointing at young objects, they go in `listed`, and
+// until there's another store into the card, collections only have to read those.
+pub type OldSpace {
+  pub space: Space,
+  pub flags: CardFlags,
+  pub listed: FieldList,
+  pub readonly starts: ObjectStarts,
+}
 
-pub fn OldSpace.new(bytes: Size) -> OldSpace {
+pub fn OldSpace.new(bytes: Size, list_room: Size) -> OldSpace {
   memory = Space.new(bytes, first_old)
   words = memory.words.size
-  OldSpace { space: memory, flags: CardFlags.new(words), starts: ObjectStarts.new(words) }
+  OldSpace {
+    space: memory,
+    flags: CardFlags.new(words),
+    listed: FieldList.new(list_room),
+    starts: ObjectStarts.new(words),
+  }
 }
 
 pub fn OldSpace.grow(edit self, more_words: Size) {
@@ -30,7 +43,7 @@ pub fn OldSpace.allocate(edit self, shape: Shape) -> Int? {
 }
 
 // Adds a copy of an object, and returns its address. The room has to be there. No card is flagged,
-// so the caller has to `store` each field that points at a young object.
+// so the caller has to `keep_flagged` each field that points at a young object.
 pub fn OldSpace.add_copy(edit self, new_header: Int, fields: [Int]) -> Address {
   start = @space.top
   address = @space.add_copy(new_header, fields)
@@ -43,6 +56,12 @@ pub fn OldSpace.add_copy(edit self, new_header: Int, fields: [Int]) -> Address {
 pub fn OldSpace.store(edit self, field: Size, address: Address) {
   @space.words[field] = address
   @flags.flag(field / card_words)
+}
+
+// Flags the card of a field that a collection leaves pointing at a young object. A collection has
+// to call this for its fields in rising order.
+pub inline fn OldSpace.keep_flagged(edit self, field: Size) {
+  if not @listed.push(field) { @flags.flag(field / card_words) }
 }
 
 // Starts loading the first flagged card in `from..end`, and returns where to look for the next.
