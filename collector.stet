@@ -2,9 +2,13 @@
 
 part of nursery
 
-// Flagged cards and listed fields are scattered, so each is fetched from memory this many ahead.
+// Cards, fields and survivors are all scattered, so each is fetched from memory this many ahead.
 const cards_ahead = 4
 const fields_ahead = 32
+const objects_ahead = 16
+
+// Fields are found a batch at a time, and then updated, so that there are some ahead to fetch.
+const most_batched = 2048
 
 // What one collection did. Each young object's bytes were either freed, kept or promoted.
 pub data Report {
@@ -55,12 +59,7 @@ pub fn ObjectHeap.collect(edit self, edit roots: [Ref?]) -> ignorable Report {
   @last_collection = Report {}
   old_top = @tenured.space.top
 
-  for edit root in roots {
-    if edit root is some(object) and not object.is_old() {
-      object.address = @evacuate(object.address)
-    }
-  }
-
+  @update_roots(edit roots)
   @scan_flagged_cards(old_top)
   @scan_copies(old_top)
 
@@ -99,6 +98,18 @@ fn ObjectHeap.evacuate(edit self, address: Address) -> Address {
   moved
 }
 
+fn ObjectHeap.update_roots(edit self, edit roots: [Ref?]) {
+  for index in 0..roots.size {
+    if roots.get(index + objects_ahead) is some(some(later)) and not later.is_old() {
+      @young.prefetch(later.address)
+    }
+
+    if edit roots[index] is some(object) and not object.is_old() {
+      object.address = @evacuate(object.address)
+    }
+  }
+}
+
 // Scans the flagged cards, in rising order. What's above `old_top` was promoted in this collection,
 // and is left for `scan_copies`, since no field may be evacuated twice.
 fn ObjectHeap.scan_flagged_cards(edit self, old_top: Size) {
@@ -119,6 +130,7 @@ fn ObjectHeap.scan_flagged_cards(edit self, old_top: Size) {
   }
 
   _ = @scan_listed_fields(position, card_count, old_top)
+  @update_old_batch()
 }
 
 // Scans the fields that the last collection listed, from `position` up to the start of `end_card`.
@@ -126,17 +138,13 @@ fn ObjectHeap.scan_flagged_cards(edit self, old_top: Size) {
 fn ObjectHeap.scan_listed_fields(edit self, position: Size, end_card: Size, old_top: Size) -> Size {
   var next = position, counted_card = -1, cards = 0
   while @spare_list.fields().get(next) is some(field) and field / card_words <= end_card {
-    if @spare_list.fields().get(next + fields_ahead) is some(later) {
-      @tenured.space.words.prefetch(later)
-    }
-
     next += 1
     card = field / card_words
     if card == end_card { continue }
 
     cards += Int(card != counted_card)
     counted_card = card
-    @scan_old_field(field)
+    @batch_old_field(field)
   }
 
   @count_scanned(cards, counted_card, old_top)
@@ -152,7 +160,7 @@ fn ObjectHeap.scan_card(edit self, card: Size, old_top: Size) {
   var at = @tenured.starts.first_object(card)
   while at < end {
     shape = header.shape_of(@tenured.space.words[at])
-    for field in max(at + 1, start)..min(at + 1 + shape.references, end) { @scan_old_field(field) }
+    @scan_old_fields(max(at + 1, start), min(at + 1 + shape.references, end))
     at += shape.words()
   }
 
@@ -166,14 +174,50 @@ fn ObjectHeap.count_scanned(edit self, cards: Size, last_card: Int, old_top: Siz
   @last_collection.scanned_bytes += (cards * card_words - unused_words) * word_bytes
 }
 
-// Evacuates what an old field points at, and keeps its card flagged if that's still young.
-inline fn ObjectHeap.scan_old_field(edit self, field: Size) {
-  address = @tenured.space.words[field]
-  if address < first_young { return }
+inline fn ObjectHeap.scan_old_fields(edit self, start: Size, end: Size) {
+  for field in start..end {
+    if @tenured.space.words[field] >= first_young { @batch_old_field(field) }
+  }
+}
 
-  moved = @evacuate(address)
-  @tenured.space.words[field] = moved
-  if moved >= first_young { @tenured.keep_flagged(field) }
+inline fn ObjectHeap.batch_old_field(edit self, field: Size) {
+  if @batch.is_full() { @update_old_batch() }
+  @batch.push(field)
+}
+
+// Evacuates what a batch of old fields point at, and keeps the cards flagged of those that still
+// point at a young object.
+fn ObjectHeap.update_old_batch(edit self) {
+  for index in 0..@batch.fields().size {
+    if @batch.fields().get(index + fields_ahead) is some(later) {
+      @tenured.space.words.prefetch(later)
+    }
+
+    if @batch.fields().get(index + objects_ahead) is some(later) {
+      @young.prefetch(@tenured.space.words[later])
+    }
+
+    field = @batch.fields()[index]
+    moved = @evacuate(@tenured.space.words[field])
+    @tenured.space.words[field] = moved
+    if moved >= first_young { @tenured.keep_flagged(field) }
+  }
+
+  @batch.clear()
+}
+
+// Evacuates what a batch of the fields of young copies point at.
+fn ObjectHeap.update_young_batch(edit self) {
+  for index in 0..@batch.fields().size {
+    if @batch.fields().get(index + objects_ahead) is some(later) {
+      @young.prefetch(@spare.words[later])
+    }
+
+    field = @batch.fields()[index]
+    @spare.words[field] = @evacuate(@spare.words[field])
+  }
+
+  @batch.clear()
 }
 
 // Evacuates what the copies point at, until that makes no more copies. The promoted ones start at
@@ -184,17 +228,20 @@ fn ObjectHeap.scan_copies(edit self, old_top: Size) {
     while kept < @spare.top {
       shape = header.shape_of(@spare.words[kept])
       for field in kept + 1..kept + 1 + shape.references {
-        address = @spare.words[field]
-        if address >= first_young { @spare.words[field] = @evacuate(address) }
+        if @spare.words[field] < first_young { continue }
+        if @batch.is_full() { @update_young_batch() }
+        @batch.push(field)
       }
 
       kept += shape.words()
+      if kept == @spare.top { @update_young_batch() }
     }
 
     while promoted < @tenured.space.top {
       shape = header.shape_of(@tenured.space.words[promoted])
-      for field in promoted + 1..promoted + 1 + shape.references { @scan_old_field(field) }
+      @scan_old_fields(promoted + 1, promoted + 1 + shape.references)
       promoted += shape.words()
+      if promoted == @tenured.space.top { @update_old_batch() }
     }
   }
 }

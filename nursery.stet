@@ -5,7 +5,8 @@ pub module
 part collector
 
 import ./src/ages
-import ./src/cards { FieldList, card_words }
+import ./src/cards { card_words }
+import ./src/field_list { FieldList }
 import ./src/header { max_age, word_bytes }
 import ./src/old_space { OldSpace, first_old }
 import ./src/space { Address, Space, null }
@@ -67,6 +68,8 @@ pub unique type ObjectHeap {
   tenured: OldSpace,
   // Also unused between collections. Each one reads `tenured.listed` from here, as it lists afresh.
   spare_list: FieldList,
+  // The fields that a collection has found to point at young objects, and has yet to update.
+  batch: FieldList,
   target_bytes: Size,
   // The next collection promotes the survivors that are at least this old.
   pub readonly promotion_age: PromotionAge = max_age,
@@ -84,6 +87,7 @@ pub fn ObjectHeap.new(sizes: Sizes) -> ObjectHeap {
     spare: Space.new(sizes.young_bytes, first_young),
     tenured: OldSpace.new(sizes.old_bytes, list_room),
     spare_list: FieldList.new(list_room),
+    batch: FieldList.new(1 + min(list_room, most_batched)),
     target_bytes: sizes.target_bytes,
   }
 }

@@ -1,4 +1,4 @@
-// What's known about the cards of old memory. Offsets and sizes count words.
+// The two tables that have an entry for each card of old memory. Offsets and sizes count words.
 
 pub const card_words = 64
 
@@ -65,23 +65,6 @@ pub fn CardFlags.next_flagged(self, from: Size, end: Size) -> Size? {
 }
 
 fn bit_of(card: Size) -> u64 { u64(1) << (card % group_cards) }
-
-// Old fields, in rising order. Its room is fixed, since a collection can't ask for memory.
-pub type FieldList { slots: List<Size>, size: Size = 0 } where size <= slots.size
-
-pub fn FieldList.new(room: Size) -> FieldList { FieldList { slots: List.filled(room, Size(0)) } }
-
-pub fn FieldList.fields(self) -> [Size] { @slots[..@size] }
-
-pub fn FieldList.clear(edit self) { @size = 0 }
-
-// Returns false if the list is full.
-pub inline fn FieldList.push(edit self, field: Size) -> Bool {
-  if @size == @slots.size { return false }
-  @slots[@size] = field
-  @size += 1
-  true
-}
 
 // For each card, how far back the object that covers its first word starts. An entry is wide enough
 // for the largest object, so a card deep inside a huge array takes one lookup like any other.

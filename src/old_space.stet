@@ -1,11 +1,11 @@
 // Old memory, with its cards. Objects are only ever added to it, and never move.
 
-import ./cards { CardFlags, FieldList, ObjectStarts, card_words }
+import ./cards { CardFlags, ObjectStarts, card_words }
+import ./field_list { FieldList }
 import ./header { Shape }
-import ./space { Address, Space }
+import ./space { Address, Space, cache_line_words }
 
 pub const first_old: Address = 1
-const cache_line_words = 8
 
 // A card is flagged in one of two ways. A store sets its bit in `flags`, and the next collection
 // scans all of it. If that leaves fields on it pointing at young objects, they go in `listed`, and
@@ -61,7 +61,7 @@ pub fn OldSpace.store(edit self, field: Size, address: Address) {
 // Flags the card of a field that a collection leaves pointing at a young object. A collection has
 // to call this for its fields in rising order.
 pub inline fn OldSpace.keep_flagged(edit self, field: Size) {
-  if not @listed.push(field) { @flags.flag(field / card_words) }
+  if @listed.is_full() { @flags.flag(field / card_words) } else { @listed.push(field) }
 }
 
 // Starts loading the first flagged card in `from..end`, and returns where to look for the next.

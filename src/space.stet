@@ -6,12 +6,17 @@ import ./header { Shape, word_bytes }
 // The nursery never reuses one, and would take a century of allocating to reach this limit.
 pub type Address = Int where 0 <= it <= 1 << 62
 
+pub const cache_line_words = 8
+
 pub const null: Address = 0
 
 // Used memory is cleared this many words ahead of allocation, which costs less than clearing each
 // object. It's fetched further ahead still, so that clearing doesn't wait for it.
 const clear_distance = 512
 const prefetch_distance = 2 * clear_distance
+
+// Memory is fetched this many words ahead of the copies that are added to it.
+const copy_distance = 128
 
 // `words[i]` has the address `base + i`, and the objects are in `words[..top]`. The words from
 // there up to `cleared` are zero.
@@ -67,6 +72,7 @@ pub fn Space.add_copy(edit self, new_header: Int, fields: [Int]) -> Address {
   @top += 1 + fields.size
   @words[at] = new_header
   @words[at + 1..@top].copy_from(fields)
+  @words.prefetch(at + copy_distance)
   @base + at
 }
 
@@ -104,4 +110,11 @@ pub inline fn Space.data_at(self, at: Size) -> edit [Int] {
   // This one test takes the place of the slice's three.
   if end > @words.size { panic("this Ref belongs to another heap") }
   @words[start..end]
+}
+
+// Starts loading the first two cache lines of an object.
+pub inline fn Space.prefetch(self, address: Int) {
+  at = address -% @base
+  @words.prefetch(at)
+  @words.prefetch(at +% cache_line_words)
 }
