@@ -7,8 +7,15 @@ const cards_ahead = 4
 const fields_ahead = 32
 const objects_ahead = 16
 
+// The copies are scanned in order, and fetched this many words ahead.
+const words_ahead = 256
+
 // Fields are found a batch at a time, and then updated, so that there are some ahead to fetch.
 const most_batched = 2048
+const least_batched_words = 64
+
+// The two spaces whose fields a collection updates.
+type Side = spare | tenured
 
 // What one collection did. Each young object's bytes were either freed, kept or promoted.
 pub data Report {
@@ -64,6 +71,8 @@ pub fn ObjectHeap.collect(edit self, edit roots: [Ref?]) -> ignorable Report {
   @scan_copies(old_top)
 
   promoted_words = @tenured.space.top - old_top
+  if promoted_words > 0 { @tenured.space.clear_overrun() }
+
   edit report = @last_collection
   report.freed_bytes = (@young.top - @spare.top - promoted_words) * word_bytes
   report.kept_bytes = @spare.top * word_bytes
@@ -77,28 +86,27 @@ pub fn ObjectHeap.collect(edit self, edit roots: [Ref?]) -> ignorable Report {
 }
 
 // Returns the new address of a young object, and copies it there on the first visit.
-fn ObjectHeap.evacuate(edit self, address: Address) -> Address {
+inline fn ObjectHeap.evacuate(edit self, address: Int) -> Int {
   at = address - @young.base
   first = @young.words[at]
   if first < 0 { return -first }
 
   size = header.shape_of(first).words()
-  fields = @young.words[at + 1..at + size]
   is_due = header.age_of(first) >= @promotion_age
   moved = if is_due and @tenured.space.has_room(size) {
-    @tenured.add_copy(first, fields)
+    @tenured.add_copy(@young, at, size)
   } else {
     if is_due { @last_collection.stranded_bytes += size * word_bytes }
     aged = header.aged(first)
     @last_collection.kept_bytes_by_age[header.age_of(aged)] += size * word_bytes
-    @spare.add_copy(aged, fields)
+    @spare.add_copy(@young, at, size, aged)
   }
 
   @young.words[at] = -moved
   moved
 }
 
-fn ObjectHeap.update_roots(edit self, edit roots: [Ref?]) {
+simd fn ObjectHeap.update_roots(edit self, edit roots: [Ref?]) {
   for index in 0..roots.size {
     if roots.get(index + objects_ahead) is some(some(later)) and not later.is_old() {
       @young.prefetch(later.address)
@@ -112,7 +120,7 @@ fn ObjectHeap.update_roots(edit self, edit roots: [Ref?]) {
 
 // Scans the flagged cards, in rising order. What's above `old_top` was promoted in this collection,
 // and is left for `scan_copies`, since no field may be evacuated twice.
-fn ObjectHeap.scan_flagged_cards(edit self, old_top: Size) {
+simd fn ObjectHeap.scan_flagged_cards(edit self, old_top: Size) {
   swap(edit @tenured.listed, edit @spare_list)
   @tenured.listed.clear()
 
@@ -130,7 +138,7 @@ fn ObjectHeap.scan_flagged_cards(edit self, old_top: Size) {
   }
 
   _ = @scan_listed_fields(position, card_count, old_top)
-  @update_old_batch()
+  @update_batch(:tenured)
 }
 
 // Scans the fields that the last collection listed, from `position` up to the start of `end_card`.
@@ -144,14 +152,14 @@ fn ObjectHeap.scan_listed_fields(edit self, position: Size, end_card: Size, old_
 
     cards += Int(card != counted_card)
     counted_card = card
-    @batch_old_field(field)
+    @add_to_batch(:tenured, field)
   }
 
   @count_scanned(cards, counted_card, old_top)
   next
 }
 
-fn ObjectHeap.scan_card(edit self, card: Size, old_top: Size) {
+inline fn ObjectHeap.scan_card(edit self, card: Size, old_top: Size) {
   start = card * card_words
   end = min(start + card_words, old_top)
   @tenured.flags.clear(card)
@@ -160,7 +168,8 @@ fn ObjectHeap.scan_card(edit self, card: Size, old_top: Size) {
   var at = @tenured.starts.first_object(card)
   while at < end {
     shape = header.shape_of(@tenured.space.words[at])
-    @scan_old_fields(max(at + 1, start), min(at + 1 + shape.references, end))
+    first = max(at + 1, start)
+    @batch_young_fields(:tenured, first, max(first, min(at + 1 + shape.references, end)))
     at += shape.words()
   }
 
@@ -174,74 +183,98 @@ fn ObjectHeap.count_scanned(edit self, cards: Size, last_card: Int, old_top: Siz
   @last_collection.scanned_bytes += (cards * card_words - unused_words) * word_bytes
 }
 
-inline fn ObjectHeap.scan_old_fields(edit self, start: Size, end: Size) {
-  for field in start..end {
-    if @tenured.space.words[field] >= first_young { @batch_old_field(field) }
+// Evacuates what the copies point at, until that makes no more copies. The promoted ones start at
+// `old_top`.
+simd fn ObjectHeap.scan_copies(edit self, old_top: Size) {
+  var kept: Size = 0, promoted: Size = old_top
+  while kept < @spare.top or promoted < @tenured.space.top {
+    while kept < @spare.top { kept = @scan_latest_copies(:spare, kept) }
+    while promoted < @tenured.space.top { promoted = @scan_latest_copies(:tenured, promoted) }
   }
 }
 
-inline fn ObjectHeap.batch_old_field(edit self, field: Size) {
-  if @batch.is_full() { @update_old_batch() }
+// Scans the objects from `start` to the top of a space, and returns where that was.
+inline fn ObjectHeap.scan_latest_copies(edit self, side: Side, start: Size) -> Size {
+  end = @space(side).top
+  var at = start
+
+  // A linked list comes here with one object at a time, which a batch would only delay.
+  if end - start < least_batched_words {
+    while at < end {
+      shape = @space(side).shape_at(at)
+      for field in at + 1..at + 1 + shape.references {
+        if @space(side).words[field] >= first_young { @update_field(side, field) }
+      }
+
+      at += shape.words()
+    }
+
+    return end
+  }
+
+  while at < end {
+    @space(side).words.prefetch(at + words_ahead)
+    shape = @space(side).shape_at(at)
+    @batch_young_fields(side, at + 1, at + 1 + shape.references)
+    at += shape.words()
+  }
+
+  @update_batch(side)
+  end
+}
+
+// Adds to the batch those of some reference fields that point at young objects.
+inline fn ObjectHeap.batch_young_fields(edit self, side: Side, start: Size, end: Size) {
+  var block = start
+  loop {
+    var found = @space(side).words_at_least(first_young, block, end)
+    while found != 0 {
+      @add_to_batch(side, block + masks.first_set_bit(found))
+      found = masks.clear_first_set_bit(found)
+    }
+
+    block += search_block
+    if block >= end { break }
+  }
+}
+
+inline fn ObjectHeap.add_to_batch(edit self, side: Side, field: Size) {
+  if @batch.is_full() { @update_batch(side) }
   @batch.push(field)
 }
 
-// Evacuates what a batch of old fields point at, and keeps the cards flagged of those that still
-// point at a young object.
-fn ObjectHeap.update_old_batch(edit self) {
+// Each side gets a copy of the loop, so that it isn't chosen again for each field.
+simd fn ObjectHeap.update_batch(edit self, side: Side) {
+  match side {
+    :spare => @update_batched_fields(:spare)
+    :tenured => @update_batched_fields(:tenured)
+  }
+
+  @batch.clear()
+}
+
+inline fn ObjectHeap.update_batched_fields(edit self, side: Side) {
   for index in 0..@batch.fields().size {
     if @batch.fields().get(index + fields_ahead) is some(later) {
-      @tenured.space.words.prefetch(later)
+      @space(side).words.prefetch(later)
     }
 
     if @batch.fields().get(index + objects_ahead) is some(later) {
-      @young.prefetch(@tenured.space.words[later])
+      @young.prefetch(@space(side).words[later])
     }
 
-    field = @batch.fields()[index]
-    moved = @evacuate(@tenured.space.words[field])
-    @tenured.space.words[field] = moved
-    if moved >= first_young { @tenured.keep_flagged(field) }
+    @update_field(side, @batch.fields()[index])
   }
-
-  @batch.clear()
 }
 
-// Evacuates what a batch of the fields of young copies point at.
-fn ObjectHeap.update_young_batch(edit self) {
-  for index in 0..@batch.fields().size {
-    if @batch.fields().get(index + objects_ahead) is some(later) {
-      @young.prefetch(@spare.words[later])
-    }
-
-    field = @batch.fields()[index]
-    @spare.words[field] = @evacuate(@spare.words[field])
-  }
-
-  @batch.clear()
+// Evacuates the young object that a field points at. If the field is old and the object stays
+// young, the field's card stays flagged.
+inline fn ObjectHeap.update_field(edit self, side: Side, field: Size) {
+  moved = @evacuate(@space(side).words[field])
+  @space(side).words[field] = moved
+  if side is :tenured and moved >= first_young { @tenured.keep_flagged(field) }
 }
 
-// Evacuates what the copies point at, until that makes no more copies. The promoted ones start at
-// `old_top`.
-fn ObjectHeap.scan_copies(edit self, old_top: Size) {
-  var kept = 0, promoted: Size = old_top
-  while kept < @spare.top or promoted < @tenured.space.top {
-    while kept < @spare.top {
-      shape = header.shape_of(@spare.words[kept])
-      for field in kept + 1..kept + 1 + shape.references {
-        if @spare.words[field] < first_young { continue }
-        if @batch.is_full() { @update_young_batch() }
-        @batch.push(field)
-      }
-
-      kept += shape.words()
-      if kept == @spare.top { @update_young_batch() }
-    }
-
-    while promoted < @tenured.space.top {
-      shape = header.shape_of(@tenured.space.words[promoted])
-      @scan_old_fields(promoted + 1, promoted + 1 + shape.references)
-      promoted += shape.words()
-      if promoted == @tenured.space.top { @update_old_batch() }
-    }
-  }
+inline fn ObjectHeap.space(self, side: Side) -> edit Space {
+  if side is :spare { @spare } else { @tenured.space }
 }

@@ -4,12 +4,13 @@ pub module
 
 part collector
 
+import masks
 import ./src/ages
 import ./src/cards { card_words }
 import ./src/field_list { FieldList }
 import ./src/header { max_age, word_bytes }
 import ./src/old_space { OldSpace, first_old }
-import ./src/space { Address, Space, null }
+import ./src/space { Address, Space, null, search_block }
 
 pub type Shape = header.Shape
 pub type FieldCount = header.FieldCount
@@ -104,7 +105,7 @@ pub inline fn ObjectHeap.allocate(edit self, shape: Shape, edit roots: [Ref?]) -
 }
 
 fn ObjectHeap.allocate_slowly(edit self, shape: Shape, edit roots: [Ref?]) -> Ref {
-  if shape.words() <= @young.words.size { @collect(edit roots) }
+  if shape.words() <= @young.room { @collect(edit roots) }
   @allocate_young(shape) else @allocate_old(shape) else fail OutOfMemory { bytes: shape.bytes() }
 }
 

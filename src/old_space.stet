@@ -19,7 +19,7 @@ pub type OldSpace {
 
 pub fn OldSpace.new(bytes: Size, list_room: Size) -> OldSpace {
   memory = Space.new(bytes, first_old)
-  words = memory.words.size
+  words = memory.room
   OldSpace {
     space: memory,
     flags: CardFlags.new(words),
@@ -30,8 +30,8 @@ pub fn OldSpace.new(bytes: Size, list_room: Size) -> OldSpace {
 
 pub fn OldSpace.grow(edit self, more_words: Size) {
   @space.grow(more_words)
-  @flags.grow_to(@space.words.size)
-  @starts.grow_to(@space.words.size)
+  @flags.grow_to(@space.room)
+  @starts.grow_to(@space.room)
 }
 
 // Old memory is never reused, so a huge array costs only the pages of it that get touched.
@@ -44,10 +44,10 @@ pub fn OldSpace.allocate(edit self, shape: Shape) -> Int? {
 
 // Adds a copy of an object, and returns its address. The room has to be there. No card is flagged,
 // so the caller has to `keep_flagged` each field that points at a young object.
-pub fn OldSpace.add_copy(edit self, new_header: Int, fields: [Int]) -> Address {
-  start = @space.top
-  address = @space.add_copy(new_header, fields)
-  @starts.record(start, @space.top)
+pub inline fn OldSpace.add_copy(edit self, from: Space, start: Size, size: Size) -> Int {
+  at = @space.top
+  address = @space.add_copy(from, start, size, from.words[start])
+  @starts.record(at, @space.top)
   address
 }
 

@@ -18,27 +18,35 @@ const prefetch_distance = 2 * clear_distance
 // Memory is fetched this many words ahead of the copies that are added to it.
 const copy_distance = 128
 
+// Objects are copied and searched in whole blocks, so that their sizes don't have to be predicted.
+// A block may reach beyond the room for objects, into padding.
+pub const copy_block = 16
+pub const search_block = 8
+const padding = copy_block
+
 // `words[i]` has the address `base + i`, and the objects are in `words[..top]`. The words from
 // there up to `cleared` are zero.
 pub type Space {
   pub words: List<Int>,
+  pub readonly room: Size,
   pub readonly base: Address,
   pub readonly top: Size = 0,
   cleared: Size,
-} where top <= words.size, cleared <= words.size
+} where top <= room, cleared <= room, room <= words.size
 
 pub fn Space.new(bytes: Size, base: Address) -> Space {
-  size = bytes / word_bytes
-  Space { words: List.filled(size, 0), base, cleared: size }
+  room = bytes / word_bytes
+  Space { words: List.filled(room + padding, 0), room, base, cleared: room }
 }
 
 pub fn Space.grow(edit self, more_words: Size) {
-  is_clear = @cleared == @words.size
+  is_clear = @cleared == @room
   @words.grow_by(more_words, 0)
-  if is_clear { @cleared = @words.size }
+  @room += more_words
+  if is_clear { @cleared = @room }
 }
 
-pub fn Space.free_words(self) -> Int { @words.size - @top }
+pub fn Space.free_words(self) -> Int { @room - @top }
 
 pub fn Space.has_room(self, size: Size) -> Bool { size <= @free_words() }
 
@@ -56,24 +64,53 @@ pub inline fn Space.allocate(edit self, shape: Shape) -> Int? {
 
 // Returns false if `end` is beyond the space.
 fn Space.clear_past(edit self, end: Int) -> Bool {
-  claim @top == old @top and result == (end <= @words.size)
+  claim @top == old @top and result == (end <= @room)
 
-  if end > @words.size { return false }
+  if end > @room { return false }
 
-  limit = min(end + clear_distance, @words.size)
+  limit = min(end + clear_distance, @room)
   @words[max(@top, @cleared)..limit].fill(0)
   @cleared = limit
   true
 }
 
-// Adds a copy of an object under a new header, and returns its address. The room has to be there.
-pub fn Space.add_copy(edit self, new_header: Int, fields: [Int]) -> Address {
+// Adds a copy of the object at `from.words[start]` under a new header, and returns its address. The
+// room has to be there. It overwrites up to a block after the copy, which `clear_overrun` undoes.
+pub inline fn Space.add_copy(
+  edit self,
+  from: Space,
+  start: Size,
+  size: Size,
+  new_header: Int,
+) -> Int {
   at = @top
-  @top += 1 + fields.size
+  @top += size
+  var done = 0
+  loop {
+    source = from.words[start + done..start + done + copy_block]
+    edit copied = @words[at + done..at + done + copy_block]
+    for k in 0..copy_block { copied[k] = source[k] }
+    done += copy_block
+    if done >= size { break }
+  }
+
   @words[at] = new_header
-  @words[at + 1..@top].copy_from(fields)
   @words.prefetch(at + copy_distance)
+  @words.prefetch(at + copy_distance + cache_line_words)
   @base + at
+}
+
+pub fn Space.clear_overrun(edit self) { @words[@top..@top + copy_block].fill(0) }
+
+// Returns a bit for each word of a block that's at least `least`, among those before `end`.
+pub inline fn Space.words_at_least(self, least: Int, start: Size, end: Size) -> u64 {
+  block = @words[start..start + search_block]
+  var found: u64 = 0
+  for k in 0..search_block {
+    found |= if block[k] >= least { u64(1) << k } else { 0 }
+  }
+
+  found & ((u64(1) << min(end - start, search_block)) - 1)
 }
 
 // Forgets every object, and gives the space new addresses.
@@ -112,9 +149,8 @@ pub inline fn Space.data_at(self, at: Size) -> edit [Int] {
   @words[start..end]
 }
 
-// Starts loading the first two cache lines of an object.
+// Starts loading an object's first block.
 pub inline fn Space.prefetch(self, address: Int) {
   at = address -% @base
-  @words.prefetch(at)
-  @words.prefetch(at +% cache_line_words)
+  for word in 0..=copy_block by cache_line_words { @words.prefetch(at +% word) }
 }
