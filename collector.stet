@@ -91,10 +91,11 @@ inline fn ObjectHeap.evacuate(edit self, address: Int) -> Int {
   first = @young.words[at]
   if first < 0 { return -first }
 
-  size = header.shape_of(first).words()
+  shape = header.shape_of(first)
+  size = shape.words()
   is_due = header.age_of(first) >= @promotion_age
   moved = if is_due and @tenured.space.has_room(size) {
-    @tenured.add_copy(@young, at, size)
+    @tenured.add_copy(@young, at, shape)
   } else {
     if is_due { @last_collection.stranded_bytes += size * word_bytes }
     aged = header.aged(first)
@@ -165,11 +166,12 @@ inline fn ObjectHeap.scan_card(edit self, card: Size, old_top: Size) {
   @tenured.flags.clear(card)
 
   // The first and last objects may reach beyond the card, and only their part of it is scanned.
-  var at = @tenured.starts.first_object(card)
+  boundaries = @tenured.starts.of_card(card)
+  @batch_young_fields(:tenured, start, start + boundaries.references)
+  var at = start + boundaries.next_object
   while at < end {
-    shape = header.shape_of(@tenured.space.words[at])
-    first = max(at + 1, start)
-    @batch_young_fields(:tenured, first, max(first, min(at + 1 + shape.references, end)))
+    shape = @tenured.space.shape_at(at)
+    @batch_young_fields(:tenured, at + 1, min(at + 1 + shape.references, end))
     at += shape.words()
   }
 

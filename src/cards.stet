@@ -66,34 +66,50 @@ pub fn CardFlags.next_flagged(self, from: Size, end: Size) -> Size? {
 
 fn bit_of(card: Size) -> u64 { u64(1) << (card % group_cards) }
 
-// For each card, how far back the object that covers its first word starts. An entry is wide enough
-// for the largest object, so a card deep inside a huge array takes one lookup like any other.
-pub type ObjectStarts { distances: List<u32> }
+// How a card begins, counted from its first word. It may begin with the rest of an earlier object:
+// that has this many of its reference fields on the card, and then its data, up to `next_object`.
+pub data CardStart { references: u8 = 0, next_object: u8 = 0 }
+
+// Where the objects' boundaries are on each card. An entry says enough that no header outside the
+// card has to be read, so a card deep inside a huge array takes one lookup like any other.
+pub type ObjectStarts { entries: List<CardStart> }
 
 pub fn ObjectStarts.new(words: Size) -> ObjectStarts {
-  ObjectStarts { distances: List.filled(words.ceil_div(card_words), u32(0)) }
+  ObjectStarts { entries: List.filled(words.ceil_div(card_words), CardStart {}) }
 }
 
 pub fn ObjectStarts.grow_to(edit self, words: Size) {
-  @distances.grow_to(words.ceil_div(card_words), 0)
+  @entries.grow_to(words.ceil_div(card_words), CardStart {})
 }
 
-// Notes that there's an object in `start..end`.
-pub fn ObjectStarts.record(edit self, start: Size, end: Size) {
-  claim @distances.size == old @distances.size
-  claim every card in 0..@distances.size {
-    @first_object(card)
-      == if start <= card * card_words < end { start } else { (old self).first_object(card) }
+// Notes that there's an object in `start..end`, whose data begins at `data_start`. A card that
+// begins with its header needs no note.
+pub fn ObjectStarts.record(edit self, start: Size, data_start: Size, end: Size) {
+  tested claim @entries.size == old @entries.size
+  tested claim every card in 0..@entries.size {
+    if start < card * 64 < end {
+      every word in 0..64 {
+        (word < @of_card(card).references) == (card * 64 + word < data_start)
+          and (word < @of_card(card).next_object) == (card * 64 + word < end)
+      }
+    } else {
+      @of_card(card) == (old self).of_card(card)
+    }
   }
 
-  for card in start.ceil_div(card_words)..end.ceil_div(card_words) {
-    @distances[card] = u32(card * card_words - start)
+  for card in start / card_words + 1..end.ceil_div(card_words) {
+    @entries[card] = CardStart {
+      references: words_before(data_start, card),
+      next_object: words_before(end, card),
+    }
   }
 }
 
-// Returns where the object that covers a card's first word starts.
-pub fn ObjectStarts.first_object(self, card: Size) -> Int {
-  card * card_words - Int(@distances[card])
+// How many of a card's words come before an offset.
+fn words_before(offset: Size, card: Size) -> u8 {
+  u8((offset - card * card_words).clamp(0, card_words))
 }
 
-pub fn ObjectStarts.prefetch(self, card: Size) { @distances.prefetch(card) }
+pub fn ObjectStarts.of_card(self, card: Size) -> CardStart { @entries[card] }
+
+pub fn ObjectStarts.prefetch(self, card: Size) { @entries.prefetch(card) }

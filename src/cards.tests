@@ -34,17 +34,25 @@ test "a flag is found on either side of a group's edge, and on a last card that'
   expect flags.next_flagged(0, card) is none and flags.next_flagged(card + 1, 129) is none
 }
 
-type ObjectWords = Int where 1 <= it <= 5 * card_words
+type PartWords = Int where 0 <= it <= 3 * card_words
+type Word = header | reference | data
 
-test "each card finds the object that covers its first word" (sizes: List<ObjectWords>) {
-  var starts = ObjectStarts.new(sizes.sum()), start_by_word = List<Int>()
-  for size in sizes {
-    start = start_by_word.size
-    starts.record(start, start + size)
-    start_by_word.grow_by(size, start)
+test "each card knows where its first fields end" (shapes: List<(PartWords, PartWords)>) {
+  var words = List<Word>()
+  var starts = ObjectStarts.new(shapes.sum(shape => 1 + shape.0 + shape.1))
+  for (references, data_words) in shapes {
+    start = words.size
+    words.push(:header)
+    words.grow_by(references, :reference)
+    words.grow_by(data_words, :data)
+    starts.record(start, start + 1 + references, words.size)
   }
 
-  for word in 0..start_by_word.size by card_words {
-    expect starts.first_object(word / card_words) == start_by_word[word]
+  for card in 0..words.size.ceil_div(card_words) {
+    on_card = words[card * card_words..].first_items(card_words)
+    expect starts.of_card(card) == CardStart {
+      references: u8(on_card.find_where(word => word is not :reference) else on_card.size),
+      next_object: u8(on_card.find(:header) else on_card.size),
+    }
   }
 }

@@ -38,16 +38,16 @@ pub fn OldSpace.grow(edit self, more_words: Size) {
 pub fn OldSpace.allocate(edit self, shape: Shape) -> Int? {
   start = @space.top
   address = try @space.allocate(shape)
-  @starts.record(start, @space.top)
+  @starts.record(start, start + 1 + shape.references, @space.top)
   address
 }
 
 // Adds a copy of an object, and returns its address. The room has to be there. No card is flagged,
 // so the caller has to `keep_flagged` each field that points at a young object.
-pub inline fn OldSpace.add_copy(edit self, from: Space, start: Size, size: Size) -> Int {
+pub inline fn OldSpace.add_copy(edit self, from: Space, start: Size, shape: Shape) -> Int {
   at = @space.top
-  address = @space.add_copy(from, start, size, from.words[start])
-  @starts.record(at, @space.top)
+  address = @space.add_copy(from, start, shape.words(), from.words[start])
+  @starts.record(at, at + 1 + shape.references, @space.top)
   address
 }
 
