@@ -113,7 +113,7 @@ test "memory that is used again starts empty" {
 }
 
 test "a nursery that is cleared a stretch at a time starts every object empty" {
-  words = each(0, 6, 511, 512, 513, 1500)
+  words = each(0, 6, 255, 256, 257, 511, 512, 513, 1500)
   var heap = small_heap(young_bytes: 32_000), roots: List<Ref?> = [heap.young_cell(1)]
   for _ in 0..4 {
     while heap.allocate_young(Shape { data_words: words }) is some(object) {

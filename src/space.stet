@@ -12,7 +12,7 @@ pub const null: Address = 0
 
 // Used memory is cleared this many words ahead of allocation, which costs less than clearing each
 // object. It's fetched further ahead still, so that clearing doesn't wait for it.
-const clear_distance = 512
+const clear_distance = 256
 const prefetch_distance = 2 * clear_distance
 
 // Memory is fetched this many words ahead of the copies that are added to it.
