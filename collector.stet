@@ -1,4 +1,4 @@
-// The young collection: Cheney's breadth-first copy, which needs no stack and no other memory.
+// The young collection: Cheney's breadth-first copy, which needs no stack and asks for no memory.
 
 part of nursery
 
@@ -55,8 +55,7 @@ fn Totals.add(edit self, report: Report) {
 // It can't fail. The spare space is as large as the nursery, so a survivor that old memory has no
 // room for just stays young.
 pub fn ObjectHeap.collect(edit self, edit roots: [Ref?]) -> ignorable Report {
-  tested claim @promotion_age
-    == ages.choose_promotion_age(result.kept_bytes_by_age, old @target_bytes)
+  claim @promotion_age == ages.choose_promotion_age(result.kept_bytes_by_age, old @target_bytes)
   claim never allocates
 
   for root in roots { _ = @checked_address(root) }

@@ -168,18 +168,20 @@ pub inline fn ObjectHeap.set(edit self, object: Ref, index: Int, target: Ref?) {
   // The old word that's stored into lies on a flagged card, and no card loses its flag.
   spec field = object.address - old @tenured.space.base + 1 + index
 
-  tested claim if object.is_old() {
+  claim if object.is_old() {
     @tenured.space.words[field] == (target?.address else 0)
       and @tenured.flags.is_flagged(field / 64)
   }
 
-  tested claim every other, word in old @tenured.space.words {
+  claim every other, word in old @tenured.space.words {
     (object.is_old() and other == field) or @tenured.space.words[other] == word
   }
 
-  tested claim every card in 0..old @tenured.flags.card_count() {
+  claim every card in 0..old @tenured.flags.card_count() {
     if (old @tenured.flags).is_flagged(card) { @tenured.flags.is_flagged(card) }
   }
+
+  claim @tenured.listed.fields() == old @tenured.listed.fields()
 
   address = @checked_address(target)
   if @young.find(object.address) is some(at) {

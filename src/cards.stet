@@ -85,8 +85,8 @@ pub fn ObjectStarts.grow_to(edit self, words: Size) {
 // Notes that there's an object in `start..end`, whose data begins at `data_start`. A card that
 // begins with its header needs no note.
 pub fn ObjectStarts.record(edit self, start: Size, data_start: Size, end: Size) {
-  tested claim @entries.size == old @entries.size
-  tested claim every card in 0..@entries.size {
+  claim @entries.size == old @entries.size
+  claim every card in 0..@entries.size {
     if start < card * 64 < end {
       every word in 0..64 {
         (word < @of_card(card).references) == (card * 64 + word < data_start)

@@ -20,7 +20,7 @@ const copy_distance = 128
 
 // Objects are copied and searched in whole blocks, so that their sizes don't have to be predicted.
 // A block may reach beyond the room for objects, into padding.
-pub const copy_block = 16
+const copy_block = 16
 pub const search_block = 8
 const padding = copy_block
 
