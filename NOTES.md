@@ -8,6 +8,9 @@
   survivors that it leaves young, since those that it promotes take none of the target space. The
   age that it chooses applies to the next collection, so the young survivors of one collection can
   exceed the target.
+- **Must a flagged card be scanned in full each time?** It is after each store into it. If that leaves
+  fields on it pointing at young objects, they're listed, and the list serves as the card's flag.
+  Until the next store into the card, collections read only those fields.
 
 ## Rules that always hold
 1. A collection never loses or alters an object that a root or an old object can reach.
@@ -24,8 +27,9 @@
 - A new heap's promotion age is 15. Survivors that exactly fill the target space fit it.
 - Any store into an old reference field flags its card, even of none or of an old object. A
   collection leaves a card flagged only if a field on it still points at a young object.
-- A flagged card counts as scanned in full, up to the end of the last old object. The rest of the
-  old objects' bytes count as skipped, so unused old memory counts as neither.
+- A flagged card counts as scanned in full, up to the end of the last old object, even if only its
+  listed fields were read. The rest of the old objects' bytes count as skipped, so unused old memory
+  counts as neither.
 - When not all the survivors that are due fit in old memory, which of them stay young is unspecified,
   but none stays that would have fitted in the room that's left. Each later collection tries again.
 - `allocate` collects at most once. An object that doesn't fit beside the survivors goes into old
