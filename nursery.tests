@@ -78,6 +78,25 @@ test "a data word can't be used as a reference, and nor can the header" {
   expect panics((edit heap, object) => heap.set(object, index, none)) == (index != 0)
 }
 
+test "an index reaches no header, data word or neighbor, however the object became old" {
+  index = each(Int.min_value(), -3, -1, 0, 1, 2, 3, Int.max_value())
+  is_promoted = each(false, true)
+  is_store = each(false, true)
+  did_panic = panics((edit heap, _) => {
+    var roots = List<Ref?>()
+    for _ in 0..3 {
+      roots.push(if is_promoted { heap.allocate_young(cell) } else { heap.allocate_old(cell) })
+    }
+
+    for _ in 0..16 { heap.collect(edit roots) }
+    if roots[1] is some(middle) and middle.is_old() {
+      if is_store { heap.set(middle, index, none) } else { _ = heap.get(middle, index) }
+    }
+  })
+
+  expect did_panic == (index != 0)
+}
+
 test "a collection keeps what the roots reach, and frees the rest" {
   var heap = small_heap()
   tail = heap.young_cell(2)
@@ -126,7 +145,7 @@ test "a nursery that is cleared a stretch at a time starts every object empty" {
   }
 }
 
-type Use = get | set | store | data | shape | root
+type Use = get | set | store | data | shape | age | root
 
 test "a stale Ref panics, even when another object has taken its place" {
   use = each(Use.all)
@@ -141,6 +160,7 @@ test "a stale Ref panics, even when another object has taken its place" {
       :store => heap.set(fresh, 0, object)
       :data => heap.data(object)[0] = 3
       :shape => _ = heap.shape(object)
+      :age => _ = heap.age(object)
       :root => {
         roots.push(object)
         heap.collect(edit roots)
