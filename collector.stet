@@ -99,7 +99,7 @@ inline fn ObjectHeap.evacuate(edit self, address: Int) -> Int {
     if is_due { @last_collection.stranded_bytes += size * word_bytes }
     aged = header.aged(first)
     @last_collection.kept_bytes_by_age[header.age_of(aged)] += size * word_bytes
-    @spare.add_copy(@young, at, size, aged)
+    @spare.add_copy(@young, at, shape, aged)
   }
 
   @young.words[at] = -moved

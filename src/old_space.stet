@@ -46,7 +46,7 @@ pub fn OldSpace.allocate(edit self, shape: Shape) -> Int? {
 // so the caller has to `keep_flagged` each field that points at a young object.
 pub inline fn OldSpace.add_copy(edit self, from: Space, start: Size, shape: Shape) -> Int {
   at = @space.top
-  address = @space.add_copy(from, start, shape.words(), from.words[start])
+  address = @space.add_copy(from, start, shape, from.words[start])
   @starts.record(at, at + 1 + shape.references, @space.top)
   address
 }

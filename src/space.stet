@@ -1,6 +1,7 @@
 // A stretch of memory that is filled from its start, one object after another.
 
 import ./header { Shape, word_bytes }
+import ./layout { Extent, describes, is_layout, with_object }
 
 // What a reference field holds. Addresses count words, and no object has address 0.
 // The nursery never reuses one, and would take a century of allocating to reach this limit.
@@ -20,7 +21,7 @@ const copy_distance = 128
 
 // Objects are copied and searched in whole blocks, so that their sizes don't have to be predicted.
 // A block may reach beyond the room for objects, into padding.
-const copy_block = 16
+pub const copy_block = 16
 pub const search_block = 8
 const padding = copy_block
 
@@ -32,14 +33,61 @@ pub type Space {
   pub readonly base: Address,
   pub readonly top: Size = 0,
   cleared: Size,
-} where top <= room, cleared <= room, room <= words.size
+  pub readonly extents: ProofOnly<List<Extent>> = proof_only([]),
+} where top <= room, cleared <= room, room + padding == words.size
+  claim @extents.size == @top and is_layout(@extents)
+
+pub spec fn Space.is_header(self, at: Int) -> Bool { 0 <= at < @top and @extents[at].start == at }
+
+// Whether a word is a reference field.
+pub spec fn Space.is_field(self, at: Int) -> Bool {
+  0 <= at < @top and @extents[at].start < at < @extents[at].data_start
+}
+
+pub spec fn Space.has_object(self, address: Int) -> Bool { @is_header(address - @base) }
+
+// Each object's header gives its true shape.
+pub spec fn Space.has_true_headers(self) -> Bool {
+  every at in 0..@top {
+    if @is_header(at) { describes(@words[at], @extents[at]) }
+  }
+}
+
+// The words that allocation takes to be zero really are.
+pub spec fn Space.is_clear_ahead(self) -> Bool {
+  every at in @top..@cleared { @words[at] == 0 }
+}
+
+// Every word from here on is zero, even the padding.
+pub spec fn Space.is_blank_from(self, start: Int) -> Bool {
+  every at in 0..@words.size { at < start or @words[at] == 0 }
+}
+
+// The space has gained one object, and those that it had are as they were.
+pub spec fn Space.has_gained(self, earlier: Space, shape: Shape, origin: Int) -> Bool {
+  @top == earlier.top + shape.words()
+    and @extents == with_object(earlier.extents, shape, origin)
+    and every at in 0..earlier.top { @words[at] == earlier.words[at] }
+}
+
+// The space has gained one object of age 0, whose references are null and whose data is zero.
+pub spec fn Space.has_gained_empty(self, earlier: Space, shape: Shape) -> Bool {
+  @has_gained(earlier, shape, 0)
+    and @words[earlier.top] == header.encode(shape, 0)
+    and every at in earlier.top + 1..@top { @words[at] == 0 }
+}
 
 pub fn Space.new(bytes: Size, base: Address) -> Space {
+  claim result.is_blank_from(0) and result.is_clear_ahead()
+
   room = bytes / word_bytes
   Space { words: List.filled(room + padding, 0), room, base, cleared: room }
 }
 
 pub fn Space.grow(edit self, more_words: Size) {
+  claim every at in 0..@top { @words[at] == (old @words)[at] }
+  claim if (old self).is_blank_from(@top) { @is_blank_from(@top) }
+
   is_clear = @cleared == @room
   @words.grow_by(more_words, 0)
   @room += more_words
@@ -52,11 +100,25 @@ pub fn Space.has_room(self, size: Size) -> Bool { size <= @free_words() }
 
 // Adds an object whose references are null and whose data is zero, if there's room for it.
 pub inline fn Space.allocate(edit self, shape: Shape) -> Int? {
+  claim (result is not none) == (old self).has_room(shape.words())
+  claim if result is some(address) {
+    address == @base + old @top
+  } else {
+    identical(self, old self)
+  }
+
+  claim if result is not none { @has_gained(old self, shape, 0) }
+  claim if result is not none and (old self).is_clear_ahead() { @has_gained_empty(old self, shape) }
+  claim if (old self).is_clear_ahead() { @is_clear_ahead() }
+  claim if (old self).is_blank_from(old @top) { @is_blank_from(@top) }
+  claim if (old self).has_true_headers() { @has_true_headers() }
+
   at = @top
   end = at + shape.words()
   if end > @cleared and not @clear_past(end) { return none }
 
   @top = end
+  @extents = proof_only(with_object(@extents, shape, 0))
   @words[at] = header.encode(shape, 0)
   @words.prefetch(at + prefetch_distance)
   @base + at
@@ -64,7 +126,12 @@ pub inline fn Space.allocate(edit self, shape: Shape) -> Int? {
 
 // Returns false if `end` is beyond the space.
 fn Space.clear_past(edit self, end: Int) -> Bool {
+  require end > @top, end > @cleared
   claim @top == old @top and result == (end <= @room)
+  claim if result { end <= @cleared } else { identical(self, old self) }
+  claim every at in 0..@words.size {
+    @words[at] == if max(@top, old @cleared) <= at < @cleared { 0 } else { (old @words)[at] }
+  }
 
   if end > @room { return false }
 
@@ -80,13 +147,27 @@ pub inline fn Space.add_copy(
   edit self,
   from: Space,
   start: Size,
-  size: Size,
+  shape: Shape,
   new_header: Int,
 ) -> Int {
+  claim result == @base + old @top and @has_gained(old self, shape, start)
+  claim @words[old @top] == new_header
+  claim start + shape.words() <= from.words.size
+  claim every at in old @top + 1..@top { @words[at] == from.words[start + at - old @top] }
+  claim if (old self).is_blank_from(old @top + copy_block) { @is_blank_from(@top + copy_block) }
+
   at = @top
+  size = shape.words()
   @top += size
+  @extents = proof_only(with_object(@extents, shape, start))
   var done = 0
   loop {
+    invariant 0 <= done < size and (done == 0 or start + done <= from.words.size)
+    invariant every word in 0..@words.size {
+      @words[word]
+        == if at <= word < at + done { from.words[start + word - at] } else { (old @words)[word] }
+    }
+
     source = from.words[start + done..start + done + copy_block]
     edit copied = @words[at + done..at + done + copy_block]
     for k in 0..copy_block { copied[k] = source[k] }
@@ -100,10 +181,19 @@ pub inline fn Space.add_copy(
   @base + at
 }
 
-pub fn Space.clear_overrun(edit self) { @words[@top..@top + copy_block].fill(0) }
+pub fn Space.clear_overrun(edit self) {
+  claim every at in 0..@top { @words[at] == (old @words)[at] }
+  claim if (old self).is_blank_from(@top + copy_block) { @is_blank_from(@top) }
+
+  @words[@top..@top + copy_block].fill(0)
+}
 
 // Returns a bit for each word of a block that's at least `least`, among those before `end`.
 pub inline fn Space.words_at_least(self, least: Int, start: Size, end: Size) -> u64 {
+  claim every k in 0..64 {
+    has_bit(result, k) == (k < search_block and start + k < end and @words[start + k] >= least)
+  }
+
   block = @words[start..start + search_block]
   var found: u64 = 0
   for k in 0..search_block {
@@ -117,6 +207,7 @@ pub inline fn Space.words_at_least(self, least: Int, start: Size, end: Size) -> 
 pub fn Space.reset(edit self, base: Address) {
   @base = base
   @top = 0
+  @extents = proof_only([])
   @cleared = 0
 }
 
