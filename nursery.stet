@@ -169,8 +169,7 @@ pub inline fn ObjectHeap.set(edit self, object: Ref, index: Int, target: Ref?) {
   spec field = object.address - old @tenured.space.base + 1 + index
 
   claim if object.is_old() {
-    @tenured.space.words[field] == (target?.address else 0)
-      and @tenured.flags.is_flagged(field / 64)
+    @tenured.space.words[field] == (target?.address else 0) and @tenured.flags.has(field / 64)
   }
 
   claim every other, word in old @tenured.space.words {
@@ -178,7 +177,7 @@ pub inline fn ObjectHeap.set(edit self, object: Ref, index: Int, target: Ref?) {
   }
 
   claim every card in 0..old @tenured.flags.card_count() {
-    if (old @tenured.flags).is_flagged(card) { @tenured.flags.is_flagged(card) }
+    if (old @tenured.flags).has(card) { @tenured.flags.has(card) }
   }
 
   claim @tenured.listed.fields() == old @tenured.listed.fields()

@@ -1,5 +1,7 @@
 // The two tables that have an entry for each card of old memory. Offsets and sizes count words.
 
+import ./layout { Extent }
+
 pub const card_words = 64
 
 // One bit for each card, so that a search passes over 32 KiB of clean memory with each load.
@@ -8,41 +10,50 @@ pub type CardFlags { groups: List<u64> }
 const group_cards = 64
 
 pub fn CardFlags.new(words: Size) -> CardFlags {
+  claim result.card_count() * card_words >= words
+  claim every card in 0..result.card_count() { not result.has(card) }
+
   CardFlags { groups: List.filled(words.ceil_div(card_words * group_cards), u64(0)) }
 }
 
 pub fn CardFlags.grow_to(edit self, words: Size) {
+  claim @card_count() * card_words >= words and @card_count() >= (old self).card_count()
+  claim every card in 0..@card_count() { @has(card) == (old self).has(card) }
+
   @groups.grow_to(words.ceil_div(card_words * group_cards), 0)
 }
 
 pub spec fn CardFlags.card_count(self) -> Int { @groups.size * group_cards }
+
+// Whether there's such a card, and its bit is set. It spares other proofs the arithmetic on bits.
+pub spec fn CardFlags.has(self, card: Int) -> Bool {
+  opaque
+
+  0 <= card < @card_count() and @is_flagged(card)
+}
 
 pub fn CardFlags.is_flagged(self, card: Size) -> Bool {
   (@groups[card / group_cards] & bit_of(card)) != 0
 }
 
 pub fn CardFlags.flag(edit self, card: Size) {
-  claim @is_flagged(card) and @card_count() == (old self).card_count()
-  claim every other in 0..@card_count() {
-    other == card or @is_flagged(other) == (old self).is_flagged(other)
-  }
+  claim @has(card) and @card_count() == (old self).card_count()
+  claim every other in 0..@card_count() { other == card or @has(other) == (old self).has(other) }
 
   @groups[card / group_cards] |= bit_of(card)
 }
 
 pub fn CardFlags.clear(edit self, card: Size) {
-  claim not @is_flagged(card) and @card_count() == (old self).card_count()
-  claim every other in 0..@card_count() {
-    other == card or @is_flagged(other) == (old self).is_flagged(other)
-  }
+  claim not @has(card) and @card_count() == (old self).card_count()
+  claim every other in 0..@card_count() { other == card or @has(other) == (old self).has(other) }
 
   @groups[card / group_cards] &= ~bit_of(card)
 }
 
 // Returns the first flagged card in `from..end`.
 pub fn CardFlags.next_flagged(self, from: Size, end: Size) -> Size? {
-  claim if result is some(card) { from <= card < end and @is_flagged(card) }
-  claim every passed in from..(result else end) { not @is_flagged(passed) }
+  claim if result is some(card) { from <= card < end and @has(card) }
+  claim every passed in from..(result else end) { not @has(passed) }
 
   if from >= end { return none }
 
@@ -74,11 +85,33 @@ pub data CardStart { references: u8 = 0, next_object: u8 = 0 }
 // card has to be read, so a card deep inside a huge array takes one lookup like any other.
 pub type ObjectStarts { entries: List<CardStart> }
 
+pub spec fn ObjectStarts.card_count(self) -> Int { @entries.size }
+
+// Whether this is the right entry for the card that begins at `first`.
+pub spec fn CardStart.fits(self, extents: [Extent], first: Int) -> Bool {
+  if 0 <= first < extents.size and extents[first].start < first {
+    @references == min(max(extents[first].data_start - first, 0), 64)
+      and @next_object == min(extents[first].end - first, 64)
+  } else {
+    @references == 0 and @next_object == 0
+  }
+}
+
+pub spec fn ObjectStarts.describes(self, extents: [Extent]) -> Bool {
+  opaque
+
+  every card in 0..@entries.size { @entries[card].fits(extents, card * 64) }
+}
+
 pub fn ObjectStarts.new(words: Size) -> ObjectStarts {
+  claim result.card_count() * card_words >= words and result.describes([])
+
   ObjectStarts { entries: List.filled(words.ceil_div(card_words), CardStart {}) }
 }
 
 pub fn ObjectStarts.grow_to(edit self, words: Size) {
+  claim @card_count() * card_words >= words
+
   @entries.grow_to(words.ceil_div(card_words), CardStart {})
 }
 

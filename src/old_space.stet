@@ -17,7 +17,21 @@ pub type OldSpace {
   pub readonly starts: ObjectStarts,
 }
 
+// Both tables cover all the room, and the table of starts describes the objects that are there.
+pub spec fn OldSpace.has_true_tables(self) -> Bool {
+  @flags.card_count() * 64 >= @space.room
+    and @starts.card_count() * 64 >= @space.room
+    and @starts.describes(@space.extents)
+}
+
+// The next collection will read this field. It's not enough that a neighbor is listed.
+pub spec fn OldSpace.is_flagged(self, field: Int) -> Bool {
+  @flags.has(field / 64) or @listed.has(field)
+}
+
 pub fn OldSpace.new(bytes: Size, list_room: Size) -> OldSpace {
+  claim result.has_true_tables() and result.space.is_blank_from(0)
+
   memory = Space.new(bytes, first_old)
   words = memory.room
   OldSpace {
@@ -29,6 +43,9 @@ pub fn OldSpace.new(bytes: Size, list_room: Size) -> OldSpace {
 }
 
 pub fn OldSpace.grow(edit self, more_words: Size) {
+  claim if (old self).has_true_tables() { @has_true_tables() }
+  claim every card in 0..old @flags.card_count() { @flags.has(card) == (old @flags).has(card) }
+
   @space.grow(more_words)
   @flags.grow_to(@space.room)
   @starts.grow_to(@space.room)
@@ -36,6 +53,8 @@ pub fn OldSpace.grow(edit self, more_words: Size) {
 
 // Old memory is never reused, so a huge array costs only the pages of it that get touched.
 pub fn OldSpace.allocate(edit self, shape: Shape) -> Int? {
+  claim if (old self).has_true_tables() { @has_true_tables() }
+
   start = @space.top
   address = try @space.allocate(shape)
   @starts.record(start, start + 1 + shape.references, @space.top)
@@ -45,6 +64,8 @@ pub fn OldSpace.allocate(edit self, shape: Shape) -> Int? {
 // Adds a copy of an object, and returns its address. The room has to be there. No card is flagged,
 // so the caller has to `keep_flagged` each field that points at a young object.
 pub inline fn OldSpace.add_copy(edit self, from: Space, start: Size, shape: Shape) -> Int {
+  claim if (old self).has_true_tables() { @has_true_tables() }
+
   at = @space.top
   address = @space.add_copy(from, start, shape, from.words[start])
   @starts.record(at, at + 1 + shape.references, @space.top)
@@ -61,6 +82,12 @@ pub fn OldSpace.store(edit self, field: Size, address: Address) {
 // Flags the card of a field that a collection leaves pointing at a young object. A collection has
 // to call this for its fields in rising order.
 pub inline fn OldSpace.keep_flagged(edit self, field: Size) {
+  // A field that finds the list full gets its card's bit, and no other field loses its flag.
+  claim @is_flagged(field)
+  claim every other: Size {
+    if (old self).is_flagged(other) { @is_flagged(other) }
+  }
+
   if @listed.is_full() { @flags.flag(field / card_words) } else { @listed.push(field) }
 }
 
