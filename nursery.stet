@@ -2,7 +2,7 @@
 
 pub module
 
-part collector
+part collector, rules
 
 import masks
 import ./src/ages
@@ -80,8 +80,16 @@ pub unique type ObjectHeap {
 }
   // No address is in both generations, so access can look in the nursery first.
   claim @young.base >= first_young and @tenured.space.base == first_old
+  // A stale Ref stays stale, so it never comes to mean another object.
+  claim every pub method except [data] { @young.base >= old @young.base }
+  // A method that's given no Ref keeps the heap sound. The others have claims of their own.
+  claim every pub method except [allocate, collect, data, set] {
+    if (old self).is_sound() { @is_sound() }
+  }
 
 pub fn ObjectHeap.new(sizes: Sizes) -> ObjectHeap {
+  claim result.is_sound()
+
   list_room = sizes.young_bytes / young_bytes_per_listed_field
   ObjectHeap {
     young: Space.new(sizes.young_bytes, first_young),
@@ -111,16 +119,42 @@ fn ObjectHeap.allocate_slowly(edit self, shape: Shape, edit roots: [Ref?]) -> Re
 
 // Makes a young object, or returns none if the nursery has no room for it. It never collects.
 pub inline fn ObjectHeap.allocate_young(edit self, shape: Shape) -> Ref? {
+  claim (result is not none) == (shape.bytes() <= (old self).usage().young_free_bytes)
+  claim if result is some(object) {
+    @has(object) and not object.is_old()
+  } else {
+    identical(self, old self)
+  }
+
+  claim if (old self).is_sound() and result is some(object) { @has_gained(old self, object, shape) }
+
   Ref { address: try @young.allocate(shape) }
 }
 
 // Makes an object that is old from the start, or returns none if old memory has no room for it.
 pub fn ObjectHeap.allocate_old(edit self, shape: Shape) -> Ref? {
+  claim (result is not none) == (shape.bytes() <= (old self).usage().old_free_bytes)
+  claim if result is some(object) {
+    @has(object) and object.is_old()
+  } else {
+    identical(self, old self)
+  }
+
+  claim if (old self).is_sound() and result is some(object) { @has_gained(old self, object, shape) }
+
   Ref { address: try @tenured.allocate(shape) }
 }
 
 // Adds room to old memory, rounded down to whole words. Every Ref stays good.
-pub fn ObjectHeap.grow_old(edit self, more_bytes: Size) { @tenured.grow(more_bytes / word_bytes) }
+pub fn ObjectHeap.grow_old(edit self, more_bytes: Size) {
+  claim @tenured.space.room == old @tenured.space.room + more_bytes / 8
+  claim @tenured.space.extents == old @tenured.space.extents and identical(@young, old @young)
+  claim every at in 0..@tenured.space.top {
+    @tenured.space.words[at] == (old @tenured.space.words)[at]
+  }
+
+  @tenured.grow(more_bytes / word_bytes)
+}
 
 pub fn ObjectHeap.usage(self) -> Usage {
   Usage {
@@ -136,6 +170,11 @@ pub fn Ref.is_old(self) -> Bool { @address < first_young }
 
 // How many collections a young object has survived, up to 15. It's none for an old object.
 pub fn ObjectHeap.age(self, object: Ref) -> Age? {
+  claim not @is_stale(object) and (result is none) == object.is_old()
+  claim if result is some(age) {
+    @word(object, 0) is some(first) and age == header.age_of(first)
+  }
+
   if object.is_old() {
     none
   } else {
@@ -144,6 +183,9 @@ pub fn ObjectHeap.age(self, object: Ref) -> Age? {
 }
 
 pub inline fn ObjectHeap.shape(self, object: Ref) -> Shape {
+  claim not @is_stale(object)
+  claim @word(object, 0) is some(first) and result == header.shape_of(first)
+
   if @young.find(object.address) is some(at) {
     @young.shape_at(at)
   } else {
@@ -153,6 +195,10 @@ pub inline fn ObjectHeap.shape(self, object: Ref) -> Shape {
 
 // Reads one of an object's reference fields. It panics if the object has no such field.
 pub inline fn ObjectHeap.get(self, object: Ref, index: Int) -> Ref? {
+  claim not @is_stale(object) and 0 <= index < @shape(object).references
+  claim @word(object, 1 + index) == (result?.address else null)
+  claim if @is_sound() and @knows(object) and result is some(target) { @has(target) }
+
   address = if @young.find(object.address) is some(at) {
     @young.words[@young.field_at(at, index)]
   } else {
@@ -181,6 +227,14 @@ pub inline fn ObjectHeap.set(edit self, object: Ref, index: Int, target: Ref?) {
   }
 
   claim @tenured.listed.fields() == old @tenured.listed.fields()
+
+  // In either generation, it changes the field that was asked for, and no other word.
+  claim not @is_stale(object) and 0 <= index < (old self).shape(object).references
+  claim @word(object, 1 + index) == (target?.address else null)
+  claim @differs_only_at(old self, object, 1 + index)
+  claim if (old self).is_sound() and (old self).knows(object) and (old self).knows(target) {
+    @is_sound()
+  }
 
   address = @checked_address(target)
   if @young.find(object.address) is some(at) {
