@@ -59,12 +59,21 @@ pub fn ObjectHeap.collect(edit self, edit roots: [Ref?]) -> ignorable Report {
   claim never allocates
 
   for root in roots { _ = @checked_address(root) }
+  @began = proof_only(
+    Snapshot {
+      is_sound: @is_sound() and every root in roots { @knows(root) },
+      young: @young,
+      tenured: @tenured,
+      promotion_age: @promotion_age,
+    }
+  )
 
   // No young address is ever used twice, which is how a stale Ref is known.
   @spare.reset(@young.base + @young.top)
   @last_collection = Report {}
   old_top = @tenured.space.top
 
+  prove if @began.is_sound { @copying().is_valid() }
   @update_roots(edit roots)
   @scan_flagged_cards(old_top)
   @scan_copies(old_top)
@@ -86,6 +95,12 @@ pub fn ObjectHeap.collect(edit self, edit roots: [Ref?]) -> ignorable Report {
 
 // Returns the new address of a young object, and copies it there on the first visit.
 inline fn ObjectHeap.evacuate(edit self, address: Int) -> Int {
+  claim if (old self).copying().is_valid() and (old @young).has_object(address) {
+    @copying().is_valid()
+      and @copying().only_adds_to((old self).copying())
+      and @copying().leads_to(address, result)
+  }
+
   at = address - @young.base
   first = @young.words[at]
   if first < 0 { return -first }

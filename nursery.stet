@@ -2,7 +2,7 @@
 
 pub module
 
-part collector, rules
+part collector, rules, proofs/copying
 
 import masks
 import ./src/ages
@@ -10,7 +10,7 @@ import ./src/cards { card_words }
 import ./src/field_list { FieldList }
 import ./src/header { max_age, word_bytes }
 import ./src/old_space { OldSpace, first_old }
-import ./src/space { Address, Space, null, search_block }
+import ./src/space { Address, Space, copy_block, null, search_block }
 
 pub type Shape = header.Shape
 pub type FieldCount = header.FieldCount
@@ -77,6 +77,7 @@ pub unique type ObjectHeap {
   // All its counts are zero until the first collection.
   pub readonly last_collection: Report = Report {},
   pub readonly totals: Totals = Totals {},
+  began: ProofOnly<Snapshot>,
 }
   // No address is in both generations, so access can look in the nursery first.
   claim @young.base >= first_young and @tenured.space.base == first_old
@@ -91,10 +92,13 @@ pub fn ObjectHeap.new(sizes: Sizes) -> ObjectHeap {
   claim result.is_sound()
 
   list_room = sizes.young_bytes / young_bytes_per_listed_field
+  young = Space.new(sizes.young_bytes, first_young)
+  tenured = OldSpace.new(sizes.old_bytes, list_room)
   ObjectHeap {
-    young: Space.new(sizes.young_bytes, first_young),
+    began: proof_only(Snapshot { is_sound: true, young, tenured, promotion_age: max_age }),
+    young,
     spare: Space.new(sizes.young_bytes, first_young),
-    tenured: OldSpace.new(sizes.old_bytes, list_room),
+    tenured,
     spare_list: FieldList.new(list_room),
     batch: FieldList.new(1 + min(list_room, most_batched)),
     target_bytes: sizes.target_bytes,

@@ -63,6 +63,13 @@ pub spec fn Space.is_blank_from(self, start: Int) -> Bool {
   every at in 0..@words.size { at < start or @words[at] == 0 }
 }
 
+// The space has all the objects that it had, and they're as they were.
+pub spec fn Space.starts_with(self, earlier: Space) -> Bool {
+  @top >= earlier.top and every at in 0..earlier.top {
+    @words[at] == earlier.words[at] and @extents[at] == earlier.extents[at]
+  }
+}
+
 // The space has gained one object, and those that it had are as they were.
 pub spec fn Space.has_gained(self, earlier: Space, shape: Shape, origin: Int) -> Bool {
   @top == earlier.top + shape.words()
