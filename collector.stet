@@ -73,7 +73,7 @@ pub fn ObjectHeap.collect(edit self, edit roots: [Ref?]) -> ignorable Report {
   @last_collection = Report {}
   old_top = @tenured.space.top
 
-  prove if @began.is_sound { @copying().is_valid() }
+  prove if @began.is_sound { @is_copying() }
   @update_roots(edit roots)
   @scan_flagged_cards(old_top)
   @scan_copies(old_top)
@@ -95,8 +95,8 @@ pub fn ObjectHeap.collect(edit self, edit roots: [Ref?]) -> ignorable Report {
 
 // Returns the new address of a young object, and copies it there on the first visit.
 inline fn ObjectHeap.evacuate(edit self, address: Int) -> Int {
-  claim if (old self).copying().is_valid() and (old @young).has_object(address) {
-    @copying().is_valid()
+  claim if (old self).is_copying() and (old @young).has_object(address) {
+    @is_copying()
       and @copying().only_adds_to((old self).copying())
       and @copying().leads_to(address, result)
   }
@@ -118,6 +118,19 @@ inline fn ObjectHeap.evacuate(edit self, address: Int) -> Int {
   }
 
   @young.words[at] = -moved
+  proof if (old self).is_copying() and (old @young).has_object(address) {
+    copying_an_object(
+      (old self).copying(),
+      @copying(),
+      at,
+      shape,
+      if moved < first_young { :tenured } else { :spare },
+    )
+    if moved >= first_young {
+      tallying_a_copy(@began, old @spare.extents, old @last_collection, @last_collection, at, shape)
+    }
+  }
+
   moved
 }
 

@@ -9,6 +9,7 @@ import ./src/ages
 import ./src/cards { card_words }
 import ./src/field_list { FieldList }
 import ./src/header { max_age, word_bytes }
+import ./src/layout { Extent, describes, with_object }
 import ./src/old_space { OldSpace, first_old }
 import ./src/space { Address, Space, copy_block, null, search_block }
 

@@ -61,6 +61,8 @@ spec fn Copying.is_valid(self) -> Bool {
     and @forwards_to_copies()
     and @has_true_copies(:spare)
     and @has_true_copies(:tenured)
+    and @promotes_by_age()
+    and forwarded_words(@young) == @spare.top + @tenured.top - @first_copy(:tenured)
 }
 
 // Only their reference fields change, and nothing is written but a block beyond the last copy.
@@ -116,6 +118,93 @@ spec fn header_for(side: Side, original: Int) -> Int {
   if side is :spare { header.aged(original) } else { original }
 }
 
+spec fn Snapshot.age_at(self, origin: Int) -> Int {
+  opaque
+
+  header.age_of(@young.words.get(origin) else 0)
+}
+
+// Only a survivor that's due is promoted, and one that stays young wouldn't fit in what's left.
+spec fn Copying.promotes_by_age(self) -> Bool {
+  opaque
+
+  (every at in @first_copy(:tenured)..@tenured.top {
+    @began.age_at(@tenured.extents[at].origin) >= @began.promotion_age
+  })
+    and every extent in @spare.extents {
+      @began.age_at(extent.origin) < @began.promotion_age
+        or extent.end - extent.start > @tenured.free_words()
+    }
+}
+
+// The size of the young objects that have been copied.
+spec fn forwarded_words(young: Space) -> Int {
+  opaque
+
+  claim 0 <= result <= young.top
+
+  young.extents.count(extent => is_forwarded(young, extent))
+}
+
+spec fn is_forwarded(young: Space, extent: Extent) -> Bool {
+  (young.words.get(extent.start) else 0) < 0
+}
+
+proof fn count_one_more_object(
+  extents: [Extent],
+  object: Extent,
+  was: fn(Extent) -> Bool,
+  now: fn(Extent) -> Bool,
+) {
+  require 0 <= object.start <= object.end <= extents.size
+  require every at, extent in extents {
+    if object.start <= at < object.end {
+      now(extent) and not was(extent)
+    } else {
+      now(extent) == was(extent)
+    }
+  }
+
+  claim extents.count(now) == extents.count(was) + object.end - object.start
+
+  prove every end in 0..extents.size + 1 {
+    extents[..end].count(now)
+      == extents[..end].count(was) + min(end, object.end) - min(end, object.start)
+  }
+}
+
+proof fn forwarding_counts_the_object(was: Space, now: Space, at: Int) {
+  require was.is_header(at), now.extents == was.extents, was.words[at] >= 0, now.words[at] < 0
+  require every other in 0..was.top { other == at or now.words[other] == was.words[other] }
+  claim forwarded_words(now) == forwarded_words(was) + was.extents[at].end - at
+
+  count_one_more_object(
+    was.extents,
+    was.extents[at],
+    extent => is_forwarded(was, extent),
+    extent => is_forwarded(now, extent),
+  )
+}
+
+// The report has counted the bytes of each copy that stays young, by its new age.
+spec fn Snapshot.is_tallied(self, kept: [Extent], by_age: Tally, stranded_bytes: Int) -> Bool {
+  opaque
+
+  stranded_bytes == 8 * kept.count(extent => @age_at(extent.origin) >= @promotion_age)
+    and every age in 0..16 {
+      by_age[age] == 8 * kept.count(extent => min(@age_at(extent.origin) + 1, 15) == age)
+    }
+}
+
+spec fn ObjectHeap.is_copying(self) -> Bool {
+  @copying().is_valid()
+    and @promotion_age == @began.promotion_age
+    and @tenured.has_true_tables()
+    and @began.is_tallied(
+      @spare.extents, @last_collection.kept_bytes_by_age, @last_collection.stranded_bytes,
+    )
+}
+
 // More objects may have been copied, but no word of the earlier copies or the old objects differs.
 spec fn Copying.only_adds_to(self, earlier: Copying) -> Bool {
   @spare.starts_with(earlier.spare)
@@ -128,5 +217,88 @@ spec fn Copying.only_adds_to(self, earlier: Copying) -> Bool {
 spec fn Copying.has_original_fields(self, side: Side, start: Int) -> Bool {
   every field in start..@space(side).top {
     if @space(side).is_field(field) { @space(side).words[field] == @original(side, field) }
+  }
+}
+
+// Between these two states, the object at `at` was copied to one side, and nothing else happened.
+spec fn Copying.has_copied(self, was: Copying, at: Int, shape: Shape, side: Side) -> Bool {
+  to = @space(side)
+  start = was.space(side).top
+  identical(@began, was.began)
+    and was.young.is_header(at)
+    and was.young.words[at] >= 0
+    and shape == header.shape_of(was.young.words[at])
+    and @young.has_stored(was.young, at, -(to.base + start))
+    and to.base == was.space(side).base
+    and to.room == was.space(side).room
+    and to.has_gained(was.space(side), shape, at)
+    and to.words[start] == header_for(side, was.young.words[at])
+    and (every word in start + 1..to.top {
+      was.young.words.get(at + word - start) == to.words[word]
+    })
+    and (side is :tenured)
+      == (header.age_of(was.young.words[at]) >= @began.promotion_age
+        and was.tenured.has_room(shape.words()))
+    and if side is :spare {
+      identical(@tenured, was.tenured)
+    } else {
+      identical(@spare, was.spare) and to.is_blank_from(to.top + copy_block)
+    }
+}
+
+proof fn copying_an_object(was: Copying, now: Copying, at: Int, shape: Shape, side: Side) {
+  require was.is_valid(), now.has_copied(was, at, shape, side)
+  claim now.is_valid()
+  claim now.only_adds_to(was)
+  claim now.began.age_at(at) == header.age_of(was.young.words[at])
+
+  prove was.young.words[at] == was.began.young.words[at]
+  prove describes(was.young.words[at], was.young.extents[at])
+  prove now.began.age_at(at) == header.age_of(was.young.words[at])
+
+  forwarding_counts_the_object(was.young, now.young, at)
+  prove now.keeps_old_objects()
+  prove now.forwards_to_copies()
+  prove now.has_true_copies(:spare)
+  prove now.has_true_copies(:tenured)
+  prove now.promotes_by_age()
+}
+
+proof fn tallying_a_copy(
+  began: Snapshot,
+  kept: [Extent],
+  was: Report,
+  now: Report,
+  at: Int,
+  shape: Shape,
+) {
+  require began.is_tallied(kept, was.kept_bytes_by_age, was.stranded_bytes)
+  require now.stranded_bytes
+    == was.stranded_bytes + if began.age_at(at) >= began.promotion_age { shape.bytes() } else { 0 }
+  require every age in 0..16 {
+    now.kept_bytes_by_age[age]
+      == was.kept_bytes_by_age[age]
+        + if age == min(began.age_at(at) + 1, 15) { shape.bytes() } else { 0 }
+  }
+
+  claim began.is_tallied(with_object(kept, shape, at), now.kept_bytes_by_age, now.stranded_bytes)
+
+  layout.count_with_object(
+    kept,
+    shape,
+    at,
+    extent => began.age_at(extent.origin) >= began.promotion_age,
+  )
+  prove every age in 0..16 {
+    now.kept_bytes_by_age[age]
+      == 8 * with_object(kept, shape, at)
+        .count(extent => min(began.age_at(extent.origin) + 1, 15) == age)
+  } by {
+    layout.count_with_object(
+      kept,
+      shape,
+      at,
+      extent => min(began.age_at(extent.origin) + 1, 15) == age,
+    )
   }
 }

@@ -70,6 +70,16 @@ pub spec fn Space.starts_with(self, earlier: Space) -> Bool {
   }
 }
 
+// One word has been stored into, and nothing else differs.
+pub spec fn Space.has_stored(self, earlier: Space, at: Int, word: Int) -> Bool {
+  @extents == earlier.extents
+    and @base == earlier.base
+    and @room == earlier.room
+    and every other in 0..@words.size {
+      @words[other] == if other == at { word } else { earlier.words[other] }
+    }
+}
+
 // The space has gained one object, and those that it had are as they were.
 pub spec fn Space.has_gained(self, earlier: Space, shape: Shape, origin: Int) -> Bool {
   @top == earlier.top + shape.words()
