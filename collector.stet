@@ -299,8 +299,30 @@ inline fn ObjectHeap.update_batched_fields(edit self, side: Side) {
 // Evacuates the young object that a field points at. If the field is old and the object stays
 // young, the field's card stays flagged.
 inline fn ObjectHeap.update_field(edit self, side: Side, field: Size) {
+  claim if (old self).is_scanning()
+      and has_no_young_field((old self).space(side), (old self).updated(side), field)
+      and is_young_field((old self).space(side), field) {
+    @is_scanning() and @follows(old self, side) and @updated(side) == field + 1
+  }
+
+  spec ok = @is_scanning()
+    and has_no_young_field(@space(side), @updated(side), field)
+    and is_young_field(@space(side), field)
+  proof if ok {
+    young_field_has_object(@copying(), side, @updated(side), field)
+  }
+
   moved = @evacuate(@space(side).words[field])
+  spec copied = @copying()
   @space(side).words[field] = moved
+  proof if ok {
+    adding_copies((old self).copying(), copied, :spare, @progress.spare)
+    adding_copies((old self).copying(), copied, :tenured, @progress.tenured)
+    storing_into_a_field(copied, @copying(), side, field, moved)
+    updating_the_next_field(copied, @copying(), @progress, side, field, moved)
+  }
+
+  @progress = proof_only(@progress.past(side, field))
   if side is :tenured and moved >= first_young { @tenured.keep_flagged(field) }
 }
 

@@ -2,7 +2,7 @@
 
 pub module
 
-part collector, rules, proofs/copying
+part collector, rules, proofs/copying, proofs/scanning
 
 import masks
 import ./src/ages
@@ -79,6 +79,7 @@ pub unique type ObjectHeap {
   pub readonly last_collection: Report = Report {},
   pub readonly totals: Totals = Totals {},
   began: ProofOnly<Snapshot>,
+  progress: ProofOnly<Progress> = proof_only(Progress { spare: 0, tenured: 0 }),
 }
   // No address is in both generations, so access can look in the nursery first.
   claim @young.base >= first_young and @tenured.space.base == first_old

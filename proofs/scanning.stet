@@ -1,0 +1,160 @@
+// How far a collection of a sound heap has got with the reference fields.
+//
+// Each side's fields are updated in rising order. So one offset divides those that are done from
+// those that are as they began, and the batch holds the next ones that point at young objects.
+
+part of nursery
+
+// For each side, the offset just after the last field that was updated.
+spec data Progress { spare: Int, tenured: Int }
+
+spec fn ObjectHeap.updated(self, side: Side) -> Int {
+  if side is :spare { @progress.spare } else { @progress.tenured }
+}
+
+spec fn Progress.past(self, side: Side, field: Int) -> Progress {
+  if side is :spare {
+    Progress { ..self, spare: field + 1 }
+  } else {
+    Progress { ..self, tenured: field + 1 }
+  }
+}
+
+spec fn is_young_field(holder: Space, at: Int) -> Bool {
+  holder.is_field(at) and holder.words[at] >= first_young
+}
+
+spec fn has_no_young_field(holder: Space, start: Int, end: Int) -> Bool {
+  start <= end <= holder.top and every at in start..end { not is_young_field(holder, at) }
+}
+
+spec fn Copying.is_updated_to(self, side: Side, end: Int) -> Bool {
+  opaque
+
+  every field in 0..@space(side).top {
+    if @space(side).is_field(field) {
+      word = @space(side).words[field]
+      if field < end {
+        @leads_to(@original(side, field), word)
+      } else {
+        word == @original(side, field)
+      }
+    }
+  }
+}
+
+// The updated fields that still point at young objects are flagged, and no others are listed.
+spec fn flags_updated_fields(tenured: OldSpace, end: Int) -> Bool {
+  opaque
+
+  tenured.listed.is_rising()
+    and (every field in tenured.listed.fields() {
+      field < end and is_young_field(tenured.space, field)
+    })
+    and every field in 0..end {
+      if is_young_field(tenured.space, field) { tenured.is_flagged(field) }
+    }
+}
+
+spec fn ObjectHeap.is_scanning(self) -> Bool {
+  @is_copying()
+    and 0 <= @progress.spare <= @spare.top
+    and 0 <= @progress.tenured <= @tenured.space.top
+    and @copying().is_updated_to(:spare, @progress.spare)
+    and @copying().is_updated_to(:tenured, @progress.tenured)
+    and flags_updated_fields(@tenured, @progress.tenured)
+}
+
+// Some of one side's fields have been updated since, and all that lies beyond them is as it was.
+spec fn ObjectHeap.follows(self, earlier: ObjectHeap, side: Side) -> Bool {
+  @updated(side) >= earlier.updated(side)
+    and (if side is :spare {
+      @progress.tenured == earlier.progress.tenured
+    } else {
+      @progress.spare == earlier.progress.spare
+    })
+    and is_same_from(@spare, earlier.spare, @progress.spare)
+    and is_same_from(@tenured.space, earlier.tenured.space, @progress.tenured)
+    and every card: Size {
+      card * 64 < @progress.tenured or @tenured.flags.has(card) == earlier.tenured.flags.has(card)
+    }
+}
+
+spec fn is_same_from(now: Space, earlier: Space, start: Int) -> Bool {
+  now.top >= earlier.top
+    and (every at in 0..earlier.top { now.extents[at] == earlier.extents[at] })
+    and every at in 0..earlier.top { at < start or now.words[at] == earlier.words[at] }
+}
+
+// A field that's yet to be updated points at an object that the nursery had as the collection
+// began.
+proof fn young_field_has_object(copying: Copying, side: Side, end: Int, field: Int) {
+  require copying.is_valid(), copying.is_updated_to(side, end), field >= end
+  require is_young_field(copying.space(side), field)
+  claim copying.young.has_object(copying.space(side).words[field])
+
+  original_is_reference(copying, side, field)
+}
+
+proof fn original_is_reference(copying: Copying, side: Side, field: Int) {
+  require copying.is_valid(), copying.space(side).is_field(field)
+  claim is_reference(
+    copying.original(side, field),
+    copying.began.young,
+    copying.began.tenured.space,
+  )
+
+  extent = copying.space(side).extents[field]
+  if field >= copying.first_copy(side) {
+    prove copying.has_true_copies(side)
+    prove copying.began.young.is_field(extent.origin + field - extent.start)
+  } else {
+    prove copying.began.tenured.space.is_field(field)
+  }
+}
+
+proof fn adding_copies(was: Copying, now: Copying, side: Side, end: Int) {
+  require identical(now.began, was.began), now.young.base == was.young.base, now.only_adds_to(was)
+  require was.is_updated_to(side, end), end <= was.space(side).top
+  claim now.is_updated_to(side, end)
+}
+
+// Between these two states, one field was stored into, and nothing else happened.
+spec fn Copying.has_stored(self, was: Copying, side: Side, field: Int, address: Int) -> Bool {
+  identical(@began, was.began)
+    and identical(@young, was.young)
+    and was.space(side).is_field(field)
+    and @space(side).has_stored(was.space(side), field, address)
+    and if side is :spare { identical(@tenured, was.tenured) } else { identical(@spare, was.spare) }
+}
+
+proof fn storing_into_a_field(was: Copying, now: Copying, side: Side, field: Int, address: Int) {
+  require was.is_valid(), now.has_stored(was, side, field, address)
+  claim now.is_valid()
+
+  prove now.keeps_old_objects()
+  prove now.forwards_to_copies()
+  prove now.has_true_copies(:spare)
+  prove now.has_true_copies(:tenured)
+  prove now.promotes_by_age()
+}
+
+proof fn updating_the_next_field(
+  was: Copying,
+  now: Copying,
+  progress: Progress,
+  side: Side,
+  field: Int,
+  address: Int,
+) {
+  require now.has_stored(was, side, field, address),
+    was.leads_to(was.space(side).words[field], address)
+  require was.is_updated_to(:spare, progress.spare), was.is_updated_to(:tenured, progress.tenured)
+  require has_no_young_field(
+    was.space(side),
+    if side is :spare { progress.spare } else { progress.tenured },
+    field,
+  )
+  claim now.is_updated_to(:spare, progress.past(side, field).spare)
+  claim now.is_updated_to(:tenured, progress.past(side, field).tenured)
+}
