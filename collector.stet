@@ -254,12 +254,37 @@ inline fn ObjectHeap.scan_latest_copies(edit self, side: Side, start: Size) -> S
 
 // Adds to the batch those of some reference fields that point at young objects.
 inline fn ObjectHeap.batch_young_fields(edit self, side: Side, start: Size, end: Size) {
+  spec holder = (old self).space(side)
+  spec is_ready = (old self).has_scanned_to(side, start) and holder.has_only_fields(start, end)
+
+  claim if is_ready { @has_scanned_to(side, end) and @follows(old self, side) }
+
   var block = start
   loop {
+    invariant if is_ready {
+      start <= block <= end and @has_scanned_to(side, block) and @follows(old self, side)
+    }
+
     var found = @space(side).words_at_least(first_young, block, end)
+    spec var next: Int = block
     while found != 0 {
+      invariant if is_ready { block <= next <= min(block + search_block, end) }
+      invariant if is_ready { @has_scanned_to(side, next) and @follows(old self, side) }
+      invariant if is_ready {
+        is_mask_of(found, holder, block, next, min(block + search_block, end))
+      }
+
+      proof if is_ready {
+        taking_the_first_bit(found, holder, block, next, min(block + search_block, end))
+      }
+
       @add_to_batch(side, block + masks.first_set_bit(found))
+      spec next = block + masks.first_set_bit(found) + 1
       found = masks.clear_first_set_bit(found)
+    }
+
+    proof if is_ready {
+      taking_the_first_bit(found, holder, block, next, min(block + search_block, end))
     }
 
     block += search_block
@@ -268,12 +293,27 @@ inline fn ObjectHeap.batch_young_fields(edit self, side: Side, start: Size, end:
 }
 
 inline fn ObjectHeap.add_to_batch(edit self, side: Side, field: Size) {
+  spec is_ready =
+    (old self).has_scanned_to(side, field) and is_young_field((old self).space(side), field)
+
+  claim if is_ready {
+    @has_scanned_to(side, field + 1) and @follows(old self, side)
+  }
+
   if @batch.is_full() { @update_batch(side) }
   @batch.push(field)
 }
 
 // Each side gets a copy of the loop, so that it isn't chosen again for each field.
 simd fn ObjectHeap.update_batch(edit self, side: Side) {
+  spec end = (old self).batched(side)
+  spec is_ready = (old self).has_scanned_to(side, end)
+
+  claim @batch.fields().is_empty()
+  claim if is_ready {
+    @has_scanned_to(side, end) and @updated(side) == end and @follows(old self, side)
+  }
+
   match side {
     :spare => @update_batched_fields(:spare)
     :tenured => @update_batched_fields(:tenured)
@@ -283,7 +323,24 @@ simd fn ObjectHeap.update_batch(edit self, side: Side) {
 }
 
 inline fn ObjectHeap.update_batched_fields(edit self, side: Side) {
+  spec end = (old self).batched(side)
+  spec is_ready = (old self).has_scanned_to(side, end)
+
+  claim if is_ready {
+    @is_scanning() and @updated(side) == end and @follows(old self, side)
+  }
+
   for index in 0..@batch.fields().size {
+    invariant if is_ready { @is_scanning() and @follows(old self, side) }
+    invariant if is_ready {
+      @updated(side)
+        == if index > 0 { @batch.fields()[index - 1] + 1 } else { (old self).updated(side) }
+    }
+
+    proof if is_ready {
+      batch_skips_no_field(@batch, (old self).space(side), (old self).updated(side), end, index)
+    }
+
     if @batch.fields().get(index + fields_ahead) is some(later) {
       @space(side).words.prefetch(later)
     }

@@ -158,3 +158,68 @@ proof fn updating_the_next_field(
   claim now.is_updated_to(:spare, progress.past(side, field).spare)
   claim now.is_updated_to(:tenured, progress.past(side, field).tenured)
 }
+
+// The offset just after the last field that was updated or batched.
+spec fn ObjectHeap.batched(self, side: Side) -> Int {
+  if @batch.fields().last() is some(field) { field + 1 } else { @updated(side) }
+}
+
+// The batch has each field in `start..end` that points at a young object, in order, and no other
+// word.
+spec fn is_batch_of(batch: FieldList, holder: Space, start: Int, end: Int) -> Bool {
+  opaque
+
+  batch.is_rising()
+    and (every field in batch.fields() { start <= field < end and is_young_field(holder, field) })
+    and every field in start..end {
+      if is_young_field(holder, field) { batch.has(field) }
+    }
+}
+
+// Each of a side's fields before `end` is up to date or in the batch, and no later one has been
+// touched.
+spec fn ObjectHeap.has_scanned_to(self, side: Side, end: Int) -> Bool {
+  @is_scanning()
+    and @updated(side) <= @batched(side)
+    and is_batch_of(@batch, @space(side), @updated(side), @batched(side))
+    and has_no_young_field(@space(side), @batched(side), end)
+}
+
+proof fn batch_skips_no_field(batch: FieldList, holder: Space, start: Int, end: Int, index: Int) {
+  require is_batch_of(batch, holder, start, end), 0 <= index < batch.fields().size
+  claim is_young_field(holder, batch.fields()[index])
+  claim has_no_young_field(
+    holder,
+    if index > 0 { batch.fields()[index - 1] + 1 } else { start },
+    batch.fields()[index],
+  )
+}
+
+// The mask has a bit for each word in `start..end` that's a young address. Bit 0 stands for
+// `block`.
+spec fn is_mask_of(mask: u64, holder: Space, block: Int, start: Int, end: Int) -> Bool {
+  opaque
+
+  every k in 0..64 {
+    has_bit(mask, k)
+      == (start <= block + k < end and (holder.words.get(block + k) else 0) >= first_young)
+  }
+}
+
+proof fn taking_the_first_bit(mask: u64, holder: Space, block: Int, start: Int, end: Int) {
+  spec first = block + masks.first_set_bit(mask)
+
+  require is_mask_of(mask, holder, block, start, end),
+    0 <= block <= start <= end <= min(block + 64, holder.top)
+
+  claim has_no_young_field(holder, start, if mask == 0 { end } else { first })
+  claim if mask != 0 {
+    first < end
+      and holder.words[first] >= first_young
+      and is_mask_of(masks.clear_first_set_bit(mask), holder, block, first + 1, end)
+  }
+
+  prove every at in start..end {
+    has_bit(mask, at - block) == (holder.words[at] >= first_young)
+  }
+}

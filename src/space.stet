@@ -44,6 +44,10 @@ pub spec fn Space.is_field(self, at: Int) -> Bool {
   0 <= at < @top and @extents[at].start < at < @extents[at].data_start
 }
 
+pub spec fn Space.has_only_fields(self, start: Int, end: Int) -> Bool {
+  start <= end <= @top and every at in start..end { @is_field(at) }
+}
+
 pub spec fn Space.has_object(self, address: Int) -> Bool { @is_header(address - @base) }
 
 // Each object's header gives its true shape.
