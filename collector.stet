@@ -95,7 +95,9 @@ pub fn ObjectHeap.collect(edit self, edit roots: [Ref?]) -> ignorable Report {
 
 // Returns the new address of a young object, and copies it there on the first visit.
 inline fn ObjectHeap.evacuate(edit self, address: Int) -> Int {
-  claim if (old self).is_copying() and (old @young).has_object(address) {
+  spec is_ready = (old self).is_copying() and (old @young).has_object(address)
+
+  claim if is_ready {
     @is_copying()
       and @copying().only_adds_to((old self).copying())
       and @copying().leads_to(address, result)
@@ -118,7 +120,7 @@ inline fn ObjectHeap.evacuate(edit self, address: Int) -> Int {
   }
 
   @young.words[at] = -moved
-  proof if (old self).is_copying() and (old @young).has_object(address) {
+  proof if is_ready {
     copying_an_object(
       (old self).copying(),
       @copying(),
@@ -135,13 +137,32 @@ inline fn ObjectHeap.evacuate(edit self, address: Int) -> Int {
 }
 
 simd fn ObjectHeap.update_roots(edit self, edit roots: [Ref?]) {
+  spec is_ready = (old self).is_scanning() and every root in old roots {
+    if root is some(object) { (old self).has(object) }
+  }
+
+  claim roots.size == old roots.size
+  claim if is_ready {
+    @is_scanning() and @copying().has_moved_roots(old roots, roots, roots.size)
+  }
+
   for index in 0..roots.size {
+    invariant every later in index..roots.size { roots[later] == (old roots)[later] }
+    invariant if is_ready {
+      @is_scanning() and @copying().has_moved_roots(old roots, roots, index)
+    }
+
     if roots.get(index + objects_ahead) is some(some(later)) and not later.is_old() {
       @young.prefetch(later.address)
     }
 
     if edit roots[index] is some(object) and not object.is_old() {
+      spec was = @copying()
       object.address = @evacuate(object.address)
+      proof if is_ready {
+        adding_copies(was, @copying(), :spare, @progress.spare)
+        adding_copies(was, @copying(), :tenured, @progress.tenured)
+      }
     }
   }
 }
@@ -215,23 +236,64 @@ fn ObjectHeap.count_scanned(edit self, cards: Size, last_card: Int, old_top: Siz
 // Evacuates what the copies point at, until that makes no more copies. The promoted ones start at
 // `old_top`.
 simd fn ObjectHeap.scan_copies(edit self, old_top: Size) {
+  spec is_ready = (old self).has_scanned_objects(0, old_top)
+
+  claim if is_ready {
+    @has_scanned_objects(@spare.top, @tenured.space.top) and keeps_forwarding(@young, old @young)
+  }
+
   var kept: Size = 0, promoted: Size = old_top
   while kept < @spare.top or promoted < @tenured.space.top {
-    while kept < @spare.top { kept = @scan_latest_copies(:spare, kept) }
-    while promoted < @tenured.space.top { promoted = @scan_latest_copies(:tenured, promoted) }
+    invariant if is_ready {
+      @has_scanned_objects(kept, promoted) and keeps_forwarding(@young, old @young)
+    }
+
+    while kept < @spare.top {
+      invariant if is_ready {
+        @has_scanned_objects(kept, promoted) and keeps_forwarding(@young, old @young)
+      }
+
+      spec was = @copying()
+      kept = @scan_latest_copies(:spare, kept)
+      proof if is_ready { tops_stay_boundaries(was, @copying(), @progress) }
+    }
+
+    while promoted < @tenured.space.top {
+      invariant if is_ready {
+        @has_scanned_objects(kept, promoted) and keeps_forwarding(@young, old @young)
+      }
+
+      spec was = @copying()
+      promoted = @scan_latest_copies(:tenured, promoted)
+      proof if is_ready { tops_stay_boundaries(was, @copying(), @progress) }
+    }
   }
 }
 
 // Scans the objects from `start` to the top of a space, and returns where that was.
 inline fn ObjectHeap.scan_latest_copies(edit self, side: Side, start: Size) -> Size {
+  spec holder = (old self).space(side)
+  spec is_ready = (old self).has_updated_to(side, start) and holder.is_boundary(start)
+
+  claim result == holder.top
+  claim if is_ready { @has_updated_to(side, result) and @follows(old self, side) }
+
+  proof if is_ready { headers_stay_true(@copying(), side) }
   end = @space(side).top
   var at = start
 
   // A linked list comes here with one object at a time, which a batch would only delay.
   if end - start < least_batched_words {
     while at < end {
+      invariant if is_ready {
+        @has_updated_to(side, at) and holder.is_boundary(at) and @follows(old self, side)
+      }
+
       shape = @space(side).shape_at(at)
+      proof if is_ready { space.shape_gives_extent(holder, at, shape) }
       for field in at + 1..at + 1 + shape.references {
+        invariant if is_ready { @has_updated_to(side, field) and @follows(old self, side) }
+
         if @space(side).words[field] >= first_young { @update_field(side, field) }
       }
 
@@ -242,8 +304,13 @@ inline fn ObjectHeap.scan_latest_copies(edit self, side: Side, start: Size) -> S
   }
 
   while at < end {
+    invariant if is_ready {
+      @has_scanned_to(side, at) and holder.is_boundary(at) and @follows(old self, side)
+    }
+
     @space(side).words.prefetch(at + words_ahead)
     shape = @space(side).shape_at(at)
+    proof if is_ready { space.shape_gives_extent(holder, at, shape) }
     @batch_young_fields(side, at + 1, at + 1 + shape.references)
     at += shape.words()
   }
@@ -356,23 +423,23 @@ inline fn ObjectHeap.update_batched_fields(edit self, side: Side) {
 // Evacuates the young object that a field points at. If the field is old and the object stays
 // young, the field's card stays flagged.
 inline fn ObjectHeap.update_field(edit self, side: Side, field: Size) {
-  claim if (old self).is_scanning()
-      and has_no_young_field((old self).space(side), (old self).updated(side), field)
-      and is_young_field((old self).space(side), field) {
+  spec holder = (old self).space(side)
+  spec is_ready = (old self).is_scanning()
+    and has_no_young_field(holder, (old self).updated(side), field)
+    and is_young_field(holder, field)
+
+  claim if is_ready {
     @is_scanning() and @follows(old self, side) and @updated(side) == field + 1
   }
 
-  spec ok = @is_scanning()
-    and has_no_young_field(@space(side), @updated(side), field)
-    and is_young_field(@space(side), field)
-  proof if ok {
+  proof if is_ready {
     young_field_has_object(@copying(), side, @updated(side), field)
   }
 
   moved = @evacuate(@space(side).words[field])
   spec copied = @copying()
   @space(side).words[field] = moved
-  proof if ok {
+  proof if is_ready {
     adding_copies((old self).copying(), copied, :spare, @progress.spare)
     adding_copies((old self).copying(), copied, :tenured, @progress.tenured)
     storing_into_a_field(copied, @copying(), side, field, moved)

@@ -211,7 +211,33 @@ spec fn Copying.only_adds_to(self, earlier: Copying) -> Bool {
     and @tenured.starts_with(earlier.tenured)
     and @has_original_fields(:spare, earlier.spare.top)
     and @has_original_fields(:tenured, earlier.tenured.top)
-    and every at, word in earlier.young.words { word >= 0 or @young.words.get(at) == word }
+    and keeps_forwarding(@young, earlier.young)
+}
+
+spec fn keeps_forwarding(young: Space, earlier: Space) -> Bool {
+  every at, word in earlier.words { word >= 0 or young.words.get(at) == word }
+}
+
+spec fn Copying.has_moved_roots(self, was: [Ref?], now: [Ref?], count: Int) -> Bool {
+  every index in 0..min(count, min(was.size, now.size)) {
+    (was[index] is none) == (now[index] is none)
+      and @leads_to(was[index]?.address else null, now[index]?.address else null)
+  }
+}
+
+proof fn headers_stay_true(copying: Copying, side: Side) {
+  require copying.is_valid()
+  claim copying.space(side).has_true_headers()
+
+  to = copying.space(side)
+  prove copying.has_true_copies(side)
+  prove every at in copying.first_copy(side)..to.top {
+    if to.is_header(at) { describes(to.words[at], to.extents[at]) }
+  } by {
+    origin = to.extents[at].origin
+    prove copying.began.young.is_header(origin)
+    prove describes(copying.began.young.words[origin], copying.began.young.extents[origin])
+  }
 }
 
 spec fn Copying.has_original_fields(self, side: Side, start: Int) -> Bool {

@@ -73,6 +73,7 @@ spec fn ObjectHeap.follows(self, earlier: ObjectHeap, side: Side) -> Bool {
     } else {
       @progress.spare == earlier.progress.spare
     })
+    and keeps_forwarding(@young, earlier.young)
     and is_same_from(@spare, earlier.spare, @progress.spare)
     and is_same_from(@tenured.space, earlier.tenured.space, @progress.tenured)
     and every card: Size {
@@ -84,6 +85,12 @@ spec fn is_same_from(now: Space, earlier: Space, start: Int) -> Bool {
   now.top >= earlier.top
     and (every at in 0..earlier.top { now.extents[at] == earlier.extents[at] })
     and every at in 0..earlier.top { at < start or now.words[at] == earlier.words[at] }
+}
+
+proof fn tops_stay_boundaries(was: Copying, now: Copying, progress: Progress) {
+  require is_same_from(now.spare, was.spare, progress.spare)
+  require is_same_from(now.tenured, was.tenured, progress.tenured)
+  claim now.spare.is_boundary(was.spare.top) and now.tenured.is_boundary(was.tenured.top)
 }
 
 // A field that's yet to be updated points at an object that the nursery had as the collection
@@ -183,6 +190,20 @@ spec fn ObjectHeap.has_scanned_to(self, side: Side, end: Int) -> Bool {
     and @updated(side) <= @batched(side)
     and is_batch_of(@batch, @space(side), @updated(side), @batched(side))
     and has_no_young_field(@space(side), @batched(side), end)
+}
+
+spec fn ObjectHeap.has_updated_to(self, side: Side, end: Int) -> Bool {
+  @is_scanning()
+    and @batch.fields().is_empty()
+    and has_no_young_field(@space(side), @updated(side), end)
+}
+
+// The fields of all the objects before these two offsets are up to date.
+spec fn ObjectHeap.has_scanned_objects(self, kept: Int, promoted: Int) -> Bool {
+  @has_updated_to(:spare, kept)
+    and @spare.is_boundary(kept)
+    and @has_updated_to(:tenured, promoted)
+    and @tenured.space.is_boundary(promoted)
 }
 
 proof fn batch_skips_no_field(batch: FieldList, holder: Space, start: Int, end: Int, index: Int) {

@@ -39,6 +39,8 @@ pub type Space {
 
 pub spec fn Space.is_header(self, at: Int) -> Bool { 0 <= at < @top and @extents[at].start == at }
 
+pub spec fn Space.is_boundary(self, at: Int) -> Bool { at == @top or @is_header(at) }
+
 // Whether a word is a reference field.
 pub spec fn Space.is_field(self, at: Int) -> Bool {
   0 <= at < @top and @extents[at].start < at < @extents[at].data_start
@@ -55,6 +57,15 @@ pub spec fn Space.has_true_headers(self) -> Bool {
   every at in 0..@top {
     if @is_header(at) { describes(@words[at], @extents[at]) }
   }
+}
+
+pub proof fn shape_gives_extent(holder: Space, at: Size, shape: Shape) {
+  require holder.has_true_headers(),
+    holder.is_header(at),
+    shape == header.shape_of(holder.words[at])
+  claim holder.has_only_fields(at + 1, at + 1 + shape.references)
+  claim every word in at + 1 + shape.references..at + shape.words() { not holder.is_field(word) }
+  claim holder.is_boundary(at + shape.words())
 }
 
 // The words that allocation takes to be zero really are.
