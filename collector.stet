@@ -73,10 +73,16 @@ pub fn ObjectHeap.collect(edit self, edit roots: [Ref?]) -> ignorable Report {
   @last_collection = Report {}
   old_top = @tenured.space.top
 
-  prove if @began.is_sound { @is_copying() }
+  swap(edit @tenured.listed, edit @spare_list)
+  @tenured.listed.clear()
+  @progress = proof_only(Progress { spare: 0, tenured: 0 })
+
+  prove if @began.is_sound { @is_scanning() }
   @update_roots(edit roots)
+  prove if @began.is_sound { @has_scanned_cards(0) }
   @scan_flagged_cards(old_top)
   @scan_copies(old_top)
+  prove if @began.is_sound { @has_scanned_objects(@spare.top, @tenured.space.top) }
 
   promoted_words = @tenured.space.top - old_top
   if promoted_words > 0 { @tenured.space.clear_overrun() }
@@ -170,8 +176,11 @@ simd fn ObjectHeap.update_roots(edit self, edit roots: [Ref?]) {
 // Scans the flagged cards, in rising order. What's above `old_top` was promoted in this collection,
 // and is left for `scan_copies`, since no field may be evacuated twice.
 simd fn ObjectHeap.scan_flagged_cards(edit self, old_top: Size) {
-  swap(edit @tenured.listed, edit @spare_list)
-  @tenured.listed.clear()
+  spec is_ready = (old self).has_scanned_cards(0) and old_top == old @began.tenured.space.top
+
+  claim if is_ready {
+    @has_scanned_objects(0, old_top) and keeps_forwarding(@young, old @young)
+  }
 
   card_count = old_top.ceil_div(card_words)
   var next = 0, prefetched = 0, position = 0
@@ -180,28 +189,77 @@ simd fn ObjectHeap.scan_flagged_cards(edit self, old_top: Size) {
   }
 
   while @tenured.flags.next_flagged(next, card_count) is some(card) {
+    invariant 0 <= next <= card_count
+    invariant if is_ready {
+      @has_scanned_cards(next) and keeps_forwarding(@young, old @young)
+    }
+
+    invariant if is_ready { splits_list(@spare_list, position, next) }
+
     prefetched = @tenured.prefetch_flagged(prefetched, card_count)
-    position = @scan_listed_fields(position, card, old_top)
+    position = @scan_listed_fields(position, proof_only(next), card, old_top)
     @scan_card(card, old_top)
     next = card + 1
   }
 
-  _ = @scan_listed_fields(position, card_count, old_top)
+  _ = @scan_listed_fields(position, proof_only(next), card_count, old_top)
   @update_batch(:tenured)
+  proof if is_ready { old_top_is_a_boundary(@copying()) }
 }
 
 // Scans the fields that the last collection listed, from `position` up to the start of `end_card`.
 // Returns the position of the first that lies beyond that card, since `scan_card` finds its own.
-fn ObjectHeap.scan_listed_fields(edit self, position: Size, end_card: Size, old_top: Size) -> Size {
+fn ObjectHeap.scan_listed_fields(
+  edit self,
+  position: Size,
+  start_card: ProofOnly<Int>,
+  end_card: Size,
+  old_top: Size,
+) -> Size {
+  spec began = old @began
+  spec is_ready = (old self).has_scanned_cards(start_card)
+    and old_top == began.tenured.space.top
+    and 0 <= start_card <= end_card
+    and splits_list(old @spare_list, position, start_card)
+    and every card in start_card..end_card { not began.tenured.flags.has(card) }
+
+  claim if is_ready {
+    @has_scanned_cards(end_card) and keeps_forwarding(@young, old @young)
+  }
+
+  claim if is_ready { splits_list(@spare_list, result, end_card + 1) }
+
+  proof if is_ready { list_is_in_order(began) }
+  spec var scanned = began.words_before(start_card)
   var next = position, counted_card = -1, cards = 0
   while @spare_list.fields().get(next) is some(field) and field / card_words <= end_card {
+    invariant if is_ready {
+      @has_scanned_to(:tenured, scanned) and @follows(old self, :tenured)
+    }
+
+    invariant if is_ready {
+      began.words_before(start_card) <= scanned <= began.words_before(end_card)
+    }
+
+    invariant if is_ready { has_read_list(@spare_list, next, scanned, end_card) }
+
     next += 1
     card = field / card_words
     if card == end_card { continue }
 
     cards += Int(card != counted_card)
     counted_card = card
+    proof if is_ready {
+      skipping_clean_words(@copying(), @progress.tenured, scanned, field)
+      listed_field_is_young(@copying(), @progress.tenured, next - 1)
+    }
+
     @add_to_batch(:tenured, field)
+    spec scanned = field + 1
+  }
+
+  proof if is_ready {
+    skipping_clean_words(@copying(), @progress.tenured, scanned, began.words_before(end_card))
   }
 
   @count_scanned(cards, counted_card, old_top)
@@ -209,16 +267,39 @@ fn ObjectHeap.scan_listed_fields(edit self, position: Size, end_card: Size, old_
 }
 
 inline fn ObjectHeap.scan_card(edit self, card: Size, old_top: Size) {
+  spec holder = old @tenured.space
+  spec is_ready =
+    (old self).has_scanned_cards(card) and card * 64 < old_top == old @began.tenured.space.top
+
+  claim if is_ready {
+    @has_scanned_cards(card + 1) and keeps_forwarding(@young, old @young)
+  }
+
   start = card * card_words
   end = min(start + card_words, old_top)
   @tenured.flags.clear(card)
+  spec cleared = self
+  proof if is_ready {
+    headers_stay_true(@copying(), :tenured)
+    old_top_is_a_boundary(@copying())
+    card_start_is_true(@tenured, card, old_top)
+    prove flags_updated_fields(@tenured, @progress.tenured)
+    prove @has_scanned_to(:tenured, start)
+  }
 
   // The first and last objects may reach beyond the card, and only their part of it is scanned.
   boundaries = @tenured.starts.of_card(card)
   @batch_young_fields(:tenured, start, start + boundaries.references)
   var at = start + boundaries.next_object
   while at < end {
+    invariant if is_ready {
+      @has_scanned_to(:tenured, min(at, end)) and @follows(cleared, :tenured)
+    }
+
+    invariant if is_ready { at >= end or holder.is_header(at) }
+
     shape = @tenured.space.shape_at(at)
+    proof if is_ready { space.shape_gives_extent(holder, at, shape) }
     @batch_young_fields(:tenured, at + 1, min(at + 1 + shape.references, end))
     at += shape.words()
   }

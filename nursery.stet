@@ -2,7 +2,7 @@
 
 pub module
 
-part collector, rules, proofs/copying, proofs/scanning
+part collector, rules, proofs/copying, proofs/scanning, proofs/flagged_cards
 
 import masks
 import ./src/ages
