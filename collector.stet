@@ -55,17 +55,33 @@ fn Totals.add(edit self, report: Report) {
 // It can't fail. The spare space is as large as the nursery, so a survivor that old memory has no
 // room for just stays young.
 pub fn ObjectHeap.collect(edit self, edit roots: [Ref?]) -> ignorable Report {
+  spec is_ready = (old self).is_sound() and every root in old roots { (old self).knows(root) }
+
+  claim if is_ready { @is_sound() }
+
+  // The roots and the old objects survive, as does all that a survivor points at, however little
+  // room old memory has.
+  claim if is_ready {
+    every index, root in old roots { @has_moved(root, roots[index]) }
+  }
+
+  claim if is_ready {
+    @keeps_survivors(old self) and @keeps_survivors_apart(old self)
+  }
+
+  // Every Ref to a young object, whether it moved or died, is now stale.
+  claim @young.base == old @young.base + old @young.top
+
+  claim if is_ready {
+    every age in 0..16 { result.kept_bytes_by_age[age] == bytes_of_age(@young, age) }
+  }
+
   claim @promotion_age == ages.choose_promotion_age(result.kept_bytes_by_age, old @target_bytes)
   claim never allocates
 
   for root in roots { _ = @checked_address(root) }
   @began = proof_only(
-    Snapshot {
-      is_sound: @is_sound() and every root in roots { @knows(root) },
-      young: @young,
-      tenured: @tenured,
-      promotion_age: @promotion_age,
-    }
+    Snapshot { is_sound: is_ready, young: @young, tenured: @tenured, promotion_age: @promotion_age }
   )
 
   // No young address is ever used twice, which is how a stale Ref is known.
@@ -82,7 +98,7 @@ pub fn ObjectHeap.collect(edit self, edit roots: [Ref?]) -> ignorable Report {
   prove if @began.is_sound { @has_scanned_cards(0) }
   @scan_flagged_cards(old_top)
   @scan_copies(old_top)
-  prove if @began.is_sound { @has_scanned_objects(@spare.top, @tenured.space.top) }
+  spec scanned = self
 
   promoted_words = @tenured.space.top - old_top
   if promoted_words > 0 { @tenured.space.clear_overrun() }
@@ -96,6 +112,16 @@ pub fn ObjectHeap.collect(edit self, edit roots: [Ref?]) -> ignorable Report {
 
   swap(edit @young, edit @spare)
   @promotion_age = ages.choose_promotion_age(@last_collection.kept_bytes_by_age, @target_bytes)
+  proof if is_ready {
+    fields_are_sound(old self, scanned, self)
+    survivors_are_kept(old self, scanned, self)
+    prove every age in 0..16 {
+      @last_collection.kept_bytes_by_age[age] == bytes_of_age(@young, age)
+    } by {
+      tally_is_true(scanned, age)
+    }
+  }
+
   @last_collection
 }
 

@@ -2,7 +2,7 @@
 
 pub module
 
-part collector, rules, proofs/copying, proofs/scanning, proofs/flagged_cards
+part collector, rules, proofs/copying, proofs/scanning, proofs/flagged_cards, proofs/finishing
 
 import masks
 import ./src/ages
@@ -177,9 +177,7 @@ pub fn Ref.is_old(self) -> Bool { @address < first_young }
 // How many collections a young object has survived, up to 15. It's none for an old object.
 pub fn ObjectHeap.age(self, object: Ref) -> Age? {
   claim not @is_stale(object) and (result is none) == object.is_old()
-  claim if result is some(age) {
-    @word(object, 0) is some(first) and age == header.age_of(first)
-  }
+  claim if result is some(age) { age == @age_of(object) }
 
   if object.is_old() {
     none
@@ -190,7 +188,7 @@ pub fn ObjectHeap.age(self, object: Ref) -> Age? {
 
 pub inline fn ObjectHeap.shape(self, object: Ref) -> Shape {
   claim not @is_stale(object)
-  claim @word(object, 0) is some(first) and result == header.shape_of(first)
+  claim result == @shape_of(object)
 
   if @young.find(object.address) is some(at) {
     @young.shape_at(at)
@@ -201,8 +199,8 @@ pub inline fn ObjectHeap.shape(self, object: Ref) -> Shape {
 
 // Reads one of an object's reference fields. It panics if the object has no such field.
 pub inline fn ObjectHeap.get(self, object: Ref, index: Int) -> Ref? {
-  claim not @is_stale(object) and 0 <= index < @shape(object).references
-  claim @word(object, 1 + index) == (result?.address else null)
+  claim not @is_stale(object) and 0 <= index < @shape_of(object).references
+  claim result == @field(object, index)
   claim if @is_sound() and @knows(object) and result is some(target) { @has(target) }
 
   address = if @young.find(object.address) is some(at) {
@@ -235,7 +233,7 @@ pub inline fn ObjectHeap.set(edit self, object: Ref, index: Int, target: Ref?) {
   claim @tenured.listed.fields() == old @tenured.listed.fields()
 
   // In either generation, it changes the field that was asked for, and no other word.
-  claim not @is_stale(object) and 0 <= index < (old self).shape(object).references
+  claim not @is_stale(object) and 0 <= index < (old self).shape_of(object).references
   claim @word(object, 1 + index) == (target?.address else null)
   claim @differs_only_at(old self, object, 1 + index)
   claim if (old self).is_sound() and (old self).knows(object) and (old self).knows(target) {

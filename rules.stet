@@ -81,6 +81,17 @@ spec fn ObjectHeap.word(self, object: Ref, offset: Int) -> Int? {
   @home(object).words.get(object.address - @home(object).base + offset)
 }
 
+spec fn ObjectHeap.shape_of(self, object: Ref) -> Shape { header.shape_of(@word(object, 0) else 0) }
+
+spec fn ObjectHeap.age_of(self, object: Ref) -> Age { header.age_of(@word(object, 0) else 0) }
+
+// What a reference field holds. It's also none if there's no such object or field.
+spec fn ObjectHeap.field(self, holder: Ref?, index: Int) -> Ref? {
+  object = try holder
+  address = try @word(object, 1 + index)
+  if 0 <= index < @shape_of(object).references and address != null { Ref { address } } else { none }
+}
+
 // The heap has gained this object, which is empty, and its other objects are as they were.
 spec fn ObjectHeap.has_gained(self, earlier: ObjectHeap, object: Ref, shape: Shape) -> Bool {
   object.address == earlier.home(object).base + earlier.home(object).top
@@ -98,7 +109,7 @@ fn write_data(edit heap: ObjectHeap, object: Ref, index: Int, value: Int) {
   claim if (old heap).is_sound() and (old heap).knows(object) { heap.is_sound() }
 
   // It changes one of the object's data words, and nothing else.
-  spec shape = (old heap).shape(object)
+  spec shape = (old heap).shape_of(object)
   claim 0 <= index < shape.data_words
   claim heap.differs_only_at(old heap, object, 1 + shape.references + index)
   claim heap.word(object, 1 + shape.references + index) == value
@@ -114,4 +125,85 @@ spec fn ObjectHeap.differs_only_at(self, earlier: ObjectHeap, object: Ref, offse
     and every at, word in earlier.tenured.space.words {
       first_old + at == object.address + offset or @tenured.space.words.get(at) == word
     }
+}
+
+// Just after a collection, whether what was at one place is now at the other. An old object stays
+// where it is, and a young one that survived has left its new address behind in the spare space.
+spec fn ObjectHeap.has_moved(self, from: Ref?, to: Ref?) -> Bool {
+  was = from else return to is none
+  now = to else return false
+  if was.is_old() {
+    now == was
+  } else {
+    now.address > 0 and @spare.words.get(was.address - @spare.base) == -now.address
+  }
+}
+
+// The two objects have the same shape and the same data.
+spec fn ObjectHeap.is_alike(self, now: Ref, earlier: ObjectHeap, was: Ref) -> Bool {
+  shape = earlier.shape_of(was)
+  @shape_of(now) == shape and every offset in 1 + shape.references..shape.words() {
+    @word(now, offset) == earlier.word(was, offset)
+  }
+}
+
+// An object came through a collection whole, and so did each object that it points at.
+spec fn ObjectHeap.has_kept(self, now: Ref, earlier: ObjectHeap, was: Ref) -> Bool {
+  opaque
+
+  @has(now)
+    and @is_alike(now, earlier, was)
+    and every index in 0..earlier.shape_of(was).references {
+      @has_moved(earlier.field(was, index), @field(now, index))
+    }
+}
+
+// A survivor is promoted only if it's due. It otherwise gets older, and if it was due, it wouldn't
+// fit in the room that's left.
+spec fn ObjectHeap.has_aged(self, now: Ref, earlier: ObjectHeap, was: Ref) -> Bool {
+  opaque
+
+  is_due = earlier.age_of(was) >= earlier.promotion_age
+  if now.is_old() {
+    was.is_old() or is_due
+  } else {
+    @age_of(now) == min(earlier.age_of(was) + 1, 15)
+      and (not is_due or @shape_of(now).words() > @tenured.space.room - @tenured.space.top)
+  }
+}
+
+spec fn ObjectHeap.keeps_survivors(self, earlier: ObjectHeap) -> Bool {
+  opaque
+
+  every was: Ref {
+    every now: Ref {
+      if earlier.has(was) and @has_moved(was, now) {
+        @has_kept(now, earlier, was) and @has_aged(now, earlier, was)
+      }
+    }
+  }
+}
+
+spec fn ObjectHeap.keeps_survivors_apart(self, earlier: ObjectHeap) -> Bool {
+  opaque
+
+  every one: Ref {
+    every other: Ref {
+      every now: Ref {
+        if earlier.has(one)
+            and earlier.has(other)
+            and @has_moved(one, now)
+            and @has_moved(other, now) {
+          one == other
+        }
+      }
+    }
+  }
+}
+
+// The bytes of a space's objects that have this age, by their own headers.
+spec fn bytes_of_age(holder: Space, age: Int) -> Int {
+  opaque
+
+  8 * holder.extents.count(extent => header.age_of(holder.words.get(extent.start) else 0) == age)
 }
