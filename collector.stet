@@ -57,7 +57,10 @@ fn Totals.add(edit self, report: Report) {
 pub fn ObjectHeap.collect(edit self, edit roots: [Ref?]) -> ignorable Report {
   spec is_ready = (old self).is_sound() and every root in old roots { (old self).knows(root) }
 
-  claim if is_ready { @is_sound() }
+  claim if is_ready { @is_sound() and @knows_all_of(old self) }
+
+  // The harm: following fields from a root or an old object never finds anything lost or altered.
+  claim if is_ready { @keeps_reachable(roots, old self, old roots) }
 
   // The roots and the old objects survive, as does all that a survivor points at, however little
   // room old memory has.
@@ -115,6 +118,7 @@ pub fn ObjectHeap.collect(edit self, edit roots: [Ref?]) -> ignorable Report {
   proof if is_ready {
     fields_are_sound(old self, scanned, self)
     survivors_are_kept(old self, scanned, self)
+    collection_keeps_reachable(old self, self, old roots, roots)
     prove every age in 0..16 {
       @last_collection.kept_bytes_by_age[age] == bytes_of_age(@young, age)
     } by {

@@ -3,6 +3,7 @@
 pub module
 
 part collector, rules, proofs/copying, proofs/scanning, proofs/flagged_cards, proofs/finishing
+part proofs/paths
 
 import masks
 import ./src/ages
@@ -85,6 +86,7 @@ pub unique type ObjectHeap {
   claim @young.base >= first_young and @tenured.space.base == first_old
   // A stale Ref stays stale, so it never comes to mean another object.
   claim every pub method except [data] { @young.base >= old @young.base }
+  claim every pub method except [allocate, collect, data] { @knows_all_of(old self) }
   // A method that's given no Ref keeps the heap sound. The others have claims of their own.
   claim every pub method except [allocate, collect, data, set] {
     if (old self).is_sound() { @is_sound() }
@@ -115,12 +117,38 @@ pub fn ObjectHeap.new(sizes: Sizes) -> ObjectHeap {
 // still good.
 pub inline fn ObjectHeap.allocate(edit self, shape: Shape, edit roots: [Ref?]) -> Ref
     fails OutOfMemory {
+  spec is_ready = (old self).is_sound() and every root in old roots { (old self).knows(root) }
+
+  claim if is_ready { @is_sound() and @knows_all_of(old self) }
+  claim if is_ready and succeeds { @is_new(result, shape) }
+  claim if fails {
+    shape.bytes() > max(@usage().young_free_bytes, @usage().old_free_bytes)
+  }
+
+  // Even if it fails, either nothing has moved, or nothing that could be reached is lost or
+  // altered.
+  claim if is_ready {
+    (roots == old roots and @only_adds_to(old self)) or @keeps_reachable(roots, old self, old roots)
+  }
+
   @allocate_young(shape) else @allocate_slowly(shape, edit roots)
 }
 
 fn ObjectHeap.allocate_slowly(edit self, shape: Shape, edit roots: [Ref?]) -> Ref {
+  spec is_ready = (old self).is_sound() and every root in old roots { (old self).knows(root) }
+
+  claim if is_ready and shape.words() <= old @young.room {
+    @keeps_reachable(roots, old self, old roots)
+  }
+
   if shape.words() <= @young.room { @collect(edit roots) }
-  @allocate_young(shape) else @allocate_old(shape) else fail OutOfMemory { bytes: shape.bytes() }
+  spec collected = self
+  object = @allocate_young(shape) else @allocate_old(shape)
+  proof if is_ready and shape.words() <= old @young.room {
+    allocation_keeps_reachable(old self, collected, self, old roots, roots)
+  }
+
+  object else fail OutOfMemory { bytes: shape.bytes() }
 }
 
 // Makes a young object, or returns none if the nursery has no room for it. It never collects.
@@ -132,7 +160,9 @@ pub inline fn ObjectHeap.allocate_young(edit self, shape: Shape) -> Ref? {
     identical(self, old self)
   }
 
-  claim if (old self).is_sound() and result is some(object) { @has_gained(old self, object, shape) }
+  claim if (old self).is_sound() and result is some(object) {
+    @is_new(object, shape) and @only_adds_to(old self)
+  }
 
   Ref { address: try @young.allocate(shape) }
 }
@@ -146,7 +176,9 @@ pub fn ObjectHeap.allocate_old(edit self, shape: Shape) -> Ref? {
     identical(self, old self)
   }
 
-  claim if (old self).is_sound() and result is some(object) { @has_gained(old self, object, shape) }
+  claim if (old self).is_sound() and result is some(object) {
+    @is_new(object, shape) and @only_adds_to(old self)
+  }
 
   Ref { address: try @tenured.allocate(shape) }
 }
@@ -154,10 +186,7 @@ pub fn ObjectHeap.allocate_old(edit self, shape: Shape) -> Ref? {
 // Adds room to old memory, rounded down to whole words. Every Ref stays good.
 pub fn ObjectHeap.grow_old(edit self, more_bytes: Size) {
   claim @tenured.space.room == old @tenured.space.room + more_bytes / 8
-  claim @tenured.space.extents == old @tenured.space.extents and identical(@young, old @young)
-  claim every at in 0..@tenured.space.top {
-    @tenured.space.words[at] == (old @tenured.space.words)[at]
-  }
+  claim @only_adds_to(old self)
 
   @tenured.grow(more_bytes / word_bytes)
 }

@@ -71,6 +71,12 @@ pub spec fn ObjectHeap.knows(self, target: Ref?) -> Bool {
   if target is some(object) { @has(object) or @is_stale(object) } else { true }
 }
 
+spec fn ObjectHeap.knows_all_of(self, earlier: ObjectHeap) -> Bool {
+  every object: Ref {
+    if earlier.knows(object) { @knows(object) }
+  }
+}
+
 // The space that an object is in.
 spec fn ObjectHeap.home(self, object: Ref) -> Space {
   if object.is_old() { @tenured.space } else { @young }
@@ -92,15 +98,11 @@ spec fn ObjectHeap.field(self, holder: Ref?, index: Int) -> Ref? {
   if 0 <= index < @shape_of(object).references and address != null { Ref { address } } else { none }
 }
 
-// The heap has gained this object, which is empty, and its other objects are as they were.
-spec fn ObjectHeap.has_gained(self, earlier: ObjectHeap, object: Ref, shape: Shape) -> Bool {
-  object.address == earlier.home(object).base + earlier.home(object).top
-    and if object.is_old() {
-      @tenured.space.has_gained_empty(earlier.tenured.space, shape)
-        and identical(@young, earlier.young)
-    } else {
-      @young.has_gained_empty(earlier.young, shape) and identical(@tenured, earlier.tenured)
-    }
+// The heap has all the objects that it had, where they were and as they were.
+spec fn ObjectHeap.only_adds_to(self, earlier: ObjectHeap) -> Bool {
+  @young.base == earlier.young.base
+    and @young.starts_with(earlier.young)
+    and @tenured.space.starts_with(earlier.tenured.space)
 }
 
 // `data` lends a place, and so can't have claims. These hold of any change to what it lends.
@@ -199,6 +201,54 @@ spec fn ObjectHeap.keeps_survivors_apart(self, earlier: ObjectHeap) -> Bool {
       }
     }
   }
+}
+
+// Following these fields, one after another, meets objects that are alike in the two heaps.
+spec fn ObjectHeap.matches_along(
+  self,
+  to: Ref?,
+  earlier: ObjectHeap,
+  from: Ref?,
+  path: [Int],
+) -> Bool {
+  decreases path.size
+
+  was = from else return to is none
+  now = to else return false
+  @has(now)
+    and @is_alike(now, earlier, was)
+    and (path.is_empty()
+      or @matches_along(@field(now, path[0]), earlier, earlier.field(was, path[0]), path[1..]))
+}
+
+// No object that a root or an old object led to has been lost or altered.
+spec fn ObjectHeap.keeps_reachable(
+  self,
+  roots: [Ref?],
+  earlier: ObjectHeap,
+  earlier_roots: [Ref?],
+) -> Bool {
+  opaque
+
+  roots.size == earlier_roots.size
+    and (every path: List<Int> {
+      every index in 0..roots.size {
+        @matches_along(roots[index], earlier, earlier_roots[index], path)
+      }
+    })
+    and every path: List<Int> {
+      every object: Ref {
+        if object.is_old() and earlier.has(object) { @matches_along(object, earlier, object, path) }
+      }
+    }
+}
+
+// The object has this shape, its references are none, and its data is zero.
+spec fn ObjectHeap.is_new(self, object: Ref, shape: Shape) -> Bool {
+  @has(object)
+    and @shape_of(object) == shape
+    and @age_of(object) == 0
+    and every offset in 1..shape.words() { @word(object, offset) == 0 }
 }
 
 // The bytes of a space's objects that have this age, by their own headers.
