@@ -80,6 +80,19 @@ pub fn ObjectHeap.collect(edit self, edit roots: [Ref?]) -> ignorable Report {
   }
 
   claim @promotion_age == ages.choose_promotion_age(result.kept_bytes_by_age, old @target_bytes)
+
+  // The report says truly what became of the young bytes, and how much scanning was saved.
+  claim result.kept_bytes == @usage().young_used_bytes
+  claim result.promoted_bytes == @usage().old_used_bytes - (old self).usage().old_used_bytes
+  claim result.freed_bytes + result.kept_bytes + result.promoted_bytes
+    == (old self).usage().young_used_bytes
+  claim result.scanned_bytes + result.skipped_bytes == (old self).usage().old_used_bytes
+  claim if is_ready {
+    card_count = (old @tenured.space.top).ceil_div(64)
+    result.scanned_cards == flagged_cards(old @tenured, card_count)
+      and result.scanned_bytes == flagged_bytes(old @tenured, card_count)
+  }
+
   claim never allocates
 
   for root in roots { _ = @checked_address(root) }
@@ -206,11 +219,15 @@ simd fn ObjectHeap.update_roots(edit self, edit roots: [Ref?]) {
 // Scans the flagged cards, in rising order. What's above `old_top` was promoted in this collection,
 // and is left for `scan_copies`, since no field may be evacuated twice.
 simd fn ObjectHeap.scan_flagged_cards(edit self, old_top: Size) {
-  spec is_ready = (old self).has_scanned_cards(0) and old_top == old @began.tenured.space.top
+  spec is_ready = (old self).has_scanned_cards(0)
+    and (old self).has_counted_cards(0)
+    and old_top == old @began.tenured.space.top
 
   claim if is_ready {
     @has_scanned_objects(0, old_top) and keeps_forwarding(@young, old @young)
   }
+
+  claim if is_ready { @has_counted_cards(old_top.ceil_div(64)) }
 
   card_count = old_top.ceil_div(card_words)
   var next = 0, prefetched = 0, position = 0
@@ -224,7 +241,9 @@ simd fn ObjectHeap.scan_flagged_cards(edit self, old_top: Size) {
       @has_scanned_cards(next) and keeps_forwarding(@young, old @young)
     }
 
-    invariant if is_ready { splits_list(@spare_list, position, next) }
+    invariant if is_ready {
+      splits_list(@spare_list, position, next) and @has_counted_cards(next)
+    }
 
     prefetched = @tenured.prefetch_flagged(prefetched, card_count)
     position = @scan_listed_fields(position, proof_only(next), card, old_top)
@@ -248,6 +267,7 @@ fn ObjectHeap.scan_listed_fields(
 ) -> Size {
   spec began = old @began
   spec is_ready = (old self).has_scanned_cards(start_card)
+    and (old self).has_counted_cards(start_card)
     and old_top == began.tenured.space.top
     and 0 <= start_card <= end_card
     and splits_list(old @spare_list, position, start_card)
@@ -257,7 +277,9 @@ fn ObjectHeap.scan_listed_fields(
     @has_scanned_cards(end_card) and keeps_forwarding(@young, old @young)
   }
 
-  claim if is_ready { splits_list(@spare_list, result, end_card + 1) }
+  claim if is_ready {
+    splits_list(@spare_list, result, end_card + 1) and @has_counted_cards(end_card)
+  }
 
   proof if is_ready { list_is_in_order(began) }
   spec var scanned = began.words_before(start_card)
@@ -272,10 +294,32 @@ fn ObjectHeap.scan_listed_fields(
     }
 
     invariant if is_ready { has_read_list(@spare_list, next, scanned, end_card) }
+    invariant if is_ready {
+      if counted_card == -1 {
+        scanned == began.words_before(start_card)
+      } else {
+        start_card <= counted_card and counted_card * 64 < scanned <= counted_card * 64 + 64
+      }
+    }
+
+    invariant if is_ready {
+      is_card_count(
+        began.tenured,
+        start_card,
+        max(counted_card + 1, start_card),
+        cards,
+        counted_card,
+      )
+    }
 
     next += 1
     card = field / card_words
     if card == end_card { continue }
+
+    proof if is_ready and card != counted_card {
+      clean_cards_add_nothing(began.tenured, max(counted_card + 1, start_card), card)
+      prove is_card_flagged(began.tenured, card)
+    }
 
     cards += Int(card != counted_card)
     counted_card = card
@@ -290,6 +334,7 @@ fn ObjectHeap.scan_listed_fields(
 
   proof if is_ready {
     skipping_clean_words(@copying(), @progress.tenured, scanned, began.words_before(end_card))
+    clean_cards_add_nothing(began.tenured, max(counted_card + 1, start_card), end_card)
   }
 
   @count_scanned(cards, counted_card, old_top)
@@ -298,11 +343,15 @@ fn ObjectHeap.scan_listed_fields(
 
 inline fn ObjectHeap.scan_card(edit self, card: Size, old_top: Size) {
   spec holder = old @tenured.space
-  spec is_ready =
-    (old self).has_scanned_cards(card) and card * 64 < old_top == old @began.tenured.space.top
+  spec is_ready = (old self).has_scanned_cards(card)
+    and (old self).has_counted_cards(card)
+    and (old @tenured.flags).has(card)
+    and card * 64 < old_top == old @began.tenured.space.top
 
   claim if is_ready {
-    @has_scanned_cards(card + 1) and keeps_forwarding(@young, old @young)
+    @has_scanned_cards(card + 1)
+      and @has_counted_cards(card + 1)
+      and keeps_forwarding(@young, old @young)
   }
 
   start = card * card_words

@@ -257,3 +257,31 @@ spec fn bytes_of_age(holder: Space, age: Int) -> Int {
 
   8 * holder.extents.count(extent => header.age_of(holder.words.get(extent.start) else 0) == age)
 }
+
+spec fn is_card_flagged(tenured: OldSpace, card: Int) -> Bool {
+  opaque
+
+  tenured.flags.has(card) or any field in tenured.listed.fields() { field / 64 == card }
+}
+
+// How many of the cards before `end` are flagged.
+spec fn flagged_cards(tenured: OldSpace, end: Int) -> Int {
+  claim 0 <= result <= max(end, 0)
+
+  if end <= 0 {
+    0
+  } else {
+    flagged_cards(tenured, end - 1) + Int(is_card_flagged(tenured, end - 1))
+  }
+}
+
+// The old objects' bytes that lie on those cards.
+spec fn flagged_bytes(tenured: OldSpace, end: Int) -> Int {
+  claim 0 <= result <= 8 * min(max(end, 0) * 64, tenured.space.top)
+
+  if end <= 0 { return 0 }
+
+  card = end - 1
+  used_words = min(max(tenured.space.top - card * 64, 0), 64)
+  flagged_bytes(tenured, card) + if is_card_flagged(tenured, card) { 8 * used_words } else { 0 }
+}

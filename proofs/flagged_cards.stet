@@ -86,3 +86,29 @@ proof fn old_top_is_a_boundary(copying: Copying) {
   require copying.is_valid()
   claim copying.tenured.is_boundary(copying.began.tenured.space.top)
 }
+
+// The report has counted each flagged card before this one, once.
+spec fn ObjectHeap.has_counted_cards(self, card: Int) -> Bool {
+  @last_collection.scanned_cards == flagged_cards(@began.tenured, card)
+    and @last_collection.scanned_bytes == flagged_bytes(@began.tenured, card)
+}
+
+// This many of the cards in `start..end` are flagged, and the last of them is `last`, or else -1.
+spec fn is_card_count(tenured: OldSpace, start: Int, end: Int, count: Int, last: Int) -> Bool {
+  unused_words = max((last + 1) * 64 - tenured.space.top, 0)
+  flagged_cards(tenured, end) == flagged_cards(tenured, start) + count
+    and flagged_bytes(tenured, end)
+      == flagged_bytes(tenured, start) + 8 * (count * 64 - unused_words)
+}
+
+proof fn clean_cards_add_nothing(tenured: OldSpace, start: Int, end: Int) {
+  require 0 <= start <= end, every card in start..end { not tenured.flags.has(card) }
+  require every field in tenured.listed.fields() { field < start * 64 or field >= end * 64 }
+  decreases end - start
+  claim is_card_count(tenured, start, end, 0, -1)
+
+  if start < end {
+    prove not is_card_flagged(tenured, end - 1)
+    clean_cards_add_nothing(tenured, start, end - 1)
+  }
+}
