@@ -93,6 +93,9 @@ pub fn ObjectHeap.collect(edit self, edit roots: [Ref?]) -> ignorable Report {
       and result.scanned_bytes == flagged_bytes(old @tenured, card_count)
   }
 
+  // The first two come before anything has changed, and the totals are added once all is done.
+  claim never panics except [Space.offset_of, out_of_addresses, Totals.add, found_corruption]
+  claim terminates
   claim never allocates
 
   for root in roots { _ = @checked_address(root) }
@@ -101,7 +104,7 @@ pub fn ObjectHeap.collect(edit self, edit roots: [Ref?]) -> ignorable Report {
   )
 
   // No young address is ever used twice, which is how a stale Ref is known.
-  @spare.reset(@young.base + @young.top)
+  @spare.reset(Address.of(@young.base + @young.top) else out_of_addresses())
   @last_collection = Report {}
   old_top = @tenured.space.top
 
@@ -117,6 +120,8 @@ pub fn ObjectHeap.collect(edit self, edit roots: [Ref?]) -> ignorable Report {
   spec scanned = self
 
   promoted_words = @tenured.space.top - old_top
+  @verify(0 <= promoted_words <= @young.top - @spare.top)
+  @verify(@last_collection.scanned_bytes <= old_top * word_bytes)
   if promoted_words > 0 { @tenured.space.clear_overrun() }
 
   edit report = @last_collection
@@ -124,10 +129,10 @@ pub fn ObjectHeap.collect(edit self, edit roots: [Ref?]) -> ignorable Report {
   report.kept_bytes = @spare.top * word_bytes
   report.promoted_bytes = promoted_words * word_bytes
   report.skipped_bytes = old_top * word_bytes - report.scanned_bytes
-  @totals.add(report)
 
   swap(edit @young, edit @spare)
   @promotion_age = ages.choose_promotion_age(@last_collection.kept_bytes_by_age, @target_bytes)
+  @totals.add(@last_collection)
   proof if is_ready {
     fields_are_sound(old self, scanned, self)
     survivors_are_kept(old self, scanned, self)
@@ -142,26 +147,49 @@ pub fn ObjectHeap.collect(edit self, edit roots: [Ref?]) -> ignorable Report {
   @last_collection
 }
 
+fn out_of_addresses() -> never { panic("the nursery has used up its addresses") }
+
+// Each caller has to prove that a sound heap can't get here.
+fn found_corruption(_began: ProofOnly<Snapshot>) -> never {
+  proved require not _began.is_sound
+
+  panic("the heap is corrupt, since it was given a Ref from another heap")
+}
+
+// Takes the place of a guard that only a corrupt heap can fail.
+inline fn ObjectHeap.verify(self, holds: Bool) {
+  proved require if @began.is_sound { holds }
+
+  if not holds { found_corruption(@began) }
+}
+
 // Returns the new address of a young object, and copies it there on the first visit.
 inline fn ObjectHeap.evacuate(edit self, address: Int) -> Int {
   spec is_ready = (old self).is_copying() and (old @young).has_object(address)
 
+  proved require if @began.is_sound { is_ready }
   claim if is_ready {
     @is_copying()
       and @copying().only_adds_to((old self).copying())
       and @copying().leads_to(address, result)
   }
 
-  at = address - @young.base
+  at = @young.find(address) else found_corruption(@began)
   first = @young.words[at]
-  if first < 0 { return -first }
+  if first < 0 {
+    @verify(first > Int.min_value())
+    return -first
+  }
 
   shape = header.shape_of(first)
   size = shape.words()
+  proof if is_ready { spare_has_room(@copying(), at) }
+  @verify(at + size <= @young.top)
   is_due = header.age_of(first) >= @promotion_age
   moved = if is_due and @tenured.space.has_room(size) {
     @tenured.add_copy(@young, at, shape)
   } else {
+    @verify(@spare.has_room(size))
     if is_due { @last_collection.stranded_bytes += size * word_bytes }
     aged = header.aged(first)
     @last_collection.kept_bytes_by_age[header.age_of(aged)] += size * word_bytes
@@ -190,6 +218,8 @@ simd fn ObjectHeap.update_roots(edit self, edit roots: [Ref?]) {
     if root is some(object) { (old self).has(object) }
   }
 
+  proved require if @began.is_sound { is_ready }
+  claim never panics except [found_corruption]
   claim roots.size == old roots.size
   claim if is_ready {
     @is_scanning() and @copying().has_moved_roots(old roots, roots, roots.size)
@@ -223,6 +253,9 @@ simd fn ObjectHeap.scan_flagged_cards(edit self, old_top: Size) {
     and (old self).has_counted_cards(0)
     and old_top == old @began.tenured.space.top
 
+  proved require if @began.is_sound { is_ready }
+  proved require old_top <= @tenured.space.room
+  claim never panics except [found_corruption]
   claim if is_ready {
     @has_scanned_objects(0, old_top) and keeps_forwarding(@young, old @young)
   }
@@ -273,6 +306,8 @@ fn ObjectHeap.scan_listed_fields(
     and splits_list(old @spare_list, position, start_card)
     and every card in start_card..end_card { not began.tenured.flags.has(card) }
 
+  proved require if @began.is_sound { is_ready }
+  proved require old_top <= @tenured.space.room and end_card <= old_top.ceil_div(64)
   claim if is_ready {
     @has_scanned_cards(end_card) and keeps_forwarding(@young, old @young)
   }
@@ -348,6 +383,8 @@ inline fn ObjectHeap.scan_card(edit self, card: Size, old_top: Size) {
     and (old @tenured.flags).has(card)
     and card * 64 < old_top == old @began.tenured.space.top
 
+  proved require if @began.is_sound { is_ready }
+  proved require card * 64 < old_top <= @tenured.space.room
   claim if is_ready {
     @has_scanned_cards(card + 1)
       and @has_counted_cards(card + 1)
@@ -388,9 +425,22 @@ inline fn ObjectHeap.scan_card(edit self, card: Size, old_top: Size) {
 
 // A card counts in full, however little of it had to be read. Only the last can pass `old_top`.
 fn ObjectHeap.count_scanned(edit self, cards: Size, last_card: Int, old_top: Size) {
+  spec added_bytes = 8 * (cards * 64 - max((last_card + 1) * 64 - old_top, 0))
+
+  proved require cards <= Size.max_items()
+    and -1 <= last_card <= Size.max_items()
+    and old_top <= Size.max_items()
+  proved require if @began.is_sound {
+    @last_collection.scanned_cards + cards <= old_top
+      and 0 <= @last_collection.scanned_bytes + added_bytes <= 8 * old_top
+  }
+
   unused_words = max((last_card + 1) * card_words - old_top, 0)
-  @last_collection.scanned_cards += cards
-  @last_collection.scanned_bytes += (cards * card_words - unused_words) * word_bytes
+  scanned_cards = @last_collection.scanned_cards + cards
+  scanned_bytes = @last_collection.scanned_bytes + (cards * card_words - unused_words) * word_bytes
+  @verify(scanned_cards <= old_top and 0 <= scanned_bytes <= old_top * word_bytes)
+  @last_collection.scanned_cards = scanned_cards
+  @last_collection.scanned_bytes = scanned_bytes
 }
 
 // Evacuates what the copies point at, until that makes no more copies. The promoted ones start at
@@ -398,17 +448,23 @@ fn ObjectHeap.count_scanned(edit self, cards: Size, last_card: Int, old_top: Siz
 simd fn ObjectHeap.scan_copies(edit self, old_top: Size) {
   spec is_ready = (old self).has_scanned_objects(0, old_top)
 
+  proved require if @began.is_sound { is_ready }
+  claim never panics except [found_corruption]
   claim if is_ready {
     @has_scanned_objects(@spare.top, @tenured.space.top) and keeps_forwarding(@young, old @young)
   }
 
   var kept: Size = 0, promoted: Size = old_top
   while kept < @spare.top or promoted < @tenured.space.top {
+    decreases 2 * Size.largest() - kept - promoted
     invariant if is_ready {
       @has_scanned_objects(kept, promoted) and keeps_forwarding(@young, old @young)
     }
 
+    spec (first_kept, first_promoted) = (kept, promoted)
     while kept < @spare.top {
+      invariant kept > first_kept
+        or (kept == first_kept and (kept < @spare.top or promoted < @tenured.space.top))
       invariant if is_ready {
         @has_scanned_objects(kept, promoted) and keeps_forwarding(@young, old @young)
       }
@@ -419,6 +475,8 @@ simd fn ObjectHeap.scan_copies(edit self, old_top: Size) {
     }
 
     while promoted < @tenured.space.top {
+      invariant promoted >= first_promoted
+      invariant kept > first_kept or promoted > first_promoted or promoted < @tenured.space.top
       invariant if is_ready {
         @has_scanned_objects(kept, promoted) and keeps_forwarding(@young, old @young)
       }
@@ -435,6 +493,7 @@ inline fn ObjectHeap.scan_latest_copies(edit self, side: Side, start: Size) -> S
   spec holder = (old self).space(side)
   spec is_ready = (old self).has_updated_to(side, start) and holder.is_boundary(start)
 
+  proved require if @began.is_sound { is_ready }
   claim result == holder.top
   claim if is_ready { @has_updated_to(side, result) and @follows(old self, side) }
 
@@ -451,6 +510,7 @@ inline fn ObjectHeap.scan_latest_copies(edit self, side: Side, start: Size) -> S
 
       shape = @space(side).shape_at(at)
       proof if is_ready { space.shape_gives_extent(holder, at, shape) }
+      @verify(at + shape.words() <= end)
       for field in at + 1..at + 1 + shape.references {
         invariant if is_ready { @has_updated_to(side, field) and @follows(old self, side) }
 
@@ -484,13 +544,15 @@ inline fn ObjectHeap.batch_young_fields(edit self, side: Side, start: Size, end:
   spec holder = (old self).space(side)
   spec is_ready = (old self).has_scanned_to(side, start) and holder.has_only_fields(start, end)
 
+  proved require if @began.is_sound { is_ready }
+  proved require start <= end
   claim if is_ready { @has_scanned_to(side, end) and @follows(old self, side) }
 
+  @verify(end <= @space(side).room)
   var block = start
   loop {
-    invariant if is_ready {
-      start <= block <= end and @has_scanned_to(side, block) and @follows(old self, side)
-    }
+    invariant start <= block <= end
+    invariant if is_ready { @has_scanned_to(side, block) and @follows(old self, side) }
 
     var found = @space(side).words_at_least(first_young, block, end)
     spec var next: Int = block
@@ -523,6 +585,7 @@ inline fn ObjectHeap.add_to_batch(edit self, side: Side, field: Size) {
   spec is_ready =
     (old self).has_scanned_to(side, field) and is_young_field((old self).space(side), field)
 
+  proved require if @began.is_sound { is_ready }
   claim if is_ready {
     @has_scanned_to(side, field + 1) and @follows(old self, side)
   }
@@ -536,6 +599,7 @@ simd fn ObjectHeap.update_batch(edit self, side: Side) {
   spec end = (old self).batched(side)
   spec is_ready = (old self).has_scanned_to(side, end)
 
+  proved require if @began.is_sound { is_ready }
   claim @batch.fields().is_empty()
   claim if is_ready {
     @has_scanned_to(side, end) and @updated(side) == end and @follows(old self, side)
@@ -553,6 +617,7 @@ inline fn ObjectHeap.update_batched_fields(edit self, side: Side) {
   spec end = (old self).batched(side)
   spec is_ready = (old self).has_scanned_to(side, end)
 
+  proved require if @began.is_sound { is_ready }
   claim if is_ready {
     @is_scanning() and @updated(side) == end and @follows(old self, side)
   }
@@ -573,7 +638,7 @@ inline fn ObjectHeap.update_batched_fields(edit self, side: Side) {
     }
 
     if @batch.fields().get(index + objects_ahead) is some(later) {
-      @young.prefetch(@space(side).words[later])
+      if @space(side).words.get(later) is some(address) { @young.prefetch(address) }
     }
 
     @update_field(side, @batch.fields()[index])
@@ -588,6 +653,7 @@ inline fn ObjectHeap.update_field(edit self, side: Side, field: Size) {
     and has_no_young_field(holder, (old self).updated(side), field)
     and is_young_field(holder, field)
 
+  proved require if @began.is_sound { is_ready }
   claim if is_ready {
     @is_scanning() and @follows(old self, side) and @updated(side) == field + 1
   }
@@ -596,6 +662,7 @@ inline fn ObjectHeap.update_field(edit self, side: Side, field: Size) {
     young_field_has_object(@copying(), side, @updated(side), field)
   }
 
+  @verify(field < @space(side).room)
   moved = @evacuate(@space(side).words[field])
   spec copied = @copying()
   @space(side).words[field] = moved

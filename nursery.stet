@@ -84,6 +84,10 @@ pub unique type ObjectHeap {
 }
   // No address is in both generations, so access can look in the nursery first.
   claim @young.base >= first_young and @tenured.space.base == first_old
+  // Even in a corrupt heap, a collection can't overrun the tables, the batch or the tally.
+  claim @tenured.has_true_tables() and @batch.room() > 0
+  claim @spare.room == @young.room and @last_collection.kept_bytes <= 8 * @young.room
+  claim @last_collection.tallies_at_most(@last_collection.kept_bytes + 8 * @spare.top)
   // A stale Ref stays stale, so it never comes to mean another object.
   claim every pub method except [data] { @young.base >= old @young.base }
   claim every pub method except [allocate, collect, data] { @knows_all_of(old self) }

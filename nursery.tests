@@ -181,6 +181,20 @@ test "a Ref to a dead object panics, even one to the last word of a full nursery
   })
 }
 
+test "a collection stops if a Ref from another heap makes it take data for an impossible header" {
+  word = each(0, 1, 1 << 40, Int.min_value())
+  did_panic = panics((edit heap, object) => {
+    var other = small_heap()
+    _ = other.allocate_young(Shape { data_words: 1 })
+    var roots = List.filled(1, other.allocate_young(Shape {}))
+    heap.data(object)[0] = word
+    heap.collect(edit roots)
+  })
+
+  // Zero passes for the header of an empty object, which is why a mix-up isn't always noticed.
+  expect did_panic == (word != 0)
+}
+
 test "an old object keeps a young one alive, for as long as it points at it" {
   var heap = small_heap(), roots = List<Ref?>()
   holder = try heap.allocate_old(cell)

@@ -13,9 +13,7 @@ pub spec fn ObjectHeap.is_sound(self) -> Bool {
     and has_no_dangling_field(@tenured.space, @young, @tenured.space)
     and flags_young_fields(@tenured)
     and has_true_list(@tenured)
-    and @spare.room == @young.room
     and @batch.fields().is_empty()
-    and not @batch.is_full()
 }
 
 // Each reference field of a space is none, or points at the start of an object.
@@ -256,6 +254,10 @@ spec fn bytes_of_age(holder: Space, age: Int) -> Int {
   opaque
 
   8 * holder.extents.count(extent => header.age_of(holder.words.get(extent.start) else 0) == age)
+}
+
+spec fn Report.tallies_at_most(self, limit: Int) -> Bool {
+  @stranded_bytes <= limit and every bytes in @kept_bytes_by_age { bytes <= limit }
 }
 
 spec fn is_card_flagged(tenured: OldSpace, card: Int) -> Bool {

@@ -186,6 +186,24 @@ proof fn forwarding_counts_the_object(was: Space, now: Space, at: Int) {
   )
 }
 
+// The spare space never runs out: it's as large as the nursery, and no object is copied twice.
+proof fn spare_has_room(copying: Copying, at: Int) {
+  spec young = copying.young
+  spec size = header.shape_of(young.words[at]).words()
+
+  require copying.is_valid(), young.is_header(at), young.words[at] >= 0
+
+  claim at + size <= young.top and size <= copying.spare.free_words()
+
+  prove describes(young.words[at], young.extents[at])
+  count_one_more_object(
+    young.extents,
+    young.extents[at],
+    extent => is_forwarded(young, extent),
+    extent => is_forwarded(young, extent) or extent.start == at,
+  )
+}
+
 // The report has counted the bytes of each copy that stays young, by its new age.
 spec fn Snapshot.is_tallied(self, kept: [Extent], by_age: Tally, stranded_bytes: Int) -> Bool {
   opaque

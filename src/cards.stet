@@ -37,6 +37,7 @@ pub fn CardFlags.is_flagged(self, card: Size) -> Bool {
 }
 
 pub fn CardFlags.flag(edit self, card: Size) {
+  require card / group_cards < @groups.size
   claim @has(card) and @card_count() == (old self).card_count()
   claim every other in 0..@card_count() { other == card or @has(other) == (old self).has(other) }
 
@@ -44,6 +45,7 @@ pub fn CardFlags.flag(edit self, card: Size) {
 }
 
 pub fn CardFlags.clear(edit self, card: Size) {
+  proved require card < @card_count()
   claim not @has(card) and @card_count() == (old self).card_count()
   claim every other in 0..@card_count() { other == card or @has(other) == (old self).has(other) }
 
@@ -52,6 +54,7 @@ pub fn CardFlags.clear(edit self, card: Size) {
 
 // Returns the first flagged card in `from..end`.
 pub fn CardFlags.next_flagged(self, from: Size, end: Size) -> Size? {
+  proved require end <= @card_count()
   claim if result is some(card) { from <= card < end and @has(card) }
   claim every passed in from..(result else end) { not @has(passed) }
 

@@ -7,6 +7,8 @@ pub fn FieldList.new(room: Size) -> FieldList { FieldList { slots: List.filled(r
 
 pub fn FieldList.fields(self) -> [Size] { @slots[..@size] }
 
+pub spec fn FieldList.room(self) -> Int { @slots.size }
+
 pub spec fn FieldList.has(self, field: Int) -> Bool {
   opaque
 

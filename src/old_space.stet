@@ -82,6 +82,8 @@ pub fn OldSpace.store(edit self, field: Size, address: Address) {
 // Flags the card of a field that a collection leaves pointing at a young object. A collection has
 // to call this for its fields in rising order.
 pub inline fn OldSpace.keep_flagged(edit self, field: Size) {
+  proved require field / 64 < @flags.card_count()
+
   // A field that finds the list full gets its card's bit, and no other field loses its flag.
   claim @is_flagged(field)
   claim every other: Size {
@@ -93,6 +95,8 @@ pub inline fn OldSpace.keep_flagged(edit self, field: Size) {
 
 // Starts loading the first flagged card in `from..end`, and returns where to look for the next.
 pub fn OldSpace.prefetch_flagged(self, from: Size, end: Size) -> Size {
+  proved require end <= @flags.card_count()
+
   card = @flags.next_flagged(from, end) else return end
   @starts.prefetch(card)
   for word in 0..=card_words by cache_line_words { @space.words.prefetch(card * card_words + word) }

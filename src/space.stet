@@ -222,6 +222,7 @@ pub fn Space.clear_overrun(edit self) {
 
 // Returns a bit for each word of a block that's at least `least`, among those before `end`.
 pub inline fn Space.words_at_least(self, least: Int, start: Size, end: Size) -> u64 {
+  proved require start <= end <= @room
   claim every k in 0..64 {
     has_bit(result, k) == (k < search_block and start + k < end and @words[start + k] >= least)
   }
