@@ -72,8 +72,12 @@ pub fn ObjectHeap.collect(edit self, edit roots: [Ref?]) -> ignorable Report {
     @keeps_survivors(old self) and @keeps_survivors_apart(old self)
   }
 
-  // Every Ref to a young object, whether it moved or died, is now stale.
+  // Every Ref to a young object, whether it moved or died, is now stale. A root that was already
+  // stale is refused.
   claim @young.base == old @young.base + old @young.top
+  claim every root in old roots {
+    if root is some(object) { not (old self).is_stale(object) }
+  }
 
   claim if is_ready {
     every age in 0..16 { result.kept_bytes_by_age[age] == bytes_of_age(@young, age) }
@@ -82,7 +86,7 @@ pub fn ObjectHeap.collect(edit self, edit roots: [Ref?]) -> ignorable Report {
   claim @promotion_age == ages.choose_promotion_age(result.kept_bytes_by_age, old @target_bytes)
 
   // The report says truly what became of the young bytes, and how much scanning was saved.
-  claim result.kept_bytes == @usage().young_used_bytes
+  claim result == @last_collection and result.kept_bytes == @usage().young_used_bytes
   claim result.promoted_bytes == @usage().old_used_bytes - (old self).usage().old_used_bytes
   claim result.freed_bytes + result.kept_bytes + result.promoted_bytes
     == (old self).usage().young_used_bytes

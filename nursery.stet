@@ -90,7 +90,11 @@ pub unique type ObjectHeap {
   claim @last_collection.tallies_at_most(@last_collection.kept_bytes + 8 * @spare.top)
   // A stale Ref stays stale, so it never comes to mean another object.
   claim every pub method except [data] { @young.base >= old @young.base }
-  claim every pub method except [allocate, collect, data] { @knows_all_of(old self) }
+  claim every pub method except [data] { @target_bytes == old @target_bytes }
+  // Only a collection changes the promotion age. Each Ref that the heap gave out stays known to it.
+  claim every pub method except [allocate, collect, data] {
+    @promotion_age == old @promotion_age and @knows_all_of(old self)
+  }
   // A method that's given no Ref keeps the heap sound. The others have claims of their own.
   claim every pub method except [allocate, collect, data, set] {
     if (old self).is_sound() { @is_sound() }
@@ -98,6 +102,8 @@ pub unique type ObjectHeap {
 
 pub fn ObjectHeap.new(sizes: Sizes) -> ObjectHeap {
   claim result.is_sound()
+    and result.promotion_age == 15
+    and result.target_bytes == sizes.target_bytes
 
   list_room = sizes.young_bytes / young_bytes_per_listed_field
   young = Space.new(sizes.young_bytes, first_young)
@@ -168,6 +174,8 @@ pub inline fn ObjectHeap.allocate_young(edit self, shape: Shape) -> Ref? {
     @is_new(object, shape) and @only_adds_to(old self)
   }
 
+  claim never panics
+
   Ref { address: try @young.allocate(shape) }
 }
 
@@ -183,6 +191,8 @@ pub fn ObjectHeap.allocate_old(edit self, shape: Shape) -> Ref? {
   claim if (old self).is_sound() and result is some(object) {
     @is_new(object, shape) and @only_adds_to(old self)
   }
+
+  claim never panics
 
   Ref { address: try @tenured.allocate(shape) }
 }
@@ -269,6 +279,7 @@ pub inline fn ObjectHeap.set(edit self, object: Ref, index: Int, target: Ref?) {
   claim not @is_stale(object) and 0 <= index < (old self).shape_of(object).references
   claim @word(object, 1 + index) == (target?.address else null)
   claim @differs_only_at(old self, object, 1 + index)
+  claim if target is some(stored) { not @is_stale(stored) }
   claim if (old self).is_sound() and (old self).knows(object) and (old self).knows(target) {
     @is_sound()
   }
@@ -288,6 +299,23 @@ pub inline fn ObjectHeap.data(self, object: Ref) -> edit [Int] {
   } else {
     @tenured.space.data_at(@tenured.space.offset_of(object.address))
   }
+}
+
+// `data` lends a place, and so can't have claims. Nothing calls this, which stands for any caller
+// that changes one of the words that it's lent.
+fn write_data(edit heap: ObjectHeap, object: Ref, index: Int, value: Int) {
+  claim not heap.is_stale(object)
+  claim if (old heap).is_sound() and (old heap).knows(object) {
+    heap.is_sound() and heap.knows_all_of(old heap)
+  }
+
+  // It changes one of the object's data words, and nothing else.
+  spec shape = (old heap).shape_of(object)
+  claim 0 <= index < shape.data_words
+  claim heap.differs_only_at(old heap, object, 1 + shape.references + index)
+  claim heap.word(object, 1 + shape.references + index) == value
+
+  heap.data(object)[index] = value
 }
 
 inline fn ObjectHeap.old_field(self, object: Ref, index: Int) -> Size {

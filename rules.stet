@@ -103,20 +103,6 @@ spec fn ObjectHeap.only_adds_to(self, earlier: ObjectHeap) -> Bool {
     and @tenured.space.starts_with(earlier.tenured.space)
 }
 
-// `data` lends a place, and so can't have claims. These hold of any change to what it lends.
-fn write_data(edit heap: ObjectHeap, object: Ref, index: Int, value: Int) {
-  claim not heap.is_stale(object)
-  claim if (old heap).is_sound() and (old heap).knows(object) { heap.is_sound() }
-
-  // It changes one of the object's data words, and nothing else.
-  spec shape = (old heap).shape_of(object)
-  claim 0 <= index < shape.data_words
-  claim heap.differs_only_at(old heap, object, 1 + shape.references + index)
-  claim heap.word(object, 1 + shape.references + index) == value
-
-  heap.data(object)[index] = value
-}
-
 // Every word of both generations is as it was, apart from one of this object's.
 spec fn ObjectHeap.differs_only_at(self, earlier: ObjectHeap, object: Ref, offset: Int) -> Bool {
   (every at, word in earlier.young.words {

@@ -121,6 +121,7 @@ pub fn ObjectStarts.grow_to(edit self, words: Size) {
 // Notes that there's an object in `start..end`, whose data begins at `data_start`. A card that
 // begins with its header needs no note.
 pub fn ObjectStarts.record(edit self, start: Size, data_start: Size, end: Size) {
+  proved require end <= @card_count() * card_words
   claim @entries.size == old @entries.size
   claim every card in 0..@entries.size {
     if start < card * 64 < end {

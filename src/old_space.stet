@@ -53,7 +53,8 @@ pub fn OldSpace.grow(edit self, more_words: Size) {
 
 // Old memory is never reused, so a huge array costs only the pages of it that get touched.
 pub fn OldSpace.allocate(edit self, shape: Shape) -> Int? {
-  claim if (old self).has_true_tables() { @has_true_tables() }
+  proved require @has_true_tables()
+  claim @has_true_tables()
 
   start = @space.top
   address = try @space.allocate(shape)
@@ -64,7 +65,8 @@ pub fn OldSpace.allocate(edit self, shape: Shape) -> Int? {
 // Adds a copy of an object, and returns its address. The room has to be there. No card is flagged,
 // so the caller has to `keep_flagged` each field that points at a young object.
 pub inline fn OldSpace.add_copy(edit self, from: Space, start: Size, shape: Shape) -> Int {
-  claim if (old self).has_true_tables() { @has_true_tables() }
+  proved require @has_true_tables()
+  claim @has_true_tables()
 
   at = @space.top
   address = @space.add_copy(from, start, shape, from.words[start])
@@ -74,7 +76,7 @@ pub inline fn OldSpace.add_copy(edit self, from: Space, start: Size, shape: Shap
 
 // The write barrier. It flags the field's card, and not the header's, so that a store into a huge
 // array costs the next collection just one card.
-pub fn OldSpace.store(edit self, field: Size, address: Address) {
+pub fn OldSpace.store(edit self, field: Size, address: Int) {
   @space.words[field] = address
   @flags.flag(field / card_words)
 }
