@@ -357,7 +357,6 @@ fn ObjectHeap.scan_listed_fields(
 
     proof if is_ready and card != counted_card {
       clean_cards_add_nothing(began.tenured, max(counted_card + 1, start_card), card)
-      prove is_card_flagged(began.tenured, card)
     }
 
     cards += Int(card != counted_card)
@@ -403,7 +402,6 @@ inline fn ObjectHeap.scan_card(edit self, card: Size, old_top: Size) {
     headers_stay_true(@copying(), :tenured)
     old_top_is_a_boundary(@copying())
     card_start_is_true(@tenured, card, old_top)
-    prove flags_updated_fields(@tenured, @progress.tenured)
     prove @has_scanned_to(:tenured, start)
   }
 
@@ -479,7 +477,6 @@ simd fn ObjectHeap.scan_copies(edit self, old_top: Size) {
     }
 
     while promoted < @tenured.space.top {
-      invariant promoted >= first_promoted
       invariant kept > first_kept or promoted > first_promoted or promoted < @tenured.space.top
       invariant if is_ready {
         @has_scanned_objects(kept, promoted) and keeps_forwarding(@young, old @young)

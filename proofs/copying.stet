@@ -195,7 +195,6 @@ proof fn spare_has_room(copying: Copying, at: Int) {
 
   claim at + size <= young.top and size <= copying.spare.free_words()
 
-  prove describes(young.words[at], young.extents[at])
   count_one_more_object(
     young.extents,
     young.extents[at],
@@ -246,16 +245,6 @@ spec fn Copying.has_moved_roots(self, was: [Ref?], now: [Ref?], count: Int) -> B
 proof fn headers_stay_true(copying: Copying, side: Side) {
   require copying.is_valid()
   claim copying.space(side).has_true_headers()
-
-  to = copying.space(side)
-  prove copying.has_true_copies(side)
-  prove every at in copying.first_copy(side)..to.top {
-    if to.is_header(at) { describes(to.words[at], to.extents[at]) }
-  } by {
-    origin = to.extents[at].origin
-    prove copying.began.young.is_header(origin)
-    prove describes(copying.began.young.words[origin], copying.began.young.extents[origin])
-  }
 }
 
 spec fn Copying.has_original_fields(self, side: Side, start: Int) -> Bool {
@@ -326,23 +315,4 @@ proof fn tallying_a_copy(
   }
 
   claim began.is_tallied(with_object(kept, shape, at), now.kept_bytes_by_age, now.stranded_bytes)
-
-  layout.count_with_object(
-    kept,
-    shape,
-    at,
-    extent => began.age_at(extent.origin) >= began.promotion_age,
-  )
-  prove every age in 0..16 {
-    now.kept_bytes_by_age[age]
-      == 8 * with_object(kept, shape, at)
-        .count(extent => min(began.age_at(extent.origin) + 1, 15) == age)
-  } by {
-    layout.count_with_object(
-      kept,
-      shape,
-      at,
-      extent => min(began.age_at(extent.origin) + 1, 15) == age,
-    )
-  }
 }

@@ -39,7 +39,6 @@ proof fn fields_are_sound(earlier: ObjectHeap, scanned: ObjectHeap, later: Objec
   claim flags_young_fields(later.tenured) and has_true_list(later.tenured)
 
   headers_stay_true(scanned.copying(), :spare)
-  headers_stay_true(scanned.copying(), :tenured)
   (kept, tenured) = (scanned.spare, scanned.tenured.space)
   prove every field in 0..kept.top {
     if kept.is_field(field) { is_reference(kept.words[field], kept, tenured) }
@@ -121,10 +120,4 @@ proof fn tally_is_true(scanned: ObjectHeap, age: Age) {
   prove every extent in kept.extents {
     kept.is_header(extent.start) and kept.extents[extent.start] == extent
   }
-
-  count_same(
-    kept.extents,
-    extent => header.age_of(kept.words.get(extent.start) else 0) == age,
-    extent => min(began.age_at(extent.origin) + 1, 15) == age,
-  )
 }

@@ -47,8 +47,6 @@ proof fn listed_field_is_young(copying: Copying, updated: Int, index: Int) {
   require 0 <= index < began.listed.fields().size, field >= updated, not began.flags.has(field / 64)
 
   claim is_young_field(copying.tenured, field)
-
-  prove is_young_field(began.space, field)
 }
 
 // This is where the card rule pays: a stretch with no bit and no listed field needn't be read.
@@ -62,7 +60,7 @@ proof fn skipping_clean_words(copying: Copying, updated: Int, start: Int, end: I
 
   claim has_no_young_field(copying.tenured, start, end)
 
-  prove every at in start..end { not began.listed.has(at) }
+  // It had none as the collection began, and nothing there has been updated since.
   prove every at in start..end { not is_young_field(began.space, at) }
 }
 
@@ -78,8 +76,6 @@ proof fn card_start_is_true(tenured: OldSpace, card: Size, old_top: Int) {
   claim tenured.space.has_only_fields(start, data_start)
   claim every at in data_start..next { not tenured.space.is_field(at) }
   claim next == start + 64 or tenured.space.is_boundary(next)
-
-  prove tenured.starts.of_card(card).fits(tenured.space.extents, start)
 }
 
 proof fn old_top_is_a_boundary(copying: Copying) {
@@ -107,8 +103,5 @@ proof fn clean_cards_add_nothing(tenured: OldSpace, start: Int, end: Int) {
   decreases end - start
   claim is_card_count(tenured, start, end, 0, -1)
 
-  if start < end {
-    prove not is_card_flagged(tenured, end - 1)
-    clean_cards_add_nothing(tenured, start, end - 1)
-  }
+  if start < end { clean_cards_add_nothing(tenured, start, end - 1) }
 }

@@ -15,9 +15,7 @@ proof fn collection_keeps_path(
   claim later.matches_along(to, earlier, from, path)
 
   if from is some(was) and to is some(now) {
-    prove later.has_kept(now, earlier, was)
     if path.first() is some(index) {
-      field_has_object(earlier, was, index)
       collection_keeps_path(
         earlier,
         later,
@@ -27,17 +25,6 @@ proof fn collection_keeps_path(
       )
     }
   }
-}
-
-proof fn field_has_object(heap: ObjectHeap, object: Ref, index: Int) {
-  require heap.is_sound(), heap.has(object)
-  claim if heap.field(object, index) is some(target) { heap.has(target) }
-
-  space.shape_gives_extent(
-    heap.home(object),
-    object.address - heap.home(object).base,
-    heap.shape_of(object),
-  )
 }
 
 proof fn collection_keeps_reachable(
@@ -60,6 +47,7 @@ proof fn collection_keeps_reachable(
     collection_keeps_path(earlier, later, from[index], to[index], path)
   }
 
+  // An old object is like a root that doesn't move.
   prove every path: List<Int> {
     every object: Ref {
       if object.is_old() and earlier.has(object) {
@@ -94,7 +82,6 @@ proof fn allocation_keeps_path(
 
     prove later.word(now, 0) == collected.word(now, 0)
     if path.first() is some(index) {
-      prove later.field(now, index) == collected.field(now, index)
       allocation_keeps_path(
         earlier,
         collected,

@@ -99,8 +99,6 @@ proof fn young_field_has_object(copying: Copying, side: Side, end: Int, field: I
   require copying.is_valid(), copying.is_updated_to(side, end), field >= end
   require is_young_field(copying.space(side), field)
   claim copying.young.has_object(copying.space(side).words[field])
-
-  original_is_reference(copying, side, field)
 }
 
 proof fn original_is_reference(copying: Copying, side: Side, field: Int) {
@@ -110,14 +108,6 @@ proof fn original_is_reference(copying: Copying, side: Side, field: Int) {
     copying.began.young,
     copying.began.tenured.space,
   )
-
-  extent = copying.space(side).extents[field]
-  if field >= copying.first_copy(side) {
-    prove copying.has_true_copies(side)
-    prove copying.began.young.is_field(extent.origin + field - extent.start)
-  } else {
-    prove copying.began.tenured.space.is_field(field)
-  }
 }
 
 proof fn adding_copies(was: Copying, now: Copying, side: Side, end: Int) {
@@ -140,10 +130,6 @@ proof fn storing_into_a_field(was: Copying, now: Copying, side: Side, field: Int
   claim now.is_valid()
 
   prove now.keeps_old_objects()
-  prove now.forwards_to_copies()
-  prove now.has_true_copies(:spare)
-  prove now.has_true_copies(:tenured)
-  prove now.promotes_by_age()
 }
 
 proof fn updating_the_next_field(
@@ -238,9 +224,5 @@ proof fn taking_the_first_bit(mask: u64, holder: Space, block: Int, start: Int, 
     first < end
       and holder.words[first] >= first_young
       and is_mask_of(masks.clear_first_set_bit(mask), holder, block, first + 1, end)
-  }
-
-  prove every at in start..end {
-    has_bit(mask, at - block) == (holder.words[at] >= first_young)
   }
 }

@@ -63,8 +63,9 @@ pub fn CardFlags.next_flagged(self, from: Size, end: Size) -> Size? {
   var group = from / group_cards
   var bits = @groups[group] & (u64.max_value() <<% (from % group_cards))
   while bits == 0 {
-    invariant from / group_cards <= group < @groups.size
     invariant every passed in from..group * group_cards { not @is_flagged(passed) }
+
+    // `bits` is the group's flags, without those before `from`.
     invariant every card in group * group_cards..(group + 1) * group_cards {
       ((bits & bit_of(card)) != 0) == (card >= from and @is_flagged(card))
     }

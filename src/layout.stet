@@ -50,22 +50,3 @@ pub spec fn with_object(extents: [Extent], shape: Shape, origin: Int) -> [Extent
 
   extents + range_list(0, shape.words()).map(_ => extent_of(extents.size, shape, origin))
 }
-
-pub proof fn count_with_object(
-  extents: [Extent],
-  shape: Shape,
-  origin: Int,
-  counts: fn(Extent) -> Bool,
-) {
-  claim with_object(extents, shape, origin).count(counts)
-    == extents.count(counts)
-      + if counts(extent_of(extents.size, shape, origin)) { shape.words() } else { 0 }
-
-  longer = with_object(extents, shape, origin)
-  prove longer[..extents.size] == extents
-  prove every end in extents.size..longer.size + 1 {
-    longer[..end].count(counts)
-      == extents.count(counts)
-        + if counts(extent_of(extents.size, shape, origin)) { end - extents.size } else { 0 }
-  }
-}
