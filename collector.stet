@@ -1,4 +1,8 @@
 // The young collection: Cheney's breadth-first copy, which needs no stack and asks for no memory.
+//
+// A Ref from another heap can corrupt this one, and no caller should have to prove that it has
+// none. So each function names the state that it expects `is_ready`, and its claims depend on that.
+// To read the code without them, run `stet doc collector.stet --code`.
 
 part of nursery
 
@@ -97,8 +101,10 @@ pub fn ObjectHeap.collect(edit self, edit roots: [Ref?]) -> ignorable Report {
       and result.scanned_bytes == flagged_bytes(old @tenured, card_count)
   }
 
-  // The first two come before anything has changed, and the totals are added once all is done.
+  // It can't leave a sound heap half copied. The first two panics come before anything has changed,
+  // the totals are added once all is done, and `found_corruption` needs `is_ready` to be false.
   claim never panics except [Space.offset_of, out_of_addresses, Totals.add, found_corruption]
+  claim @began.is_sound == is_ready
   claim terminates
   claim never allocates
 

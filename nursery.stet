@@ -79,6 +79,7 @@ pub unique type ObjectHeap {
   // All its counts are zero until the first collection.
   pub readonly last_collection: Report = Report {},
   pub readonly totals: Totals = Totals {},
+  // Only proofs read these: how the latest collection found the heap, and how far it has got.
   began: ProofOnly<Snapshot>,
   progress: ProofOnly<Progress> = proof_only(Progress { spare: 0, tenured: 0 }),
 }
@@ -90,11 +91,11 @@ pub unique type ObjectHeap {
   claim @last_collection.tallies_at_most(@last_collection.kept_bytes + 8 * @spare.top)
   // A stale Ref stays stale, so it never comes to mean another object.
   claim every pub method except [data] { @young.base >= old @young.base }
-  claim every pub method except [data] { @target_bytes == old @target_bytes }
   // Only a collection changes the promotion age. Each Ref that the heap gave out stays known to it.
   claim every pub method except [allocate, collect, data] {
     @promotion_age == old @promotion_age and @knows_all_of(old self)
   }
+  claim every pub method except [data] { @target_bytes == old @target_bytes }
   // A method that's given no Ref keeps the heap sound. The others have claims of their own.
   claim every pub method except [allocate, collect, data, set] {
     if (old self).is_sound() { @is_sound() }
@@ -165,7 +166,7 @@ fn ObjectHeap.allocate_slowly(edit self, shape: Shape, edit roots: [Ref?]) -> Re
 pub inline fn ObjectHeap.allocate_young(edit self, shape: Shape) -> Ref? {
   claim (result is not none) == (shape.bytes() <= (old self).usage().young_free_bytes)
   claim if result is some(object) {
-    @has(object) and not object.is_old()
+    @has(object) and not (old self).knows(object) and not object.is_old()
   } else {
     identical(self, old self)
   }
@@ -183,7 +184,7 @@ pub inline fn ObjectHeap.allocate_young(edit self, shape: Shape) -> Ref? {
 pub fn ObjectHeap.allocate_old(edit self, shape: Shape) -> Ref? {
   claim (result is not none) == (shape.bytes() <= (old self).usage().old_free_bytes)
   claim if result is some(object) {
-    @has(object) and object.is_old()
+    @has(object) and not (old self).knows(object) and object.is_old()
   } else {
     identical(self, old self)
   }
