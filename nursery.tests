@@ -181,6 +181,17 @@ test "a Ref to a dead object panics, even one to the last word of a full nursery
   })
 }
 
+test "a nursery that has used up its addresses panics, and doesn't use them again" {
+  addresses_left = each(2, 3)
+  did_panic = panics((edit heap, _) => {
+    heap.young.reset((1 << 62) - addresses_left)
+    var roots: List<Ref?> = [heap.young_cell(1)]
+    heap.collect(edit roots)
+  })
+
+  expect did_panic == (addresses_left < cell.words())
+}
+
 test "a collection stops if a Ref from another heap makes it take data for an impossible header" {
   word = each(0, 1, 1 << 40, Int.min_value())
   did_panic = panics((edit heap, object) => {
@@ -242,6 +253,18 @@ test "a card that isn't flagged isn't read" {
   heap.set(array, 100, heap.young_cell(1))
   hidden = heap.young_cell(2)
   heap.tenured.space.words[each(63, 128)] = hidden.address
+  expect heap.collect(edit roots) is Report { kept_bytes: 24, freed_bytes: 24, .. }
+}
+
+// This goes behind the barrier's back too.
+test "of a card that stays flagged with no new store, only the listed fields are read" {
+  var heap = small_heap(), roots = List<Ref?>()
+  array = try heap.allocate_old(Shape { references: 200 })
+  heap.set(array, 100, heap.young_cell(1))
+  heap.collect(edit roots)
+
+  hidden = heap.young_cell(2)
+  heap.tenured.space.words[each(64, 100, 102, 127)] = hidden.address
   expect heap.collect(edit roots) is Report { kept_bytes: 24, freed_bytes: 24, .. }
 }
 
