@@ -20,6 +20,11 @@
 4. The promotion age is the highest whose younger survivors fit the target space.
 5. Running out of old space midway loses nothing.
 6. A reference to an object that has since moved or died never reads or writes another object.
+7. An index never reaches a header, a word of the other kind or another object.
+8. A new object starts empty.
+9. A collection never stops halfway.
+
+They hold as long as a heap is only given its own Refs.
 
 ## Other rules
 - An object's age is the number of collections that it has survived. A collection promotes the
