@@ -90,6 +90,7 @@ pub fn ObjectHeap.collect(edit self, edit roots: [Ref?]) -> ignorable Report {
   claim @promotion_age == ages.choose_promotion_age(result.kept_bytes_by_age, old @target_bytes)
 
   // The report says truly what became of the young bytes, and how much scanning was saved.
+  claim @totals.collections == old @totals.collections + 1
   claim result == @last_collection and result.kept_bytes == @usage().young_used_bytes
   claim result.promoted_bytes == @usage().old_used_bytes - (old self).usage().old_used_bytes
   claim result.freed_bytes + result.kept_bytes + result.promoted_bytes

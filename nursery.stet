@@ -132,6 +132,7 @@ pub inline fn ObjectHeap.allocate(edit self, shape: Shape, edit roots: [Ref?]) -
 
   claim if is_ready { @is_sound() and @knows_all_of(old self) }
   claim if is_ready and succeeds { @is_new(result, shape) }
+  claim if @totals.collections == old @totals.collections { @promotion_age == old @promotion_age }
   claim if fails {
     shape.bytes() > max(@usage().young_free_bytes, @usage().old_free_bytes)
   }
