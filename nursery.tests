@@ -147,28 +147,43 @@ test "a nursery that is cleared a stretch at a time starts every object empty" {
 
 type Use = get | set | store | data | shape | age | root
 
+// Makes one more young cell, and then uses a Ref in the given way.
+fn ObjectHeap.put_to(edit self, use: Use, object: Ref, edit roots: List<Ref?>) {
+  fresh = @young_cell(2)
+  match use {
+    :get => _ = @get(object, 0)
+    :set => @set(object, 0, fresh)
+    :store => @set(fresh, 0, object)
+    :data => @data(object)[0] = 3
+    :shape => _ = @shape(object)
+    :age => _ = @age(object)
+    :root => {
+      roots.push(object)
+      @collect(edit roots)
+    }
+  }
+}
+
 test "a stale Ref panics, even when another object has taken its place" {
   use = each(Use.all)
   collections = each(0..4)
   did_panic = panics((edit heap, object) => {
     var roots: List<Ref?> = [object]
     for _ in 0..collections { heap.collect(edit roots) }
-    fresh = heap.young_cell(2)
-    match use {
-      :get => _ = heap.get(object, 0)
-      :set => heap.set(object, 0, fresh)
-      :store => heap.set(fresh, 0, object)
-      :data => heap.data(object)[0] = 3
-      :shape => _ = heap.shape(object)
-      :age => _ = heap.age(object)
-      :root => {
-        roots.push(object)
-        heap.collect(edit roots)
-      }
-    }
+    heap.put_to(use, object, edit roots)
   })
 
   expect did_panic == (collections > 0)
+}
+
+test "another heap's Ref panics, if it lies beyond this heap's objects" {
+  use = each(Use.all)
+  is_old = each(false, true)
+  expect panics((edit heap, _) => {
+    var other = small_heap(), roots = List<Ref?>()
+    foreign = if is_old { other.allocate_old(cell) } else { other.young_list([1, 2, 3]) }
+    if foreign is some(object) { heap.put_to(use, object, edit roots) }
+  })
 }
 
 test "a Ref to a dead object panics, even one to the last word of a full nursery" {
