@@ -80,7 +80,7 @@ pub fn ObjectHeap.collect(edit self, edit roots: [Ref?]) -> ignorable Report {
   // stale is refused.
   claim @young.base == old @young.base + old @young.top
   claim every root in old roots {
-    if root is some(object) { not (old self).is_stale(object) }
+    if root is some(object) { (old self).spans(object) }
   }
 
   claim if is_ready {

@@ -221,7 +221,7 @@ pub fn Ref.is_old(self) -> Bool { @address < first_young }
 
 // How many collections a young object has survived, up to 15. It's none for an old object.
 pub fn ObjectHeap.age(self, object: Ref) -> Age? {
-  claim not @is_stale(object) and (result is none) == object.is_old()
+  claim @spans(object) and (result is none) == object.is_old()
   claim if result is some(age) { age == @age_of(object) }
 
   if object.is_old() {
@@ -232,7 +232,7 @@ pub fn ObjectHeap.age(self, object: Ref) -> Age? {
 }
 
 pub inline fn ObjectHeap.shape(self, object: Ref) -> Shape {
-  claim not @is_stale(object)
+  claim @spans(object)
   claim result == @shape_of(object)
 
   if @young.find(object.address) is some(at) {
@@ -244,7 +244,7 @@ pub inline fn ObjectHeap.shape(self, object: Ref) -> Shape {
 
 // Reads one of an object's reference fields. It panics if the object has no such field.
 pub inline fn ObjectHeap.get(self, object: Ref, index: Int) -> Ref? {
-  claim not @is_stale(object) and 0 <= index < @shape_of(object).references
+  claim @spans(object) and 0 <= index < @shape_of(object).references
   claim result == @field(object, index)
   claim if @is_sound() and @knows(object) and result is some(target) { @has(target) }
 
@@ -278,10 +278,10 @@ pub inline fn ObjectHeap.set(edit self, object: Ref, index: Int, target: Ref?) {
   claim @tenured.listed.fields() == old @tenured.listed.fields()
 
   // In either generation, it changes the field that was asked for, and no other word.
-  claim not @is_stale(object) and 0 <= index < (old self).shape_of(object).references
+  claim @spans(object) and 0 <= index < (old self).shape_of(object).references
   claim @word(object, 1 + index) == (target?.address else null)
   claim @differs_only_at(old self, object, 1 + index)
-  claim if target is some(stored) { not @is_stale(stored) }
+  claim if target is some(stored) { @spans(stored) }
   claim if (old self).is_sound() and (old self).knows(object) and (old self).knows(target) {
     @is_sound()
   }
@@ -306,7 +306,7 @@ pub inline fn ObjectHeap.data(self, object: Ref) -> edit [Int] {
 // `data` lends a place, and so can't have claims. Nothing calls this, which stands for any caller
 // that changes one of the words that it's lent.
 fn write_data(edit heap: ObjectHeap, object: Ref, index: Int, value: Int) {
-  claim not heap.is_stale(object)
+  claim heap.spans(object)
   claim if (old heap).is_sound() and (old heap).knows(object) {
     heap.is_sound() and heap.knows_all_of(old heap)
   }

@@ -64,6 +64,14 @@ pub spec fn ObjectHeap.is_stale(self, object: Ref) -> Bool {
   first_young <= object.address < @young.base
 }
 
+// The Ref points somewhere among the heap's objects. A stale one never does, and one from another
+// heap may.
+spec fn ObjectHeap.spans(self, object: Ref) -> Bool {
+  claim if result { not @is_stale(object) }
+
+  0 <= object.address - @home(object).base < @home(object).top
+}
+
 // This is true of none, and of every Ref that the heap has ever given out.
 pub spec fn ObjectHeap.knows(self, target: Ref?) -> Bool {
   if target is some(object) { @has(object) or @is_stale(object) } else { true }
