@@ -224,11 +224,8 @@ pub fn ObjectHeap.age(self, object: Ref) -> Age? {
   claim @spans(object) and (result is none) == object.is_old()
   claim if result is some(age) { age == @age_of(object) }
 
-  if object.is_old() {
-    none
-  } else {
-    header.age_of(@young.words[@young.offset_of(object.address)])
-  }
+  _ = @checked_address(object)
+  header.age_of(@young.words[try @young.find(object.address)])
 }
 
 pub inline fn ObjectHeap.shape(self, object: Ref) -> Shape {
