@@ -131,7 +131,10 @@ pub inline fn ObjectHeap.allocate(edit self, shape: Shape, edit roots: [Ref?]) -
   spec is_ready = (old self).is_sound() and every root in old roots { (old self).knows(root) }
 
   claim if is_ready { @is_sound() and @knows_all_of(old self) }
-  claim if is_ready and succeeds { @is_new(result, shape) }
+  claim if is_ready and succeeds {
+    @is_new(result, shape) and not (old self).knows(result) and @is_unshared(result, roots)
+  }
+
   claim if @totals.collections == old @totals.collections { @promotion_age == old @promotion_age }
   claim if fails {
     shape.bytes() > max(@usage().young_free_bytes, @usage().old_free_bytes)
