@@ -3,7 +3,7 @@
 pub module
 
 part collector, rules, proofs/copying, proofs/scanning, proofs/flagged_cards, proofs/finishing
-part proofs/paths
+part proofs/paths, proofs/tally
 
 import masks
 import ./src/ages
@@ -91,9 +91,9 @@ pub unique type ObjectHeap {
   claim @last_collection.tallies_at_most(@last_collection.kept_bytes + 8 * @spare.top)
   // A stale Ref stays stale, so it never comes to mean another object.
   claim every pub method except [data] { @young.base >= old @young.base }
-  // Only a collection changes the promotion age. Each Ref that the heap gave out stays known to it.
+  // No other method does a collection's work. Each Ref that the heap gave out stays known to it.
   claim every pub method except [allocate, collect, data] {
-    @promotion_age == old @promotion_age and @knows_all_of(old self)
+    @has_not_collected_since(old self) and @knows_all_of(old self)
   }
   claim every pub method except [data] { @target_bytes == old @target_bytes }
   // A method that's given no Ref keeps the heap sound. The others have claims of their own.
@@ -135,7 +135,7 @@ pub inline fn ObjectHeap.allocate(edit self, shape: Shape, edit roots: [Ref?]) -
     @is_new(result, shape) and not (old self).knows(result) and @is_unshared(result, roots)
   }
 
-  claim if @totals.collections == old @totals.collections { @promotion_age == old @promotion_age }
+  claim if @totals.collections == old @totals.collections { @has_not_collected_since(old self) }
   claim if fails {
     shape.bytes() > max(@usage().young_free_bytes, @usage().old_free_bytes)
   }
@@ -181,7 +181,12 @@ pub inline fn ObjectHeap.allocate_young(edit self, shape: Shape) -> Ref? {
 
   claim never panics
 
-  Ref { address: try @young.allocate(shape) }
+  address = try @young.allocate(shape)
+  proof if (old self).is_sound() {
+    allocation_keeps_tally(@last_collection.kept_bytes_by_age, old @young, @young, shape)
+  }
+
+  Ref { address }
 }
 
 // Makes an object that is old from the start, or returns none if old memory has no room for it.
@@ -289,6 +294,9 @@ pub inline fn ObjectHeap.set(edit self, object: Ref, index: Int, target: Ref?) {
   address = @checked_address(target)
   if @young.find(object.address) is some(at) {
     @young.words[@young.field_at(at, index)] = address
+    proof if (old self).is_sound() and (old self).knows(object) {
+      storing_keeps_tally(@last_collection.kept_bytes_by_age, old @young, @young)
+    }
   } else {
     @tenured.store(@old_field(object, index), address)
   }
@@ -318,6 +326,9 @@ fn write_data(edit heap: ObjectHeap, object: Ref, index: Int, value: Int) {
   claim heap.word(object, 1 + shape.references + index) == value
 
   heap.data(object)[index] = value
+  proof if (old heap).is_sound() and (old heap).knows(object) {
+    storing_keeps_tally(heap.last_collection.kept_bytes_by_age, old heap.young, heap.young)
+  }
 }
 
 inline fn ObjectHeap.old_field(self, object: Ref, index: Int) -> Size {

@@ -14,6 +14,16 @@ pub spec fn ObjectHeap.is_sound(self) -> Bool {
     and flags_young_fields(@tenured)
     and has_true_list(@tenured)
     and @batch.fields().is_empty()
+    and is_tally_of(@last_collection.kept_bytes_by_age, @young)
+    and @promotion_age
+      == ages.choose_promotion_age(@last_collection.kept_bytes_by_age, @target_bytes)
+}
+
+// The tally has the bytes of the survivors in a space. Objects that were made since have age 0.
+spec fn is_tally_of(tally: Tally, holder: Space) -> Bool {
+  opaque
+
+  every age in 1..16 { tally[age] == bytes_of_age(holder, age) }
 }
 
 // Each reference field of a space is none, or points at the start of an object.
@@ -81,6 +91,14 @@ spec fn ObjectHeap.knows_all_of(self, earlier: ObjectHeap) -> Bool {
   every object: Ref {
     if earlier.knows(object) { @knows(object) }
   }
+}
+
+// No Ref has gone stale, and the promotion age, the report and the totals are as they were.
+spec fn ObjectHeap.has_not_collected_since(self, earlier: ObjectHeap) -> Bool {
+  @young.base == earlier.young.base
+    and @promotion_age == earlier.promotion_age
+    and @last_collection == earlier.last_collection
+    and @totals == earlier.totals
 }
 
 // The space that an object is in.
