@@ -90,7 +90,6 @@ pub fn ObjectHeap.collect(edit self, edit roots: [Ref?]) -> ignorable Report {
   claim @promotion_age == ages.choose_promotion_age(result.kept_bytes_by_age, old @target_bytes)
 
   // The report says truly what became of the young bytes, and how much scanning was saved.
-  claim @totals.collections == old @totals.collections + 1
   claim result == @last_collection and result.kept_bytes == @usage().young_used_bytes
   claim result.promoted_bytes == @usage().old_used_bytes - (old self).usage().old_used_bytes
   claim result.freed_bytes + result.kept_bytes + result.promoted_bytes
@@ -101,6 +100,9 @@ pub fn ObjectHeap.collect(edit self, edit roots: [Ref?]) -> ignorable Report {
     result.scanned_cards == flagged_cards(old @tenured, card_count)
       and result.scanned_bytes == flagged_bytes(old @tenured, card_count)
   }
+
+  claim if is_ready { result.stranded_bytes == @due_bytes(old self) }
+  claim @totals.adds(result, old @totals)
 
   // It can't leave a sound heap half copied. The first two panics come before anything has changed,
   // the totals are added once all is done, and `found_corruption` needs `is_ready` to be false.
@@ -147,6 +149,7 @@ pub fn ObjectHeap.collect(edit self, edit roots: [Ref?]) -> ignorable Report {
   proof if is_ready {
     fields_are_sound(old self, scanned, self)
     survivors_are_kept(old self, scanned, self)
+    stranded_bytes_are_true(old self, scanned, self)
     collection_keeps_reachable(old self, self, old roots, roots)
     prove every age in 0..16 {
       @last_collection.kept_bytes_by_age[age] == bytes_of_age(@young, age)

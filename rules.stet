@@ -281,6 +281,22 @@ spec fn bytes_of_age(holder: Space, age: Int) -> Int {
   8 * holder.extents.count(extent => header.age_of(holder.words.get(extent.start) else 0) == age)
 }
 
+// Just after a collection, the bytes of the young objects whose originals were due for promotion.
+spec fn ObjectHeap.due_bytes(self, earlier: ObjectHeap) -> Int {
+  opaque
+
+  8 * @young.extents.count(
+    extent => header.age_of(earlier.young.words.get(extent.origin) else 0) >= earlier.promotion_age
+  )
+}
+
+spec fn Totals.adds(self, report: Report, earlier: Totals) -> Bool {
+  @collections == earlier.collections + 1
+    and @promoted_bytes == earlier.promoted_bytes + report.promoted_bytes
+    and @scanned_bytes == earlier.scanned_bytes + report.scanned_bytes
+    and @skipped_bytes == earlier.skipped_bytes + report.skipped_bytes
+}
+
 spec fn Report.tallies_at_most(self, limit: Int) -> Bool {
   @stranded_bytes <= limit and every bytes in @kept_bytes_by_age { bytes <= limit }
 }

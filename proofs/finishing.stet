@@ -121,3 +121,8 @@ proof fn tally_is_true(scanned: ObjectHeap, age: Age) {
     kept.is_header(extent.start) and kept.extents[extent.start] == extent
   }
 }
+
+proof fn stranded_bytes_are_true(earlier: ObjectHeap, scanned: ObjectHeap, later: ObjectHeap) {
+  require is_collection(earlier, scanned, later)
+  claim scanned.last_collection.stranded_bytes == later.due_bytes(earlier)
+}
