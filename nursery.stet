@@ -95,7 +95,11 @@ pub unique type ObjectHeap {
   claim every pub method except [allocate, collect, data] {
     @has_not_collected_since(old self) and @knows_all_of(old self)
   }
-  claim every pub method except [data] { @target_bytes == old @target_bytes }
+  // The sizes stay as the caller chose them.
+  claim every pub method except [data] {
+    @target_bytes == old @target_bytes and @young.room == old @young.room
+  }
+  claim every pub method except [data, grow_old] { @tenured.space.room == old @tenured.space.room }
   // A method that's given no Ref keeps the heap sound. The others have claims of their own.
   claim every pub method except [allocate, collect, data, set] {
     if (old self).is_sound() { @is_sound() }
@@ -105,6 +109,13 @@ pub fn ObjectHeap.new(sizes: Sizes) -> ObjectHeap {
   claim result.is_sound()
     and result.promotion_age == 15
     and result.target_bytes == sizes.target_bytes
+  claim result.last_collection == Report {} and result.totals == Totals {}
+  claim result.usage() == Usage {
+    young_used_bytes: 0,
+    young_free_bytes: sizes.young_bytes / 8 * 8,
+    old_used_bytes: 0,
+    old_free_bytes: sizes.old_bytes / 8 * 8,
+  }
 
   list_room = sizes.young_bytes / young_bytes_per_listed_field
   young = Space.new(sizes.young_bytes, first_young)
@@ -170,7 +181,10 @@ fn ObjectHeap.allocate_slowly(edit self, shape: Shape, edit roots: [Ref?]) -> Re
 pub inline fn ObjectHeap.allocate_young(edit self, shape: Shape) -> Ref? {
   claim (result is not none) == (shape.bytes() <= (old self).usage().young_free_bytes)
   claim if result is some(object) {
-    @has(object) and not (old self).knows(object) and not object.is_old()
+    @has(object)
+      and not (old self).knows(object)
+      and not object.is_old()
+      and @has_grown_by(old self, shape.words(), 0)
   } else {
     identical(self, old self)
   }
@@ -193,7 +207,10 @@ pub inline fn ObjectHeap.allocate_young(edit self, shape: Shape) -> Ref? {
 pub fn ObjectHeap.allocate_old(edit self, shape: Shape) -> Ref? {
   claim (result is not none) == (shape.bytes() <= (old self).usage().old_free_bytes)
   claim if result is some(object) {
-    @has(object) and not (old self).knows(object) and object.is_old()
+    @has(object)
+      and not (old self).knows(object)
+      and object.is_old()
+      and @has_grown_by(old self, 0, shape.words())
   } else {
     identical(self, old self)
   }
@@ -210,12 +227,18 @@ pub fn ObjectHeap.allocate_old(edit self, shape: Shape) -> Ref? {
 // Adds room to old memory, rounded down to whole words. Every Ref stays good.
 pub fn ObjectHeap.grow_old(edit self, more_bytes: Size) {
   claim @tenured.space.room == old @tenured.space.room + more_bytes / 8
-  claim @only_adds_to(old self)
+  claim @only_adds_to(old self) and @has_grown_by(old self, 0, 0)
 
   @tenured.grow(more_bytes / word_bytes)
 }
 
 pub fn ObjectHeap.usage(self) -> Usage {
+  // What's used is the objects' own words, and all the rest of each room is free.
+  claim result.young_used_bytes == 8 * @young.extents.size
+    and result.old_used_bytes == 8 * @tenured.space.extents.size
+  claim result.young_used_bytes + result.young_free_bytes == 8 * @young.room
+    and result.old_used_bytes + result.old_free_bytes == 8 * @tenured.space.room
+
   Usage {
     young_used_bytes: @young.top * word_bytes,
     young_free_bytes: @young.free_words() * word_bytes,
@@ -285,7 +308,7 @@ pub inline fn ObjectHeap.set(edit self, object: Ref, index: Int, target: Ref?) {
   // In either generation, it changes the field that was asked for, and no other word.
   claim @spans(object) and 0 <= index < (old self).shape_of(object).references
   claim @word(object, 1 + index) == (target?.address else null)
-  claim @differs_only_at(old self, object, 1 + index)
+  claim @differs_only_at(old self, object, 1 + index) and @has_grown_by(old self, 0, 0)
   claim if target is some(stored) { @spans(stored) }
   claim if (old self).is_sound() and (old self).knows(object) and (old self).knows(target) {
     @is_sound()

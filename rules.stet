@@ -129,6 +129,12 @@ spec fn ObjectHeap.only_adds_to(self, earlier: ObjectHeap) -> Bool {
     and @tenured.space.starts_with(earlier.tenured.space)
 }
 
+// The objects of the two generations take this many more words than they did.
+spec fn ObjectHeap.has_grown_by(self, earlier: ObjectHeap, young: Int, tenured: Int) -> Bool {
+  @young.top == earlier.young.top + young
+    and @tenured.space.top == earlier.tenured.space.top + tenured
+}
+
 // Every word of both generations is as it was, apart from one of this object's.
 spec fn ObjectHeap.differs_only_at(self, earlier: ObjectHeap, object: Ref, offset: Int) -> Bool {
   (every at, word in earlier.young.words {
