@@ -142,8 +142,10 @@ pub inline fn ObjectHeap.allocate(edit self, shape: Shape, edit roots: [Ref?]) -
   spec is_ready = (old self).is_sound() and every root in old roots { (old self).knows(root) }
 
   claim if is_ready { @is_sound() and @knows_all_of(old self) }
+  claim if is_ready and succeeds { @is_new(result, shape) and not (old self).knows(result) }
+
   claim if is_ready and succeeds {
-    @is_new(result, shape) and not (old self).knows(result) and @is_unshared(result, roots)
+    @has_no_field_to(result) and every root in roots { root != result }
   }
 
   claim if @totals.collections == old @totals.collections { @has_not_collected_since(old self) }
@@ -190,7 +192,7 @@ pub inline fn ObjectHeap.allocate_young(edit self, shape: Shape) -> Ref? {
   }
 
   claim if (old self).is_sound() and result is some(object) {
-    @is_new(object, shape) and @only_adds_to(old self)
+    @is_new(object, shape) and @only_adds_to(old self) and @has_no_field_to(object)
   }
 
   claim never panics
@@ -216,7 +218,7 @@ pub fn ObjectHeap.allocate_old(edit self, shape: Shape) -> Ref? {
   }
 
   claim if (old self).is_sound() and result is some(object) {
-    @is_new(object, shape) and @only_adds_to(old self)
+    @is_new(object, shape) and @only_adds_to(old self) and @has_no_field_to(object)
   }
 
   claim never panics

@@ -267,17 +267,16 @@ spec fn ObjectHeap.is_new(self, object: Ref, shape: Shape) -> Bool {
     and every offset in 1..shape.words() { @word(object, offset) == 0 }
 }
 
-// No root or reference field points at the object.
-spec fn ObjectHeap.is_unshared(self, object: Ref, roots: [Ref?]) -> Bool {
-  (every root in roots { root != object })
-    and has_no_field_to(@young, object)
-    and has_no_field_to(@tenured.space, object)
-}
+// No reference field of either generation points at the object.
+spec fn ObjectHeap.has_no_field_to(self, object: Ref) -> Bool {
+  opaque
 
-spec fn has_no_field_to(holder: Space, object: Ref) -> Bool {
-  every field in 0..holder.top {
-    if holder.is_field(field) { holder.words[field] != object.address }
-  }
+  (every field in 0..@young.top {
+    if @young.is_field(field) { @young.words[field] != object.address }
+  })
+    and every field in 0..@tenured.space.top {
+      if @tenured.space.is_field(field) { @tenured.space.words[field] != object.address }
+    }
 }
 
 // The bytes of a space's objects that have this age, by their own headers.
