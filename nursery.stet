@@ -148,7 +148,19 @@ pub inline fn ObjectHeap.allocate(edit self, shape: Shape, edit roots: [Ref?]) -
     @has_no_field_to(result) and every root in roots { root != result }
   }
 
-  claim if @totals.collections == old @totals.collections { @has_not_collected_since(old self) }
+  // It collects once if that could make room, and otherwise not at all.
+  spec collects = (old self).usage().young_free_bytes < shape.bytes() <= 8 * old @young.room
+  claim if collects {
+    @totals.adds(@last_collection, old @totals)
+  } else {
+    @has_not_collected_since(old self)
+  }
+
+  // Old memory is never freed, so it's spent only on survivors and on an object that needs it.
+  claim if succeeds and result.is_old() { shape.bytes() > @usage().young_free_bytes }
+  claim @usage().old_used_bytes - (old self).usage().old_used_bytes
+    == (if collects { @last_collection.promoted_bytes } else { 0 })
+      + if succeeds and result.is_old() { shape.bytes() } else { 0 }
   claim if fails {
     shape.bytes() > max(@usage().young_free_bytes, @usage().old_free_bytes)
   }
