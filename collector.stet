@@ -106,12 +106,12 @@ pub fn ObjectHeap.collect(edit self, edit roots: [Ref?]) -> ignorable Report {
 
   // It can't leave a sound heap half copied. The first two panics come before anything has changed,
   // the totals are added once all is done, and `found_corruption` needs `is_ready` to be false.
-  claim never panics except [Space.offset_of, out_of_addresses, Totals.add, found_corruption]
+  claim never panics except [refuse_root, out_of_addresses, Totals.add, found_corruption]
   claim @began.is_sound == is_ready
   claim terminates
   claim never allocates
 
-  for root in roots { _ = @checked_address(root) }
+  @check_roots(roots)
   @began = proof_only(
     Snapshot { is_sound: is_ready, young: @young, tenured: @tenured, promotion_age: @promotion_age }
   )
@@ -159,6 +159,30 @@ pub fn ObjectHeap.collect(edit self, edit roots: [Ref?]) -> ignorable Report {
   }
 
   @last_collection
+}
+
+fn ObjectHeap.check_roots(self, roots: [Ref?]) {
+  claim every root in roots {
+    if root is some(object) { @spans(object) }
+  }
+
+  for index, root in roots {
+    invariant every checked in 0..index {
+      if roots[checked] is some(object) { @spans(object) }
+    }
+
+    object = root else continue
+    if @young.find(object.address) is none and @tenured.space.find(object.address) is none {
+      refuse_root(proof_only(@has(object)))
+    }
+  }
+}
+
+// Each caller has to prove that a good root can't get here.
+fn refuse_root(_is_good: ProofOnly<Bool>) -> never {
+  proved require not _is_good
+
+  panic("a root is stale, or belongs to another heap")
 }
 
 fn out_of_addresses() -> never { panic("the nursery has used up its addresses") }

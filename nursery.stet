@@ -171,6 +171,9 @@ pub inline fn ObjectHeap.allocate(edit self, shape: Shape, edit roots: [Ref?]) -
     (roots == old roots and @only_adds_to(old self)) or @keeps_reachable(roots, old self, old roots)
   }
 
+  // It panics only where `collect` does.
+  claim never panics except [refuse_root, out_of_addresses, Totals.add, found_corruption]
+
   @allocate_young(shape) else @allocate_slowly(shape, edit roots)
 }
 
@@ -242,6 +245,7 @@ pub fn ObjectHeap.allocate_old(edit self, shape: Shape) -> Ref? {
 pub fn ObjectHeap.grow_old(edit self, more_bytes: Size) {
   claim @tenured.space.room == old @tenured.space.room + more_bytes / 8
   claim @only_adds_to(old self) and @has_grown_by(old self, 0, 0)
+  claim never panics
 
   @tenured.grow(more_bytes / word_bytes)
 }
@@ -365,6 +369,22 @@ fn write_data(edit heap: ObjectHeap, object: Ref, index: Int, value: Int) {
   heap.data(object)[index] = value
   proof if (old heap).is_sound() and (old heap).knows(object) {
     storing_keeps_tally(heap.last_collection.kept_bytes_by_age, old heap.young, heap.young)
+  }
+}
+
+// The claims above would let a call refuse a good Ref or index by panicking. Nothing calls this
+// either, which stands for any caller whose arguments are good.
+fn use_object(edit heap: ObjectHeap, object: Ref, index: Int, target: Ref?) {
+  proved require heap.is_sound() and heap.has(object)
+  proved require if target is some(stored) { heap.has(stored) }
+  claim never panics
+
+  _ = heap.age(object)
+  shape = heap.shape(object)
+  if 0 <= index < shape.data_words { _ = heap.data(object)[index] }
+  if 0 <= index < shape.references {
+    _ = heap.get(object, index)
+    heap.set(object, index, target)
   }
 }
 
