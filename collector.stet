@@ -76,6 +76,9 @@ pub fn ObjectHeap.collect(edit self, edit roots: [Ref?]) -> ignorable Report {
     @keeps_survivors(old self) and @keeps_survivors_apart(old self)
   }
 
+  // Nothing else survives.
+  claim if is_ready { @keeps_no_garbage(old self, old roots) }
+
   // Every Ref to a young object, whether it moved or died, is now stale. A root that was already
   // stale is refused.
   claim @young.base == old @young.base + old @young.top
@@ -113,7 +116,13 @@ pub fn ObjectHeap.collect(edit self, edit roots: [Ref?]) -> ignorable Report {
 
   @check_roots(roots)
   @began = proof_only(
-    Snapshot { is_sound: is_ready, young: @young, tenured: @tenured, promotion_age: @promotion_age }
+    Snapshot {
+      is_sound: is_ready,
+      young: @young,
+      tenured: @tenured,
+      roots: copy roots,
+      promotion_age: @promotion_age,
+    }
   )
 
   // No young address is ever used twice, which is how a stale Ref is known.
@@ -125,6 +134,7 @@ pub fn ObjectHeap.collect(edit self, edit roots: [Ref?]) -> ignorable Report {
   @tenured.listed.clear()
   @progress = proof_only(Progress { spare: 0, tenured: 0 })
 
+  proof if is_ready { nothing_is_copied_yet(self) }
   prove if @began.is_sound { @is_scanning() }
   @update_roots(edit roots)
   prove if @began.is_sound { @has_scanned_cards(0) }
@@ -149,6 +159,7 @@ pub fn ObjectHeap.collect(edit self, edit roots: [Ref?]) -> ignorable Report {
   proof if is_ready {
     fields_are_sound(old self, scanned, self)
     survivors_are_kept(old self, scanned, self)
+    garbage_is_freed(old self, scanned, self)
     stranded_bytes_are_true(old self, scanned, self)
     collection_keeps_reachable(old self, self, old roots, roots)
     prove every age in 0..16 {
@@ -203,7 +214,8 @@ inline fn ObjectHeap.verify(self, holds: Bool) {
 
 // Returns the new address of a young object, and copies it there on the first visit.
 inline fn ObjectHeap.evacuate(edit self, address: Int) -> Int {
-  spec is_ready = (old self).is_copying() and (old @young).has_object(address)
+  spec is_ready =
+    (old self).is_copying() and (old @young).has_object(address) and (old @began).reaches(address)
 
   proved require if @began.is_sound { is_ready }
   claim if is_ready {
@@ -252,9 +264,11 @@ inline fn ObjectHeap.evacuate(edit self, address: Int) -> Int {
 }
 
 simd fn ObjectHeap.update_roots(edit self, edit roots: [Ref?]) {
-  spec is_ready = (old self).is_scanning() and every root in old roots {
-    if root is some(object) { (old self).has(object) }
-  }
+  spec is_ready = (old self).is_scanning()
+    and old roots == old @began.roots
+    and every root in old roots {
+      if root is some(object) { (old self).has(object) }
+    }
 
   proved require if @began.is_sound { is_ready }
   claim never panics except [found_corruption]
@@ -275,6 +289,7 @@ simd fn ObjectHeap.update_roots(edit self, edit roots: [Ref?]) {
 
     if edit roots[index] is some(object) and not object.is_old() {
       spec was = @copying()
+      proof if is_ready { root_is_reachable(@began, index, object.address) }
       object.address = @evacuate(object.address)
       proof if is_ready {
         adding_copies(was, @copying(), :spare, @progress.spare)
@@ -695,6 +710,7 @@ inline fn ObjectHeap.update_field(edit self, side: Side, field: Size) {
 
   proof if is_ready {
     young_field_has_object(@copying(), side, @updated(side), field)
+    young_field_is_reachable(@copying(), side, @updated(side), field)
   }
 
   @verify(field < @space(side).room)

@@ -3,7 +3,7 @@
 pub module
 
 part collector, rules, proofs/copying, proofs/scanning, proofs/flagged_cards, proofs/finishing
-part proofs/paths, proofs/tally
+part proofs/paths, proofs/tally, proofs/garbage
 
 import masks
 import ./src/ages
@@ -121,7 +121,9 @@ pub fn ObjectHeap.new(sizes: Sizes) -> ObjectHeap {
   young = Space.new(sizes.young_bytes, first_young)
   tenured = OldSpace.new(sizes.old_bytes, list_room)
   ObjectHeap {
-    began: proof_only(Snapshot { is_sound: true, young, tenured, promotion_age: max_age }),
+    began: proof_only(
+      Snapshot { is_sound: true, young, tenured, roots: [], promotion_age: max_age }
+    ),
     young,
     spare: Space.new(sizes.young_bytes, first_young),
     tenured,

@@ -259,6 +259,44 @@ spec fn ObjectHeap.keeps_reachable(
     }
 }
 
+// A root or an old field leads to the address, by way of at most this many young objects.
+spec fn is_reached(address: Int, young: Space, tenured: Space, roots: [Ref?], steps: Int) -> Bool {
+  decreases steps
+
+  (any root in roots { root?.address == address })
+    or (any field in 0..tenured.top { tenured.is_field(field) and tenured.words[field] == address })
+    or (steps > 0 and any field in 0..young.top {
+      young.is_field(field)
+        and young.words[field] == address
+        and is_reached(young.base + young.extents[field].start, young, tenured, roots, steps - 1)
+    })
+}
+
+// An `any` over Int would only cover 64 bits.
+spec data Distance { steps: Int }
+
+spec fn is_reachable(address: Int, young: Space, tenured: Space, roots: [Ref?]) -> Bool {
+  opaque
+
+  any distance: Distance {
+    distance.steps >= 0 and is_reached(address, young, tenured, roots, distance.steps)
+  }
+}
+
+// Just after a collection, each object was either old already, or could be reached.
+spec fn ObjectHeap.keeps_no_garbage(self, earlier: ObjectHeap, roots: [Ref?]) -> Bool {
+  opaque
+
+  every now: Ref {
+    if @has(now) and not (now.is_old() and earlier.has(now)) {
+      any was: Ref {
+        @has_moved(was, now)
+          and is_reachable(was.address, earlier.young, earlier.tenured.space, roots)
+      }
+    }
+  }
+}
+
 // The object has this shape, its references are none, and its data is zero.
 spec fn ObjectHeap.is_new(self, object: Ref, shape: Shape) -> Bool {
   @has(object)

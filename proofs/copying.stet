@@ -3,7 +3,13 @@
 part of nursery
 
 // The heap as a collection began. `is_sound` says that it was sound, and that it had all the roots.
-spec data Snapshot { is_sound: Bool, young: Space, tenured: OldSpace, promotion_age: Int }
+spec data Snapshot {
+  is_sound: Bool,
+  young: Space,
+  tenured: OldSpace,
+  roots: List<Ref?>,
+  promotion_age: Int,
+}
 
 // The three spaces, partway through a collection.
 spec data Copying { began: Snapshot, young: Space, spare: Space, tenured: Space }
@@ -62,6 +68,7 @@ spec fn Copying.is_valid(self) -> Bool {
     and @has_true_copies(:spare)
     and @has_true_copies(:tenured)
     and @promotes_by_age()
+    and @began.reaches_all_forwarded(@young)
     and forwarded_words(@young) == @spare.top + @tenured.top - @first_copy(:tenured)
 }
 
@@ -280,7 +287,9 @@ spec fn Copying.has_copied(self, was: Copying, at: Int, shape: Shape, side: Side
 }
 
 proof fn copying_an_object(was: Copying, now: Copying, at: Int, shape: Shape, side: Side) {
-  require was.is_valid(), now.has_copied(was, at, shape, side)
+  require was.is_valid(),
+    now.has_copied(was, at, shape, side),
+    was.began.reaches(was.young.base + at)
   claim now.is_valid()
   claim now.only_adds_to(was)
   claim now.began.age_at(at) == header.age_of(was.young.words[at])
@@ -295,6 +304,7 @@ proof fn copying_an_object(was: Copying, now: Copying, at: Int, shape: Shape, si
   prove now.has_true_copies(:spare)
   prove now.has_true_copies(:tenured)
   prove now.promotes_by_age()
+  prove now.began.reaches_all_forwarded(now.young)
 }
 
 proof fn tallying_a_copy(

@@ -65,6 +65,29 @@ spec fn ObjectHeap.is_scanning(self) -> Bool {
     and flags_updated_fields(@tenured, @progress.tenured)
 }
 
+proof fn nothing_is_copied_yet(heap: ObjectHeap) {
+  spec began = heap.copying().began
+
+  require began.is_valid(),
+    identical(began.young, heap.young),
+    identical(began.tenured.space, heap.tenured.space)
+  require heap.tenured.space.is_blank_from(heap.tenured.space.top),
+    heap.promotion_age == began.promotion_age
+  require heap.spare.top == 0, heap.spare.base == heap.young.base + heap.young.top
+  require heap.last_collection == Report {}, heap.tenured.listed.fields().is_empty()
+  require heap.progress.spare == 0, heap.progress.tenured == 0
+
+  claim heap.is_scanning()
+
+  prove every extent in heap.young.extents {
+    heap.young.is_header(extent.start) and not is_forwarded(heap.young, extent)
+  }
+
+  prove forwarded_words(heap.young) == 0
+  prove heap.copying().is_valid()
+  prove began.is_tallied(heap.spare.extents, heap.last_collection.kept_bytes_by_age, 0)
+}
+
 // Some of one side's fields have been updated since, and all that lies beyond them is as it was.
 spec fn ObjectHeap.follows(self, earlier: ObjectHeap, side: Side) -> Bool {
   @updated(side) >= earlier.updated(side)
