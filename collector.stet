@@ -76,8 +76,9 @@ pub fn ObjectHeap.collect(edit self, edit roots: [Ref?]) -> ignorable Report {
     @keeps_survivors(old self) and @keeps_survivors_apart(old self)
   }
 
-  // Nothing else survives.
+  // Nothing else survives, and no card stays flagged that the next collection could skip.
   claim if is_ready { @keeps_no_garbage(old self, old roots) }
+  claim if is_ready { flags_only_young_fields(@tenured) }
 
   // Every Ref to a young object, whether it moved or died, is now stale. A root that was already
   // stale is refused.
@@ -133,6 +134,7 @@ pub fn ObjectHeap.collect(edit self, edit roots: [Ref?]) -> ignorable Report {
   swap(edit @tenured.listed, edit @spare_list)
   @tenured.listed.clear()
   @progress = proof_only(Progress { spare: 0, tenured: 0 })
+  @cleared_cards = proof_only(0)
 
   proof if is_ready { nothing_is_copied_yet(self) }
   prove if @began.is_sound { @is_scanning() }
@@ -160,6 +162,7 @@ pub fn ObjectHeap.collect(edit self, edit roots: [Ref?]) -> ignorable Report {
     fields_are_sound(old self, scanned, self)
     survivors_are_kept(old self, scanned, self)
     garbage_is_freed(old self, scanned, self)
+    flags_are_needed(old self, scanned, self)
     stranded_bytes_are_true(old self, scanned, self)
     collection_keeps_reachable(old self, self, old roots, roots)
     prove every age in 0..16 {
@@ -313,7 +316,9 @@ simd fn ObjectHeap.scan_flagged_cards(edit self, old_top: Size) {
     @has_scanned_objects(0, old_top) and keeps_forwarding(@young, old @young)
   }
 
-  claim if is_ready { @has_counted_cards(old_top.ceil_div(64)) }
+  claim if is_ready {
+    @has_counted_cards(old_top.ceil_div(64)) and @has_cleared_to(old_top.ceil_div(64))
+  }
 
   card_count = old_top.ceil_div(card_words)
   var next = 0, prefetched = 0, position = 0
@@ -446,6 +451,7 @@ inline fn ObjectHeap.scan_card(edit self, card: Size, old_top: Size) {
   start = card * card_words
   end = min(start + card_words, old_top)
   @tenured.flags.clear(card)
+  @cleared_cards = proof_only(card + 1)
   spec cleared = self
   proof if is_ready {
     headers_stay_true(@copying(), :tenured)

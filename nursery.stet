@@ -82,6 +82,7 @@ pub unique type ObjectHeap {
   // Only proofs read these: how the latest collection found the heap, and how far it has got.
   began: ProofOnly<Snapshot>,
   progress: ProofOnly<Progress> = proof_only(Progress { spare: 0, tenured: 0 }),
+  cleared_cards: ProofOnly<Int> = proof_only(0),
 }
   // No address is in both generations, so access can look in the nursery first.
   claim @young.base >= first_young and @tenured.space.base == first_old
@@ -95,6 +96,8 @@ pub unique type ObjectHeap {
   claim every pub method except [allocate, collect, data] {
     @has_not_collected_since(old self) and @knows_all_of(old self)
   }
+  // Only a store or a collection changes which cards are flagged.
+  claim every pub method except [allocate, collect, data, set] { @has_same_flags(old self, none) }
   // The sizes stay as the caller chose them.
   claim every pub method except [data] {
     @target_bytes == old @target_bytes and @young.room == old @young.room
@@ -109,6 +112,7 @@ pub fn ObjectHeap.new(sizes: Sizes) -> ObjectHeap {
   claim result.is_sound()
     and result.promotion_age == 15
     and result.target_bytes == sizes.target_bytes
+  claim flags_only_young_fields(result.tenured)
   claim result.last_collection == Report {} and result.totals == Totals {}
   claim result.usage() == Usage {
     young_used_bytes: 0,
@@ -155,8 +159,10 @@ pub inline fn ObjectHeap.allocate(edit self, shape: Shape, edit roots: [Ref?]) -
   claim if collects {
     @totals.adds(@last_collection, old @totals)
   } else {
-    @has_not_collected_since(old self)
+    @has_not_collected_since(old self) and @has_same_flags(old self, none)
   }
+
+  claim if is_ready and collects { flags_only_young_fields(@tenured) }
 
   // Old memory is never freed, so it's spent only on survivors and on an object that needs it.
   claim if succeeds and result.is_old() { shape.bytes() > @usage().young_free_bytes }
@@ -308,7 +314,7 @@ pub inline fn ObjectHeap.get(self, object: Ref, index: Int) -> Ref? {
 // Stores into one of an object's reference fields, and flags the field's card if the object is old.
 // It panics if the object has no such field.
 pub inline fn ObjectHeap.set(edit self, object: Ref, index: Int, target: Ref?) {
-  // The old word that's stored into lies on a flagged card, and no card loses its flag.
+  // The old word that's stored into lies on a flagged card, and no other card's flag changes.
   spec field = object.address - old @tenured.space.base + 1 + index
 
   claim if object.is_old() {
@@ -319,11 +325,7 @@ pub inline fn ObjectHeap.set(edit self, object: Ref, index: Int, target: Ref?) {
     (object.is_old() and other == field) or @tenured.space.words[other] == word
   }
 
-  claim every card in 0..old @tenured.flags.card_count() {
-    if (old @tenured.flags).has(card) { @tenured.flags.has(card) }
-  }
-
-  claim @tenured.listed.fields() == old @tenured.listed.fields()
+  claim @has_same_flags(old self, if object.is_old() { field / 64 } else { none })
 
   // In either generation, it changes the field that was asked for, and no other word.
   claim @spans(object) and 0 <= index < (old self).shape_of(object).references

@@ -13,6 +13,7 @@ pub spec fn ObjectHeap.is_sound(self) -> Bool {
     and has_no_dangling_field(@tenured.space, @young, @tenured.space)
     and flags_young_fields(@tenured)
     and has_true_list(@tenured)
+    and flags_only_used_cards(@tenured)
     and @batch.fields().is_empty()
     and is_tally_of(@last_collection.kept_bytes_by_age, @young)
     and @promotion_age
@@ -51,6 +52,36 @@ spec fn flags_young_fields(tenured: OldSpace) -> Bool {
     if tenured.space.is_field(field) and tenured.space.words[field] >= first_young {
       tenured.is_flagged(field)
     }
+  }
+}
+
+spec fn flags_only_used_cards(tenured: OldSpace) -> Bool {
+  opaque
+
+  every card: Int {
+    if tenured.flags.has(card) { card * 64 < tenured.space.top }
+  }
+}
+
+spec fn has_young_field(holder: Space, card: Int) -> Bool {
+  opaque
+
+  any field in 0..holder.top { field / 64 == card and is_young_field(holder, field) }
+}
+
+// A card is flagged only if a field on it points at a young object.
+spec fn flags_only_young_fields(tenured: OldSpace) -> Bool {
+  opaque
+
+  every card: Int {
+    if is_card_flagged(tenured, card) { has_young_field(tenured.space, card) }
+  }
+}
+
+// No card has gained or lost a flag, unless it's this one.
+spec fn ObjectHeap.has_same_flags(self, earlier: ObjectHeap, but_for: Int?) -> Bool {
+  @tenured.listed.fields() == earlier.tenured.listed.fields() and every card: Int {
+    card == but_for or @tenured.flags.has(card) == earlier.tenured.flags.has(card)
   }
 }
 

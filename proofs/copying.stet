@@ -27,6 +27,7 @@ spec fn Snapshot.is_valid(self) -> Bool {
     and has_no_dangling_field(@tenured.space, @young, @tenured.space)
     and flags_young_fields(@tenured)
     and has_true_list(@tenured)
+    and flags_only_used_cards(@tenured)
 }
 
 spec fn Copying.space(self, side: Side) -> Space {

@@ -126,3 +126,17 @@ proof fn stranded_bytes_are_true(earlier: ObjectHeap, scanned: ObjectHeap, later
   require is_collection(earlier, scanned, later)
   claim scanned.last_collection.stranded_bytes == later.due_bytes(earlier)
 }
+
+proof fn flags_are_needed(earlier: ObjectHeap, scanned: ObjectHeap, later: ObjectHeap) {
+  require is_collection(earlier, scanned, later)
+  require scanned.has_cleared_to(earlier.tenured.space.top.ceil_div(64))
+  claim flags_only_young_fields(later.tenured) and flags_only_used_cards(later.tenured)
+
+  prove every card: Int {
+    if scanned.tenured.flags.has(card) { has_young_field(later.tenured.space, card) }
+  }
+
+  prove every field in later.tenured.listed.fields() {
+    has_young_field(later.tenured.space, field / 64)
+  }
+}

@@ -9,10 +9,29 @@ spec fn Snapshot.words_before(self, card: Int) -> Int { min(card * 64, @tenured.
 spec fn ObjectHeap.has_scanned_cards(self, card: Int) -> Bool {
   @has_scanned_to(:tenured, @began.words_before(card))
     and @progress.spare == 0
+    and @has_cleared_to(card)
     and identical(@spare_list, @began.tenured.listed)
     and every later: Size {
       later < card or @tenured.flags.has(later) == @began.tenured.flags.has(later)
     }
+}
+
+// Each bit that was set before this card, as the collection began, has been cleared once.
+spec fn ObjectHeap.has_cleared_to(self, end: Int) -> Bool {
+  0 <= @cleared_cards <= end
+    and every card in @cleared_cards..end { not @began.tenured.flags.has(card) }
+}
+
+// Each bit that's set has either yet to be cleared, or was set for a field that has been updated.
+spec fn Snapshot.explains_bits(self, tenured: OldSpace, cleared_cards: Int, updated: Int) -> Bool {
+  opaque
+
+  every card: Int {
+    if tenured.flags.has(card) {
+      (card >= cleared_cards and @tenured.flags.has(card))
+        or any field in 0..updated { field / 64 == card and is_young_field(tenured.space, field) }
+    }
+  }
 }
 
 // The listed fields before `position` are just those that lie before this card.

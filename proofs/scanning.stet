@@ -63,6 +63,7 @@ spec fn ObjectHeap.is_scanning(self) -> Bool {
     and @copying().is_updated_to(:spare, @progress.spare)
     and @copying().is_updated_to(:tenured, @progress.tenured)
     and flags_updated_fields(@tenured, @progress.tenured)
+    and @began.explains_bits(@tenured, @cleared_cards, @progress.tenured)
 }
 
 proof fn nothing_is_copied_yet(heap: ObjectHeap) {
@@ -75,7 +76,8 @@ proof fn nothing_is_copied_yet(heap: ObjectHeap) {
     heap.promotion_age == began.promotion_age
   require heap.spare.top == 0, heap.spare.base == heap.young.base + heap.young.top
   require heap.last_collection == Report {}, heap.tenured.listed.fields().is_empty()
-  require heap.progress.spare == 0, heap.progress.tenured == 0
+  require heap.progress.spare == 0, heap.progress.tenured == 0, heap.cleared_cards == 0
+  require identical(began.tenured.flags, heap.tenured.flags)
 
   claim heap.is_scanning()
 
