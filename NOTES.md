@@ -1,6 +1,14 @@
 # Notes
 
 ## Open questions
+- **Should a Ref from another heap always be refused?** It isn't. All heaps use the same addresses,
+  so two heaps' first objects have equal Refs, and a store through the wrong one silently changes
+  the other's object. To refuse it, `ObjectHeap.new` would need an id from the caller or a random
+  number, and either a Ref would be twice the size or each heap would get a range of addresses.
+- **Should `allocate` promote early before it gives up?** It doesn't: it collects once, by the
+  promotion age. So it can fail with nothing stranded, and succeed when it's called again. That
+  happens to an object of 64 bytes, with 48 alive in a nursery of 96, 56 free in old memory and a
+  target of 0. The alternative is a last collection that promotes every survivor that fits.
 - **Is old memory ever collected?** SPEC.md describes only young collections, so it isn't. An old
   object lasts as long as the heap, and so does whatever it points at. When old memory runs out, the
   caller can grow it.

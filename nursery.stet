@@ -33,7 +33,7 @@ const young_bytes_per_listed_field = 64
 // Refers to an object. Use it only with the heap that it came from.
 //
 // A collection moves the young objects, and updates the roots that it's given. Any other Ref to one
-// of those objects is then stale, and using it panics.
+// of those objects is then stale, and the heap panics if it's asked to use one.
 pub type Ref { address: Int }
 
 Ref is Equal
@@ -273,7 +273,8 @@ pub fn ObjectHeap.usage(self) -> Usage {
   }
 }
 
-// An old object never moves, so a Ref to one never goes stale.
+// An old object never moves, so a Ref to one never goes stale. This is false of a stale Ref, even
+// if its object has since been promoted.
 pub fn Ref.is_old(self) -> Bool { @address < first_young }
 
 // How many collections a young object has survived, up to 15. It's none for an old object.

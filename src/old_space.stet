@@ -51,7 +51,7 @@ pub fn OldSpace.grow(edit self, more_words: Size) {
   @starts.grow_to(@space.room)
 }
 
-// Old memory is never reused, so a huge array costs only the pages of it that get touched.
+// Old memory is never reused, so even a huge array needn't be cleared.
 pub fn OldSpace.allocate(edit self, shape: Shape) -> Int? {
   proved require @has_true_tables()
   claim @has_true_tables()
