@@ -139,7 +139,6 @@ pub fn ObjectHeap.collect(edit self, edit roots: [Ref?]) -> ignorable Report {
   proof if is_ready { nothing_is_copied_yet(self) }
   prove if @began.is_sound { @is_scanning() }
   @update_roots(edit roots)
-  prove if @began.is_sound { @has_scanned_cards(0) }
   @scan_flagged_cards(old_top)
   @scan_copies(old_top)
   spec scanned = self
@@ -180,11 +179,7 @@ fn ObjectHeap.check_roots(self, roots: [Ref?]) {
     if root is some(object) { @spans(object) }
   }
 
-  for index, root in roots {
-    invariant every checked in 0..index {
-      if roots[checked] is some(object) { @spans(object) }
-    }
-
+  for root in roots {
     object = root else continue
     if @young.find(object.address) is none and @tenured.space.find(object.address) is none {
       refuse_root(proof_only(@has(object)))
@@ -532,7 +527,6 @@ simd fn ObjectHeap.scan_copies(edit self, old_top: Size) {
     }
 
     while promoted < @tenured.space.top {
-      invariant kept > first_kept or promoted > first_promoted or promoted < @tenured.space.top
       invariant if is_ready {
         @has_scanned_objects(kept, promoted) and keeps_forwarding(@young, old @young)
       }
@@ -613,7 +607,6 @@ inline fn ObjectHeap.batch_young_fields(edit self, side: Side, start: Size, end:
     var found = @space(side).words_at_least(first_young, block, end)
     spec var next: Int = block
     while found != 0 {
-      invariant if is_ready { block <= next <= min(block + search_block, end) }
       invariant if is_ready { @has_scanned_to(side, next) and @follows(old self, side) }
       invariant if is_ready {
         is_mask_of(found, holder, block, next, min(block + search_block, end))

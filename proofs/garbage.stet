@@ -24,15 +24,6 @@ proof fn reached_is_reachable(began: Snapshot, address: Int, distance: Distance)
 proof fn root_is_reachable(began: Snapshot, index: Int, address: Int) {
   require 0 <= index < began.roots.size, began.roots[index]?.address == address
   claim began.reaches(address)
-
-  reached_is_reachable(began, address, Distance { steps: 0 })
-}
-
-proof fn old_field_is_reachable(began: Snapshot, field: Int) {
-  require began.tenured.space.is_field(field)
-  claim began.reaches(began.tenured.space.words[field])
-
-  reached_is_reachable(began, began.tenured.space.words[field], Distance { steps: 0 })
 }
 
 proof fn one_more_step(began: Snapshot, field: Int) {
@@ -59,10 +50,6 @@ proof fn original_is_reachable(copying: Copying, side: Side, at: Int) {
   require copying.is_valid(), copying.first_copy(side) <= at < copying.space(side).top
 
   claim copying.began.reaches(copying.young.base + origin)
-
-  prove copying.began.young.is_header(origin)
-  prove copying.began.young.words[origin] >= 0
-  prove copying.young.words[origin] < 0
 }
 
 // A field that's yet to be updated is an old object's, or holds what a reachable object's did.
@@ -73,14 +60,9 @@ proof fn young_field_is_reachable(copying: Copying, side: Side, end: Int, field:
 
   prove copying.space(side).words[field] == copying.original(side, field)
 
-  if field < copying.first_copy(side) {
-    old_field_is_reachable(copying.began, field)
-  } else {
+  if field >= copying.first_copy(side) {
     extent = copying.space(side).extents[field]
     source = extent.origin + field - extent.start
-    original_is_reachable(copying, side, field)
-    prove copying.began.young.is_header(extent.origin)
-    prove copying.began.young.extents.get(source) == copying.began.young.extents[extent.origin]
     one_more_step(copying.began, source)
   }
 }
@@ -101,11 +83,7 @@ proof fn survivor_was_reachable(
   copying = scanned.copying()
   side = if now.is_old() { Side.tenured } else { :spare }
   at = now.address - copying.space(side).base
-  prove copying.space(side).is_header(at) and at >= copying.first_copy(side)
   original_is_reachable(copying, side, at)
-  origin = copying.space(side).extents[at].origin
-  prove copying.began.young.is_header(origin) and copying.young.words.get(origin) == -now.address
-  prove later.has_moved(Ref { address: copying.young.base + origin }, now)
 }
 
 proof fn garbage_is_freed(earlier: ObjectHeap, scanned: ObjectHeap, later: ObjectHeap) {

@@ -55,6 +55,7 @@ proof fn collection_keeps_reachable(
       }
     }
   } by {
+    // Its paths start from the same Ref in both heaps.
     collection_keeps_path(earlier, later, object, object, path)
   }
 }

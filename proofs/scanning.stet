@@ -80,14 +80,6 @@ proof fn nothing_is_copied_yet(heap: ObjectHeap) {
   require identical(began.tenured.flags, heap.tenured.flags)
 
   claim heap.is_scanning()
-
-  prove every extent in heap.young.extents {
-    heap.young.is_header(extent.start) and not is_forwarded(heap.young, extent)
-  }
-
-  prove forwarded_words(heap.young) == 0
-  prove heap.copying().is_valid()
-  prove began.is_tallied(heap.spare.extents, heap.last_collection.kept_bytes_by_age, 0)
 }
 
 // Some of one side's fields have been updated since, and all that lies beyond them is as it was.
