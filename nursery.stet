@@ -273,7 +273,7 @@ pub fn ObjectHeap.usage(self) -> Usage {
   }
 }
 
-// An old object never moves, so a Ref to one never goes stale. This is false of a stale Ref, even
+// An old object never moves, so a Ref to one never goes stale. A stale Ref counts as young, even
 // if its object has since been promoted.
 pub fn Ref.is_old(self) -> Bool { @address < first_young }
 
