@@ -1,49 +1,46 @@
 # Notes
 
 ## Open questions
-- **Should a Ref from another heap always be refused?** It isn't. All heaps use the same addresses,
-  so two heaps' first objects have equal Refs, and a store through the wrong one silently changes
-  the other's object. To refuse it, `ObjectHeap.new` would need an id from the caller or a random
-  number, and either a Ref would be twice the size or each heap would get a range of addresses.
-- **Should `allocate` promote early before it gives up?** It doesn't: it collects once, by the
-  promotion age. So it can fail with nothing stranded, and succeed when it's called again. That
-  happens to an object of 64 bytes, with 48 alive in a nursery of 96, 56 free in old memory and a
-  target of 0. The alternative is a last collection that promotes every survivor that fits.
-- **Is old memory ever collected?** SPEC.md describes only young collections, so it isn't. An old
-  object lasts as long as the heap, and so does whatever it points at. When old memory runs out, the
-  caller can grow it.
-- **Which survivors choose the promotion age, and for which collection?** A collection tallies the
-  survivors that it leaves young, since those that it promotes take none of the target space. The
-  age that it chooses applies to the next collection, so the young survivors of one collection can
-  exceed the target.
-- **Must a flagged card be scanned in full each time?** It is after each store into it. If that leaves
-  fields on it pointing at young objects, they're listed, and the list serves as the card's flag.
-  Until the next store into the card, collections read only those fields.
+None.
 
 ## Rules that always hold
-1. A collection never loses or alters an object that a root or an old object can reach.
-2. Every old field that points at a young object lies on a flagged card, even inside a huge array.
-3. A collection scans no old memory but the flagged cards, and its report says truly how much that
-   saved.
-4. The promotion age is the highest whose younger survivors fit the target space.
-5. Running out of old space midway loses nothing.
-6. A reference to an object that has since moved or died never reads or writes another object.
-7. An index never reaches a header, a word of the other kind or another object.
-8. A new object starts empty.
-9. A collection never stops halfway.
+1. A young collection never loses or alters an object that a root or an old object can reach.
+2. A full collection keeps exactly what the roots lead to, with the same shapes, data and sharing,
+   however little room there is.
+3. Every old field that points at a young object lies on a flagged card, even inside a huge array,
+   and after either kind of collection.
+4. A young collection scans no old memory but the flagged cards, and its report says truly how much
+   that saved.
+5. The promotion age is the highest whose younger survivors fit the target space.
+6. Running out of old space midway loses nothing.
+7. A stale reference never reads or writes any object, even once its room is reused. Any collection
+   makes the references to young objects stale, and a full one those to old objects too.
+8. An index never reaches a header, a word of the other kind or another object.
+9. A new object starts empty, even in room that was reclaimed.
+10. A collection never stops halfway.
 
-They hold as long as a heap is only given its own Refs.
+They hold as long as a heap is only given its own Refs, which is the caller's job.
 
 ## Other rules
-- An object's age is the number of collections that it has survived. A collection promotes the
-  survivors that had reached the promotion age before it began, so none is promoted by its first.
+- An object's age is the number of collections, of either kind, that it has survived. A collection
+  promotes the survivors that had reached the promotion age before it began, so none is promoted by
+  its first.
+- A collection tallies only the survivors that it leaves young. The age that it chooses applies to
+  the next collection, so the young survivors of one collection can exceed the target.
 - A new heap's promotion age is 15. Survivors that exactly fill the target space fit it.
 - Any store into an old reference field flags its card, even of none or of an old object. A
   collection leaves a card flagged only if a field on it still points at a young object.
-- A flagged card counts as scanned in full, up to the end of the last old object, even if only its
-  listed fields were read. The rest of the old objects' bytes count as skipped, so unused old memory
-  counts as neither.
+- In a young collection, a flagged card counts as scanned in full, up to the end of the last old
+  object, even if only its listed fields were read. The rest of the old objects' bytes count as
+  skipped, so unused old memory counts as neither.
 - When not all the survivors that are due fit in old memory, which of them stay young is unspecified,
   but none stays that would have fitted in the room that's left. Each later collection tries again.
-- `allocate` collects at most once. An object that doesn't fit beside the survivors goes into old
-  memory, and one that's larger than the nursery goes there with no collection.
+- `allocate` collects the nursery at most once, and never promotes early. An object that doesn't fit
+  beside the survivors goes into old memory, and one that's larger than the nursery goes there with
+  no young collection.
+- A full collection packs the old survivors together in the order that they had, and the survivors
+  that it promotes go after them.
+- With automatic full collections, `allocate` then runs at most one, if its own young collection
+  stranded survivors or the object fits in neither generation. `collect` never starts one.
+- After a full collection that stranded survivors, stranding in the next 16 young collections starts
+  no other. Collections that the runtime asked for count too, both as that full one and among the 16.
