@@ -2,7 +2,8 @@
 
 pub module
 
-part collector, rules, proofs/copying, proofs/scanning, proofs/flagged_cards, proofs/finishing
+part collector, full_collector, rules
+part proofs/copying, proofs/scanning, proofs/flagged_cards, proofs/finishing
 part proofs/paths, proofs/tally, proofs/garbage
 
 import masks
@@ -11,8 +12,10 @@ import ./src/cards { card_words }
 import ./src/field_list { FieldList }
 import ./src/header { max_age, word_bytes }
 import ./src/layout { Extent, describes, with_object }
+import ./src/marks { Marks, Packing }
 import ./src/old_space { OldSpace, first_old }
 import ./src/space { Address, Space, copy_block, null, search_block }
+import ./src/worklist { Worklist }
 
 pub type Shape = header.Shape
 pub type FieldCount = header.FieldCount
@@ -26,14 +29,18 @@ pub const card_bytes = card_words * word_bytes
 // Young addresses start above any that old memory could have, so one comparison tells them apart.
 const first_young: Address = 1 << 57
 
+// Each full collection starts the old addresses higher, which has to leave enough for any room.
+const last_old_base: Address = first_young - Size.max_items()
+
 // Sets the room for listing old fields. It's no limit: a card whose fields don't fit is just
 // scanned in full.
 const young_bytes_per_listed_field = 64
 
 // Refers to an object. Use it only with the heap that it came from.
 //
-// A collection moves the young objects, and updates the roots that it's given. Any other Ref to one
-// of those objects is then stale, and the heap panics if it's asked to use one.
+// A collection moves the young objects, and a full one the old objects too. It updates the roots
+// that it's given. Any other Ref to one of those objects is then stale, and the heap panics if it's
+// asked to use one.
 pub type Ref { address: Int }
 
 Ref is Equal
@@ -85,26 +92,30 @@ pub unique type ObjectHeap {
   cleared_cards: ProofOnly<Int> = proof_only(0),
 }
   // No address is in both generations, so access can look in the nursery first.
-  claim @young.base >= first_young and @tenured.space.base == first_old
+  claim @young.base >= first_young and first_old <= @tenured.space.base <= last_old_base
   // Even in a corrupt heap, a collection can't overrun the tables, the batch or the tally.
   claim @tenured.has_true_tables() and @batch.room() > 0
   claim @spare.room == @young.room and @last_collection.kept_bytes <= 8 * @young.room
   claim @last_collection.tallies_at_most(@last_collection.kept_bytes + 8 * @spare.top)
   // A stale Ref stays stale, so it never comes to mean another object.
-  claim every pub method except [data] { @young.base >= old @young.base }
+  claim every pub method except [data] {
+    @young.base >= old @young.base and @tenured.space.base >= old @tenured.space.base
+  }
   // No other method does a collection's work. Each Ref that the heap gave out stays known to it.
-  claim every pub method except [allocate, collect, data] {
+  claim every pub method except [allocate, collect, collect_full, data] {
     @has_not_collected_since(old self) and @knows_all_of(old self)
   }
   // Only a store or a collection changes which cards are flagged.
-  claim every pub method except [allocate, collect, data, set] { @has_same_flags(old self, none) }
+  claim every pub method except [allocate, collect, collect_full, data, set] {
+    @has_same_flags(old self, none)
+  }
   // The sizes stay as the caller chose them.
   claim every pub method except [data] {
     @target_bytes == old @target_bytes and @young.room == old @young.room
   }
   claim every pub method except [data, grow_old] { @tenured.space.room == old @tenured.space.room }
   // A method that's given no Ref keeps the heap sound. The others have claims of their own.
-  claim every pub method except [allocate, collect, data, set] {
+  claim every pub method except [allocate, collect, collect_full, data, set] {
     if (old self).is_sound() { @is_sound() }
   }
 
@@ -273,8 +284,8 @@ pub fn ObjectHeap.usage(self) -> Usage {
   }
 }
 
-// An old object never moves, so a Ref to one never goes stale. A stale Ref counts as young, even
-// if its object has since been promoted.
+// Only a full collection makes a Ref to an old object stale. A stale Ref gives the answer that it
+// always did, even if its object has since been promoted.
 pub fn Ref.is_old(self) -> Bool { @address < first_young }
 
 // How many collections a young object has survived, up to 15. It's none for an old object.

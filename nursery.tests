@@ -145,7 +145,7 @@ test "a nursery that is cleared a stretch at a time starts every object empty" {
   }
 }
 
-type Use = get | set | store | data | shape | age | root
+type Use = get | set | store | data | shape | age | root | full_root
 
 // Makes one more young cell, and then uses a Ref in the given way.
 fn ObjectHeap.put_to(edit self, use: Use, object: Ref, edit roots: List<Ref?>) {
@@ -160,6 +160,10 @@ fn ObjectHeap.put_to(edit self, use: Use, object: Ref, edit roots: List<Ref?>) {
     :root => {
       roots.push(object)
       @collect(edit roots)
+    }
+    :full_root => {
+      roots.push(object)
+      @collect_full(edit roots)
     }
   }
 }
@@ -429,3 +433,112 @@ test "the largest shape is refused, even by a heap with no memory" {
 }
 
 expect "{OutOfMemory { bytes: 24 }}" == "the heap has no room for an object of 24 bytes"
+
+fn ObjectHeap.old_cell(edit self, number: Int, next: Ref? = none) -> Ref {
+  object = @allocate_old(cell) else panic("the test's old memory is too small")
+  @data(object)[0] = number
+  @set(object, 0, next)
+  object
+}
+
+// Makes four old cells. The first points at the last, and the other two at each other.
+fn ObjectHeap.four_old_cells(edit self) -> List<Ref> {
+  cells = List.filled_by(4, index => @old_cell(index + 1))
+  for (from, to) in [(0, 3), (1, 2), (2, 1)] { @set(cells[from], 0, cells[to]) }
+  cells
+}
+
+test "a full collection frees an old cycle, and leaves the free room in one empty piece" {
+  var heap = small_heap(1024, 1024, 1024)
+  var roots: List<Ref?> = [heap.four_old_cells()[0]]
+  expect heap.collect_full(edit roots)
+    == Report { is_full: true, freed_old_bytes: 48, scanned_cards: 1, scanned_bytes: 96 }
+  expect heap.numbers(roots[0]) == [1, 4]
+
+  rest = try heap.allocate_old(Shape { data_words: 121 })
+  expect heap.data(rest).all(word => word == 0) and heap.usage().old_free_bytes == 0
+}
+
+test "a full collection makes every old Ref stale for good, even if its object didn't move" {
+  use = each(Use.all)
+  index = each(0..4)
+  collections = each(0..3)
+  did_panic = panics((edit heap, _) => {
+    cells = heap.four_old_cells()
+    var roots: List<Ref?> = [cells[0]]
+    for _ in 0..collections { heap.collect_full(edit roots) }
+    _ = heap.four_old_cells()
+    heap.collect(edit roots)
+    heap.put_to(use, cells[index], edit roots)
+  })
+
+  expect did_panic == (collections > 0)
+}
+
+test "a full collection makes a young Ref stale too" {
+  use = each(Use.all)
+  expect panics((edit heap, object) => {
+    var roots: List<Ref?> = [object]
+    heap.collect_full(edit roots)
+    heap.put_to(use, object, edit roots)
+  })
+}
+
+test "old memory that has used up its addresses panics, and doesn't use them again" {
+  addresses_left = each(2, 3)
+  did_panic = panics((edit heap, _) => {
+    heap.tenured.reset(last_old_base - addresses_left)
+    var roots: List<Ref?> = [heap.old_cell(1)]
+    heap.collect_full(edit roots)
+  })
+
+  expect did_panic == (addresses_left < cell.words())
+}
+
+test "a full collection frees a young object that only a dead old one holds" {
+  var heap = small_heap(1024, 1024, 1024)
+  _ = heap.old_cell(1, heap.young_cell(2))
+  var roots: List<Ref?> = [heap.young_cell(3, heap.old_cell(7))]
+  expect heap.collect(edit roots) is Report { is_full: false, kept_bytes: 48, freed_bytes: 0, .. }
+
+  report = heap.collect_full(edit roots)
+  expect report is Report { freed_bytes: 24, freed_old_bytes: 24, kept_bytes: 24, .. }
+  expect report.kept_bytes_by_age[2] == 24
+  expect heap.totals
+    == Totals { collections: 2, full_collections: 1, freed_old_bytes: 24, scanned_bytes: 96 }
+
+  expect heap.collect(edit roots) is Report { scanned_cards: 0, skipped_bytes: 24, .. }
+  expect heap.numbers(roots[0]) == [3, 7]
+}
+
+test "a huge array that slides has just the card of its young field flagged" {
+  var heap = small_heap(1024, 16 << 20, 1024)
+  _ = heap.allocate_old(Shape { data_words: 124 })
+  var roots: List<Ref?> = [heap.allocate_old(Shape { references: 1_000_000 })]
+  heap.set(try roots[0], 777_777, heap.young_cell(42))
+
+  report = heap.collect_full(edit roots)
+  expect report.freed_old_bytes == 1000
+  expect report is Report { scanned_cards: 15_627, scanned_bytes: 8_001_008, skipped_bytes: 0, .. }
+  expect heap.collect(edit roots)
+    is Report { scanned_cards: 1, scanned_bytes: 512, skipped_bytes: 7_999_496, .. }
+  expect heap.numbers(heap.get(try roots[0], 777_777)) == [42]
+}
+
+test "a full collection promotes into the room that it reclaims, and strands the rest" {
+  var heap = small_heap(96, 48, 0)
+  _ = heap.old_cell(8, heap.old_cell(9))
+  var roots: List<Ref?> = [heap.young_cell(1), heap.young_cell(2), heap.young_cell(3)]
+  heap.collect(edit roots)
+  expect heap.collect(edit roots).stranded_bytes == 72
+
+  report = heap.collect_full(edit roots)
+  expect report is Report { freed_old_bytes: 48, promoted_bytes: 48, stranded_bytes: 24, .. }
+  expect report.kept_bytes_by_age[3] == 24 and heap.promotion_age == 3
+  expect roots.flat_map(root => heap.numbers(root)) == [1, 2, 3]
+}
+
+test "a full collection of a heap with no memory does nothing, and says that it was full" {
+  var heap = small_heap(0, 0, 0), roots: List<Ref?> = [none]
+  expect heap.collect_full(edit roots) == Report { is_full: true } and roots == [none]
+}

@@ -14,7 +14,7 @@ pub fn choose_promotion_age(tally: Tally, target_bytes: Size) -> PromotionAge {
   claim tally[1..result].sum() <= target_bytes
   claim every higher in result + 1..=15 { tally[1..higher].sum() > target_bytes }
 
-  // The harm: old memory is never freed, so it isn't spent early on survivors that all fit.
+  // The harm: old memory is slow to reclaim, so it isn't spent early on survivors that all fit.
   claim if tally.sum() <= target_bytes { result == 15 }
   claim never panics
 

@@ -52,6 +52,13 @@ pub fn CardFlags.clear(edit self, card: Size) {
   @groups[card / group_cards] &= ~bit_of(card)
 }
 
+// Flags or clears each card that the first `words` words lie on.
+pub fn CardFlags.fill(edit self, words: Size, is_flagged: Bool) {
+  for card in 0..words.ceil_div(card_words) {
+    if is_flagged { @flag(card) } else { @clear(card) }
+  }
+}
+
 // Returns the first flagged card in `from..end`.
 pub fn CardFlags.next_flagged(self, from: Size, end: Size) -> Size? {
   proved require end <= @card_count()
@@ -117,6 +124,11 @@ pub fn ObjectStarts.grow_to(edit self, words: Size) {
   claim @card_count() * card_words >= words
 
   @entries.grow_to(words.ceil_div(card_words), CardStart {})
+}
+
+// Forgets the objects, which all lie in the first `words` words.
+pub fn ObjectStarts.clear(edit self, words: Size) {
+  @entries[..words.ceil_div(card_words)].fill(CardStart {})
 }
 
 // Notes that there's an object in `start..end`, whose data begins at `data_start`. A card that

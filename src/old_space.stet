@@ -1,4 +1,5 @@
-// Old memory, with its cards. Objects are only ever added to it, and never move.
+// Old memory, with its cards. Its objects only move in a full collection, which resets it and
+// slides the survivors back in.
 
 import ./cards { CardFlags, ObjectStarts, card_words }
 import ./field_list { FieldList }
@@ -51,7 +52,7 @@ pub fn OldSpace.grow(edit self, more_words: Size) {
   @starts.grow_to(@space.room)
 }
 
-// Old memory is never reused, so even a huge array needn't be cleared.
+// Free old memory is always blank, so even a huge array needn't be cleared.
 pub fn OldSpace.allocate(edit self, shape: Shape) -> Int? {
   proved require @has_true_tables()
   claim @has_true_tables()
@@ -73,6 +74,24 @@ pub inline fn OldSpace.add_copy(edit self, from: Space, start: Size, shape: Shap
   @starts.record(at, at + 1 + shape.references, @space.top)
   address
 }
+
+// Forgets every object and every flag, and gives the space new addresses. Its words stay as they
+// are, for `add_slid`.
+pub fn OldSpace.reset(edit self, base: Address) {
+  @flags.fill(@space.top, false)
+  @listed.clear()
+  @starts.clear(@space.top)
+  @space.reset(base)
+}
+
+// Adds an object whose words lie at `start`, which is at or beyond the top. No card is flagged.
+pub inline fn OldSpace.add_slid(edit self, start: Size, shape: Shape) {
+  at = @space.top
+  @space.add_slid(start, shape)
+  @starts.record(at, at + 1 + shape.references, @space.top)
+}
+
+pub fn OldSpace.flag_used_cards(edit self) { @flags.fill(@space.top, true) }
 
 // The write barrier. It flags the field's card, and not the header's, so that a store into a huge
 // array costs the next collection just one card.

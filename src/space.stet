@@ -220,6 +220,29 @@ pub fn Space.clear_overrun(edit self) {
   @words[@top..@top + copy_block].fill(0)
 }
 
+// Adds an object whose words are left from before a `reset`, at or beyond the top.
+pub inline fn Space.add_slid(edit self, start: Size, shape: Shape) {
+  at = @top
+  @top += shape.words()
+  @extents = proof_only(with_object(@extents, shape, start))
+  if start == at { return }
+
+  for offset in 0..shape.words() {
+    change_word(edit @words[at + offset], @words[start + offset])
+  }
+}
+
+// Makes all the free room blank, given that it already is from `end` on.
+pub fn Space.clear_freed(edit self, end: Size) {
+  for at in @top..end { change_word(edit @words[at], 0) }
+  @cleared = @room
+}
+
+// The system only provides a page once it's written, and much of a huge array may never have been.
+pub inline fn change_word(edit word: Int, value: Int) {
+  if word != value { word = value }
+}
+
 // Returns a bit for each word of a block that's at least `least`, among those before `end`.
 pub inline fn Space.words_at_least(self, least: Int, start: Size, end: Size) -> u64 {
   proved require start <= end <= @room
