@@ -5,7 +5,7 @@ import random
 import ./tests/model { Id, Model, Object }
 import ./tests/plain_heap { PlainHeap, PlainReport }
 
-type Trial { heap: ObjectHeap, roots: List<Ref?>, model: Model }
+type Trial { heap: ObjectHeap, roots: List<Ref?>, model: Model, stale: List<Ref> = [] }
 
 const root_count = 4
 
@@ -23,6 +23,7 @@ type Step =
   | link(u16, u16, u16?)
   | hold(Slot, u16?)
   | collect
+  | collect_full
   | grow(Count)
 
 fn Trial.new(room: Room) -> Trial {
@@ -67,19 +68,30 @@ fn Trial.match_objects(self, old_refs: Map<Id, Ref>) -> Map<Id, Ref> {
 fn Trial.refs(self) -> Map<Id, Ref> {
   var old_refs = Map<Id, Ref>()
   for id, object in @model.objects {
-    if object.old_offset is some(offset) { old_refs[id] = Ref { address: 1 + offset / 8 } }
+    if object.old_offset is some(offset) {
+      old_refs[id] = Ref { address: @heap.tenured.space.base + offset / 8 }
+    }
   }
 
   @match_objects(old_refs)
 }
 
 // Expects the heap's latest collection to be the one that the spec asks for.
-fn Trial.follow_collection(edit self) {
+fn Trial.follow_collection(edit self, is_full: Bool = false) {
+  old_used = @model.old_used()
+  if is_full { @model.free_dead_old() }
+  freed_old_bytes = old_used - @model.old_used()
+  scanned = if is_full {
+    List.filled_by(old_used.ceil_div(512), card => card)
+  } else {
+    @model.flagged.keys()
+  }
+
+  scanned_bytes = scanned.sum(card => min(512, old_used - 512 * card))
+
   reachable = @model.reachable()
   survivors = @model.young.filter(id => reachable.has(id))
   due = survivors.filter(id => @model.objects[id].age >= @model.promotion_age)
-  old_used = @model.old_used()
-  scanned_bytes = @model.flagged.keys().sum(card => min(512, old_used - 512 * card))
 
   // The spec doesn't say in what order survivors are promoted, so the model takes that from the
   // heap. They have to be due, to be packed together, and to leave no room for any other that's
@@ -103,12 +115,14 @@ fn Trial.follow_collection(edit self) {
   }
 
   expect @heap.last_collection == Report {
+    is_full,
+    freed_old_bytes,
     freed_bytes: @model.bytes_of(@model.young) - @model.bytes_of(survivors),
     kept_bytes: @model.bytes_of(kept),
     kept_bytes_by_age,
     promoted_bytes: @model.bytes_of(promoted),
     stranded_bytes: @model.bytes_of(stranded),
-    scanned_cards: @model.flagged.size,
+    scanned_cards: scanned.size,
     scanned_bytes,
     skipped_bytes: old_used - scanned_bytes,
   }
@@ -177,6 +191,11 @@ fn Trial.take_step(edit self, step: Step, refs: Map<Id, Ref>) {
       expect @heap.collect(edit @roots) == @heap.last_collection
       @follow_collection()
     }
+    :collect_full => {
+      @stale.extend(refs.values())
+      expect @heap.collect_full(edit @roots) == @heap.last_collection
+      @follow_collection(is_full: true)
+    }
     :grow(words) => {
       @heap.grow_old(8 * words)
       @model.old_bytes += 8 * words
@@ -196,6 +215,11 @@ fn Trial.run(edit self, steps: [Step]) {
     for id, object in refs {
       expect @heap.age(object)
         == if @model.is_old(id) { none } else { some(@model.objects[id].age) }
+    }
+
+    for object in @stale {
+      expect @heap.young.find(object.address) is none
+      expect @heap.tenured.space.find(object.address) is none
     }
 
     expect @heap.promotion_age == @model.promotion_age
@@ -241,6 +265,18 @@ test "the heap agrees with its model over a long run" (seed: u64) {
   room = Room { young: 30 + rng.below(400), tenured: rng.below(1000), target: rng.below(120) }
   var trial = Trial.new(room)
   trial.run(List.filled_by(300, _ => likely_step(edit rng)))
+}
+
+test "the heap agrees with its model over a long run with full collections" (seed: u64) {
+  set_time_limit(120s)
+  var rng = random.new(seed)
+  room = Room { young: 30 + rng.below(400), tenured: rng.below(1000), target: rng.below(120) }
+  var trial = Trial.new(room)
+  trial.run(List.filled_by(300, _ => if rng.below(30) == 0 {
+    :collect_full
+  } else {
+    likely_step(edit rng)
+  }))
 }
 
 type Twins { heap: ObjectHeap, plain: PlainHeap, roots: List<Ref?>, plain_roots: List<Int> }

@@ -1,5 +1,5 @@
-// A plain version of the heap, in which nothing moves and a collection reads every old object. It's
-// written from the spec, and calls none of the package's code.
+// A plain version of the heap, in which objects keep their ids and a collection reads every old
+// object. It's written from the spec, and calls none of the package's code.
 
 // A position in `Model.objects`.
 pub type Id = Int
@@ -44,8 +44,11 @@ pub fn Model.old_used(self) -> Int { @bytes_of(@old_ids()) }
 pub fn Model.old_room(self) -> Int { @old_bytes - @old_used() }
 
 // Every old object, and all that those and the roots lead to.
-pub fn Model.reachable(self) -> Set<Id> {
-  var found = Set<Id>(), waiting = @old_ids() + @roots.filter_map(root => root)
+pub fn Model.reachable(self) -> Set<Id> { @reached_from(@old_ids()) }
+
+fn Model.reached_from(self, others: [Id]) -> Set<Id> {
+  var found = Set<Id>(), waiting = @roots.filter_map(root => root)
+  waiting.extend(others)
   while waiting.pop() is some(id) {
     if found.has(id) { continue }
     found.add(id)
@@ -53,6 +56,16 @@ pub fn Model.reachable(self) -> Set<Id> {
   }
 
   found
+}
+
+// Frees the old objects that no root leads to, and packs the rest together in the order they had.
+pub fn Model.free_dead_old(edit self) {
+  alive = @reached_from([])
+  var offset = 0
+  for id in @old_ids().sorted_by(id => @objects[id].old_offset else 0) {
+    @objects[id].old_offset = if alive.has(id) { offset } else { none }
+    if alive.has(id) { offset += @objects[id].bytes() }
+  }
 }
 
 pub fn Model.store(edit self, id: Id, index: Int, target: Id?) {
