@@ -30,6 +30,7 @@ pub fn ObjectHeap.collect_full(edit self, edit roots: [Ref?]) -> ignorable Repor
 
   @totals = totals
   @totals.add(@last_collection)
+  @stranded_after = if report.stranded_bytes > 0 { @totals.collections } else { none }
   @last_collection
 }
 

@@ -36,6 +36,10 @@ const last_old_base: Address = first_young - Size.max_items()
 // scanned in full.
 const young_bytes_per_listed_field = 64
 
+// After a full collection that strands survivors, this many young ones may do so without starting
+// another. Otherwise a heap that's full of live objects would run one after every young collection.
+const tolerated_collections = 16
+
 // Refers to an object. Use it only with the heap that it came from.
 //
 // A collection moves the young objects, and a full one the old objects too. It updates the roots
@@ -54,6 +58,9 @@ pub data Sizes {
   // How much of the nursery survivors should take. The less it is, the sooner they're promoted.
   target_bytes: Size,
 }
+
+// Whether only `collect_full` runs a full collection, or `allocate` does too when it needs one.
+pub type FullCollections = on_request | automatic
 
 // What's used includes the objects that have died and haven't been freed.
 pub data Usage {
@@ -81,6 +88,9 @@ pub unique type ObjectHeap {
   // The fields that a collection has found to point at young objects, and has yet to update.
   batch: FieldList,
   target_bytes: Size,
+  full_collections: FullCollections,
+  // The count of collections after the latest full one, if that one stranded survivors.
+  stranded_after: Int? = none,
   // The next collection promotes the survivors that are at least this old.
   pub readonly promotion_age: PromotionAge = max_age,
   // All its counts are zero until the first collection.
@@ -119,7 +129,7 @@ pub unique type ObjectHeap {
     if (old self).is_sound() { @is_sound() }
   }
 
-pub fn ObjectHeap.new(sizes: Sizes) -> ObjectHeap {
+pub fn ObjectHeap.new(sizes: Sizes, full_collections: FullCollections = :on_request) -> ObjectHeap {
   claim result.is_sound()
     and result.promotion_age == 15
     and result.target_bytes == sizes.target_bytes
@@ -145,6 +155,7 @@ pub fn ObjectHeap.new(sizes: Sizes) -> ObjectHeap {
     spare_list: FieldList.new(list_room),
     batch: FieldList.new(1 + min(list_room, most_batched)),
     target_bytes: sizes.target_bytes,
+    full_collections,
   }
 }
 
@@ -154,6 +165,9 @@ pub fn ObjectHeap.new(sizes: Sizes) -> ObjectHeap {
 // caller will use again. An object that still doesn't fit goes into old memory, and one that's
 // larger than the whole nursery goes there at once. After a failure, the heap and the roots are
 // still good.
+//
+// With automatic full collections, it may run one of those before it places the object, so `roots`
+// has to hold the old Refs too.
 pub inline fn ObjectHeap.allocate(edit self, shape: Shape, edit roots: [Ref?]) -> Ref
     fails OutOfMemory {
   spec is_ready = (old self).is_sound() and every root in old roots { (old self).knows(root) }
@@ -203,7 +217,8 @@ fn ObjectHeap.allocate_slowly(edit self, shape: Shape, edit roots: [Ref?]) -> Re
     @keeps_reachable(roots, old self, old roots)
   }
 
-  if shape.words() <= @young.room { @collect(edit roots) }
+  has_stranded = shape.words() <= @young.room and @collect(edit roots).stranded_bytes > 0
+  if @needs_full_collection(shape, has_stranded) { @collect_full(edit roots) }
   spec collected = self
   object = @allocate_young(shape) else @allocate_old(shape)
   proof if is_ready and shape.words() <= old @young.room {
@@ -211,6 +226,22 @@ fn ObjectHeap.allocate_slowly(edit self, shape: Shape, edit roots: [Ref?]) -> Re
   }
 
   object else fail OutOfMemory { bytes: shape.bytes() }
+}
+
+// Whether `allocate` should run a full collection, after any young one.
+fn ObjectHeap.needs_full_collection(self, shape: Shape, has_stranded: Bool) -> Bool {
+  size = shape.words()
+  if @full_collections is :on_request or size > max(@young.room, @tenured.space.room) {
+    return false
+  }
+
+  fits = @young.has_room(size) or @tenured.space.has_room(size)
+  not fits or (has_stranded and not @tolerates_stranding())
+}
+
+// Whether the latest collection came soon after a full one that couldn't make enough room either.
+fn ObjectHeap.tolerates_stranding(self) -> Bool {
+  @stranded_after is some(count) and i128(@totals.collections) - count <= tolerated_collections
 }
 
 // Makes a young object, or returns none if the nursery has no room for it. It never collects.

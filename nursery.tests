@@ -542,3 +542,83 @@ test "a full collection of a heap with no memory does nothing, and says that it 
   var heap = small_heap(0, 0, 0), roots: List<Ref?> = [none]
   expect heap.collect_full(edit roots) == Report { is_full: true } and roots == [none]
 }
+
+fn automatic_heap(young_bytes: Size, old_bytes: Size) -> ObjectHeap {
+  ObjectHeap.new(Sizes { young_bytes, old_bytes, target_bytes: 0 }, :automatic)
+}
+
+const large = Shape { data_words: 99 }
+
+test "an object that fits nowhere starts a full collection, unless it could never fit" {
+  var heap = automatic_heap(96, 1024), roots: List<Ref?> = [none]
+  for _ in 0..9 { _ = heap.allocate(large, edit roots) }
+  roots[0] = heap.allocate(large, edit roots)
+  heap.data(try roots[0]).fill(7)
+  expect heap.totals is Totals { collections: 9, full_collections: 9, .. }
+  expect heap.totals.freed_old_bytes == 7200
+
+  expect heap.allocate(large, edit roots) fails OutOfMemory { bytes: 800 }
+  expect heap.totals is Totals { collections: 10, full_collections: 10, .. }
+  expect heap.data(try roots[0]) == List.filled(99, 7)
+
+  expect heap.allocate(Shape { data_words: 128 }, edit roots) fails OutOfMemory { bytes: 1032 }
+  expect heap.totals.collections == 10
+}
+
+test "a heap that isn't automatic refuses an object without a full collection" {
+  var heap = small_heap(96, 1024, 0), roots = List<Ref?>()
+  _ = heap.allocate(large, edit roots)
+  expect heap.allocate(large, edit roots) fails OutOfMemory { bytes: 800 }
+  expect heap.totals.collections == 0
+}
+
+// Makes and drops cells until there have been this many young collections in all, and returns the
+// numbers of those that a full one followed.
+fn ObjectHeap.churn(edit self, young_collections: Int, edit roots: [Ref?]) -> List<Int> {
+  var followed = List<Int>()
+  while @totals.collections - @totals.full_collections < young_collections {
+    earlier = @totals
+    _ = @allocate(cell, edit roots)
+    if @totals.collections > max(earlier.collections, 1) {
+      expect @last_collection.stranded_bytes == 24
+    }
+
+    if @totals.full_collections > earlier.full_collections {
+      followed.push(@totals.collections - @totals.full_collections)
+    }
+  }
+
+  followed
+}
+
+test "after a full collection strands, 16 young ones can do so without starting another" {
+  var heap = automatic_heap(96, 0)
+  var roots: List<Ref?> = [heap.young_cell(1)]
+  expect heap.churn(40, edit roots) == [2, 19, 36] and heap.numbers(roots[0]) == [1]
+}
+
+test "the collections that a runtime asks for count toward the 16, and never start a full one" {
+  var heap = automatic_heap(96, 0)
+  var roots: List<Ref?> = [heap.young_cell(1)]
+  for _ in 0..3 { heap.collect(edit roots) }
+  expect heap.totals.full_collections == 0
+
+  heap.collect_full(edit roots)
+  for _ in 0..10 { heap.collect(edit roots) }
+  expect heap.churn(30, edit roots) == [20]
+}
+
+test "an object that fits nowhere starts a full collection even during those 16" {
+  var heap = automatic_heap(96, 0)
+  var roots: List<Ref?> = [heap.young_cell(1)]
+  expect heap.churn(5, edit roots) == [2]
+  expect heap.allocate(Shape { data_words: 9 }, edit roots) fails OutOfMemory { bytes: 80 }
+  expect heap.totals is Totals { collections: 8, full_collections: 2, .. }
+}
+
+test "a refused allocation can succeed when it's tried again, since none promotes early" {
+  var heap = small_heap(96, 56, 0)
+  var roots = List.filled(1, heap.young_list([1, 2]))
+  expect heap.allocate(Shape { data_words: 7 }, edit roots) fails OutOfMemory { bytes: 64 }
+  expect not heap.allocate(Shape { data_words: 7 }, edit roots).is_old()
+}
