@@ -1,5 +1,6 @@
 // Runs the heap at sizes that the other tests can't afford.
 import nursery { ObjectHeap, Ref, Shape, Sizes, card_bytes }
+import random
 
 const cell = Shape { references: 1, data_words: 1 }
 
@@ -75,7 +76,96 @@ fn try_long_list() {
   verify(number == 0, "no cell is lost")
 }
 
+// Fills old memory with one list, which is as deep as a structure can be.
+fn try_deep_full_collection() {
+  length = 4_000_000
+  var heap = ObjectHeap.new(Sizes { young_bytes: 1024, old_bytes: 96_000_000, target_bytes: 1024 })
+  var roots: List<Ref?> = [none]
+  for number in 0..length {
+    object = heap.allocate_old(cell) else panic("there's just room for the list")
+    heap.data(object)[0] = number
+    heap.set(object, 0, roots[0])
+    roots[0] = object
+  }
+
+  verify(heap.collect_full(edit roots).freed_old_bytes == 0, "the whole list is kept")
+  var next = roots[0]
+  for number in reverse 0..length {
+    verify(number_in(heap, next) == number, "the cells are in order")
+    if next is some(object) { next = heap.get(object, 0) }
+  }
+
+  verify(next is none, "the list ends")
+  roots[0] = none
+  verify(heap.collect_full(edit roots).freed_old_bytes == 96_000_000, "the whole list is freed")
+}
+
+// Fills both generations with rows of cells. Each row is wide, and its middle leads to the row
+// before, so most of the heap is waiting to be marked at once.
+fn try_deep_and_wide_full_collection() {
+  (rows, width) = (1000, 2001)
+  row_shape = Shape { references: width }
+  bytes = rows / 2 * (row_shape.bytes() + (width - 1) * cell.bytes())
+  var heap = ObjectHeap.new(Sizes { young_bytes: bytes, old_bytes: bytes, target_bytes: 0 })
+  var roots: List<Ref?> = [none]
+  for number in 0..rows {
+    row = make_in_turn(edit heap, row_shape, number)
+    heap.set(row, width / 2, roots[0])
+    roots[0] = row
+    for index in 0..width {
+      if index == width / 2 { continue }
+      object = make_in_turn(edit heap, cell, number)
+      heap.data(object)[0] = number * width + index
+      heap.set(row, index, object)
+    }
+  }
+
+  usage = heap.usage()
+  verify(usage.young_free_bytes == 0 and usage.old_free_bytes == 0, "both generations are full")
+  for _ in 0..2 { heap.collect_full(edit roots) }
+  verify(heap.usage() == usage, "everything is kept")
+
+  var next = roots[0]
+  for number in reverse 0..rows {
+    row = next else panic("a row is lost")
+    next = heap.get(row, width / 2)
+    for index in 0..width {
+      if index == width / 2 { continue }
+      verify(number_in(heap, heap.get(row, index)) == number * width + index, "no cell is lost")
+    }
+  }
+}
+
+fn make_in_turn(edit heap: ObjectHeap, shape: Shape, turn: Int) -> Ref {
+  made = if turn % 2 == 0 { heap.allocate_old(shape) } else { heap.allocate_young(shape) }
+  made else panic("each generation has just room for half")
+}
+
+// A server that holds a steady 20 MB of sessions, and replaces one on each request.
+fn try_sessions() {
+  slots = 200_000
+  sizes = Sizes { young_bytes: 4 << 20, old_bytes: 64 << 20, target_bytes: 1 << 20 }
+  var heap = ObjectHeap.new(sizes, :automatic), roots: List<Ref?> = [none], rng = random.new(1)
+  var latest: List<Int?> = List.filled_by(slots, _ => none)
+  roots[0] = heap.allocate(Shape { references: slots }, edit roots)
+  for request in 0..5_000_000 {
+    session = heap.allocate(Shape { references: 1, data_words: 10 }, edit roots)
+    heap.data(session)[0] = request
+    slot = rng.below(slots)
+    heap.set(roots[0] else panic("the table is a root"), slot, session)
+    latest[slot] = request
+  }
+
+  table = roots[0] else panic("the table is a root")
+  for slot, request in latest {
+    verify(number_in(heap, heap.get(table, slot)) == request, "each slot has its last session")
+  }
+}
+
 fn main() {
   try_largest_object()
   try_long_list()
+  try_deep_full_collection()
+  try_deep_and_wide_full_collection()
+  try_sessions()
 }
