@@ -127,8 +127,8 @@ simd fn forward_fields(edit holder: Space, moves: Moves) {
   while at < holder.top {
     shape = holder.shape_at(at)
     for field in at + 1..at + 1 + shape.references {
-      moved = moves.forward(holder.words[field])
-      space.change_word(edit holder.words[field], moved)
+      // An empty field isn't written, since its page may never have been.
+      if holder.words[field] != null { holder.words[field] = moves.forward(holder.words[field]) }
     }
 
     at += shape.words()

@@ -622,3 +622,16 @@ test "a refused allocation can succeed when it's tried again, since none promote
   expect heap.allocate(Shape { data_words: 7 }, edit roots) fails OutOfMemory { bytes: 64 }
   expect not heap.allocate(Shape { data_words: 7 }, edit roots).is_old()
 }
+
+test "an object slides whole, whichever of its pages are blank, and leaves blank room behind" {
+  dead_words = each(0, 511, 700, 3000)
+  index = each(0, 510, 511, 1023, 1999)
+  var heap = small_heap(old_bytes: 8 * (dead_words + 2002))
+  heap.data(try heap.allocate_old(Shape { data_words: dead_words })).fill(each(0, -1))
+  var roots: List<Ref?> = [heap.allocate_old(Shape { data_words: 2000 })]
+  heap.data(try roots[0])[index] = 7
+
+  heap.collect_full(edit roots)
+  expect heap.data(try roots[0]) == List.filled_by(2000, at => if at == index { 7 } else { 0 })
+  expect heap.data(try heap.allocate_old(Shape { data_words: dead_words })).all(word => word == 0)
+}

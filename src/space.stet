@@ -19,6 +19,10 @@ const prefetch_distance = 2 * clear_distance
 // Memory is fetched this many words ahead of the copies that are added to it.
 const copy_distance = 128
 
+// The system only provides a page once it's written, and much of a huge array may never have been.
+// So a full collection leaves alone a stretch of this many words that's blank and would stay so.
+const page_words = 512
+
 // Objects are copied and searched in whole blocks, so that their sizes don't have to be predicted.
 // A block may reach beyond the room for objects, into padding.
 pub const copy_block = 16
@@ -227,20 +231,32 @@ pub inline fn Space.add_slid(edit self, start: Size, shape: Shape) {
   @extents = proof_only(with_object(@extents, shape, start))
   if start == at { return }
 
-  for offset in 0..shape.words() {
-    change_word(edit @words[at + offset], @words[start + offset])
+  var done = 0
+  while done < shape.words() {
+    size = min(shape.words() - done, page_words)
+    (from, to) = (start + done, at + done)
+    if size < page_words or not @is_blank(from, size) or not @is_blank(to, size) {
+      @words.copy_items(from, to, size)
+    }
+
+    done += size
   }
 }
 
 // Makes all the free room blank, given that it already is from `end` on.
 pub fn Space.clear_freed(edit self, end: Size) {
-  for at in @top..end { change_word(edit @words[at], 0) }
+  var at = @top
+  while at < end {
+    size = min(end - at, page_words)
+    if not @is_blank(at, size) { @words[at..at + size].fill(0) }
+    at += size
+  }
+
   @cleared = @room
 }
 
-// The system only provides a page once it's written, and much of a huge array may never have been.
-pub inline fn change_word(edit word: Int, value: Int) {
-  if word != value { word = value }
+fn Space.is_blank(self, start: Size, size: Size) -> Bool {
+  @words[start..start + size].all(word => word == 0)
 }
 
 // Returns a bit for each word of a block that's at least `least`, among those before `end`.
