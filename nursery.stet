@@ -6,6 +6,7 @@ part collector, full_collector, rules
 part proofs/copying, proofs/scanning, proofs/flagged_cards, proofs/finishing
 part proofs/paths, proofs/tally, proofs/garbage
 
+import hint
 import masks
 import ./src/ages
 import ./src/cards { card_words }
@@ -217,6 +218,8 @@ fn ObjectHeap.allocate_slowly(edit self, shape: Shape, edit roots: [Ref?]) -> Re
     @keeps_reachable(roots, old self, old roots)
   }
 
+  // Without this, a loop that allocates can lose its registers to this call.
+  hint.cold_path()
   has_stranded = shape.words() <= @young.room and @collect(edit roots).stranded_bytes > 0
   if @needs_full_collection(shape, has_stranded) { @collect_full(edit roots) }
   spec collected = self
