@@ -92,6 +92,7 @@ pub fn ObjectHeap.collect(edit self, edit roots: [Ref?]) -> ignorable Report {
   // Every Ref to a young object, whether it moved or died, is now stale. A root that was already
   // stale is refused.
   claim @young.base == old @young.base + old @young.top
+  claim @tenured.space.base == old @tenured.space.base
   claim every root in old roots {
     if root is some(object) { (old self).spans(object) }
   }
@@ -104,6 +105,7 @@ pub fn ObjectHeap.collect(edit self, edit roots: [Ref?]) -> ignorable Report {
 
   // The report says truly what became of the young bytes, and how much scanning was saved.
   claim result == @last_collection and result.kept_bytes == @usage().young_used_bytes
+  claim not result.is_full and result.freed_old_bytes == 0
   claim result.promoted_bytes == @usage().old_used_bytes - (old self).usage().old_used_bytes
   claim result.freed_bytes + result.kept_bytes + result.promoted_bytes
     == (old self).usage().young_used_bytes
@@ -206,8 +208,8 @@ fn refuse_root(_is_good: ProofOnly<Bool>) -> never {
 fn out_of_addresses() -> never { panic("the heap has used up its addresses") }
 
 // Each caller has to prove that a sound heap can't get here.
-fn found_corruption(_began: ProofOnly<Snapshot>) -> never {
-  proved require not _began.is_sound
+fn found_corruption(_is_sound: ProofOnly<Bool>) -> never {
+  proved require not _is_sound
 
   panic("the heap is corrupt, since it was given a Ref from another heap")
 }
@@ -216,7 +218,7 @@ fn found_corruption(_began: ProofOnly<Snapshot>) -> never {
 inline fn ObjectHeap.verify(self, holds: Bool) {
   proved require if @began.is_sound { holds }
 
-  if not holds { found_corruption(@began) }
+  if not holds { found_corruption(proof_only(@began.is_sound)) }
 }
 
 // Returns the new address of a young object, and copies it there on the first visit.
@@ -231,7 +233,7 @@ inline fn ObjectHeap.evacuate(edit self, address: Int) -> Int {
       and @copying().leads_to(address, result)
   }
 
-  at = @young.find(address) else found_corruption(@began)
+  at = @young.find(address) else found_corruption(proof_only(@began.is_sound))
   first = @young.words[at]
   if first < 0 {
     @verify(first > Int.min_value())

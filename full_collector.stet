@@ -36,10 +36,12 @@ pub fn ObjectHeap.collect_full(edit self, edit roots: [Ref?]) -> ignorable Repor
 
 // Frees the old objects that no root leads to, and gives the rest new addresses.
 fn ObjectHeap.compact(edit self, edit roots: [Ref?]) {
+  spec is_ready = (old self).is_sound() and (old self).has_all(old roots)
+
   // No old address is ever used twice either, so even an object that stays put gets a new one.
   (base, top) = (@tenured.space.base, @tenured.space.top)
   if base + top > last_old_base { out_of_addresses() }
-  moves = Moves { packing: Packing.new(@mark(roots)), base, top }
+  moves = Moves { packing: Packing.new(@mark(roots, proof_only(is_ready))), base, top }
 
   slide_survivors(edit @tenured, moves)
   forward_fields(edit @tenured.space, moves)
@@ -54,48 +56,95 @@ fn ObjectHeap.compact(edit self, edit roots: [Ref?]) {
 
 // Marks every word of the objects that the roots lead to. A word's position in the marks counts
 // the old objects' words first, and then the young ones'.
-fn ObjectHeap.mark(self, roots: [Ref?]) -> Marks {
+fn ObjectHeap.mark(self, roots: [Ref?], is_ready: ProofOnly<Bool>) -> Marks {
+  proved require if is_ready { @is_sound() and @has_all(roots) }
+  claim result.room() >= @word_count()
+  claim if is_ready { @has_marked(roots, result) }
+  claim never panics except [found_corruption]
+  claim terminates
+
   old_top = @tenured.space.top
   var marks = Marks.new(old_top + @young.top), waiting = Worklist.new(old_top + @young.top)
-  for root in roots { @visit(root?.address else null, marks, edit waiting) }
+  for index, root in roots {
+    invariant waiting.room() >= @word_count()
+    invariant if is_ready { @is_marking(roots, marks, waiting, 0, 0) }
+    invariant if is_ready { @has_found_roots(roots, index, marks, waiting) }
 
-  while waiting.pop() is some(position) {
-    if position < old_top {
-      @scan_object(@tenured.space, position, position, edit marks, edit waiting)
-    } else {
-      @scan_object(@young, position - old_top, position, edit marks, edit waiting)
+    proof if is_ready and root is some(object) { root_is_alive(self, roots, index) }
+    @visit(root?.address else null, marks, edit waiting, is_ready)
+  }
+
+  loop {
+    decreases @word_count() - marks.count_before(@word_count())
+    invariant marks.room() >= @word_count() and waiting.room() >= @word_count()
+    invariant if is_ready { @is_marking(roots, marks, waiting, 0, 0) }
+    invariant if is_ready { @has_found_roots(roots, roots.size, marks, waiting) }
+
+    spec (was_marked, was_waiting) = (marks, waiting)
+    position = waiting.pop() else return marks
+    verify(is_ready, position < old_top + @young.top)
+    verify(is_ready, not marks.is_marked(position))
+    holder = if position < old_top { @tenured.space } else { @young }
+    at = if position < old_top { position } else { position - old_top }
+    shape = holder.shape_at(at)
+    proof if is_ready { object_is_at(self, position, shape) }
+    verify(is_ready, at + shape.words() <= holder.top)
+    marks.mark(position, position + shape.words())
+    proof marking_adds_to_the_count(was_marked, marks, position, @word_count())
+
+    spec end = position + 1 + shape.references
+    proof if is_ready {
+      marking_an_object(self, roots, was_marked, was_waiting, marks, waiting, position, shape)
+    }
+
+    for index in 0..shape.references {
+      invariant waiting.room() >= @word_count()
+      invariant if is_ready {
+        @is_marking(roots, marks, waiting, position + 1 + index, end)
+      }
+
+      invariant if is_ready { @has_found_roots(roots, roots.size, marks, waiting) }
+
+      address = holder.words[at + 1 + index]
+      spec before = waiting
+      proof if is_ready { field_is_alive(self, roots, position, shape, index) }
+      @visit(address, marks, edit waiting, is_ready)
+      proof if is_ready {
+        visiting_a_field(self, roots, marks, before, waiting, position + 1 + index, end)
+      }
     }
   }
-
-  marks
 }
 
-// Marks the object at `holder.words[at]`, and visits what it points at.
-inline fn ObjectHeap.scan_object(
+// Puts the object at an address on the worklist, unless it's marked.
+inline fn ObjectHeap.visit(
   self,
-  holder: Space,
-  at: Size,
-  position: Size,
-  edit marks: Marks,
+  address: Int,
+  marks: Marks,
   edit waiting: Worklist,
+  is_ready: ProofOnly<Bool>,
 ) {
-  shape = holder.shape_at(at)
-  marks.mark(position, position + shape.words())
-  for field in at + 1..at + 1 + shape.references {
-    @visit(holder.words[field], marks, edit waiting)
-  }
-}
+  proved require marks.room() >= @word_count() and waiting.room() >= @word_count()
+  proved require if is_ready { is_reference(address, @young, @tenured.space) }
+  claim waiting.room() == (old waiting).room()
+  claim if is_ready { @has_visited(address, marks, old waiting, waiting) }
 
-inline fn ObjectHeap.visit(self, address: Int, marks: Marks, edit waiting: Worklist) {
   if address == null { return }
 
   position = if @young.find(address) is some(at) {
     @tenured.space.top + at
   } else {
-    @tenured.space.offset_of(address)
+    @tenured.space.find(address) else found_corruption(is_ready)
   }
 
   if not marks.is_marked(position) { waiting.add(position) }
+}
+
+// Takes the place of a guard that only a corrupt heap can fail.
+inline fn verify(is_ready: ProofOnly<Bool>, holds: Bool) {
+  proved require if is_ready { holds }
+
+  if not holds { found_corruption(is_ready) }
 }
 
 // Where the old objects go. They had the `top` addresses from `base`, and get those that follow.

@@ -4,7 +4,7 @@ pub module
 
 part collector, full_collector, rules
 part proofs/copying, proofs/scanning, proofs/flagged_cards, proofs/finishing
-part proofs/paths, proofs/tally, proofs/garbage
+part proofs/paths, proofs/tally, proofs/garbage, proofs/marking
 
 import hint
 import masks
@@ -13,7 +13,7 @@ import ./src/cards { card_words }
 import ./src/field_list { FieldList }
 import ./src/header { max_age, word_bytes }
 import ./src/layout { Extent, describes, with_object }
-import ./src/marks { Marks, Packing }
+import ./src/marks { Marks, Packing, counting_a_stretch, marking_adds_to_the_count }
 import ./src/old_space { OldSpace, first_old }
 import ./src/space { Address, Space, copy_block, null, search_block }
 import ./src/worklist { Worklist }

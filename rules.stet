@@ -101,8 +101,14 @@ pub spec fn ObjectHeap.has(self, object: Ref) -> Bool {
   object.address != null and is_reference(object.address, @young, @tenured.space)
 }
 
+spec fn ObjectHeap.has_all(self, roots: [Ref?]) -> Bool {
+  every root in roots {
+    if root is some(object) { @has(object) }
+  }
+}
+
 pub spec fn ObjectHeap.is_stale(self, object: Ref) -> Bool {
-  first_young <= object.address < @young.base
+  first_old <= object.address < @tenured.space.base or first_young <= object.address < @young.base
 }
 
 // The Ref points somewhere among the heap's objects. A stale one never does, and one from another
@@ -127,6 +133,7 @@ spec fn ObjectHeap.knows_all_of(self, earlier: ObjectHeap) -> Bool {
 // No Ref has gone stale, and the promotion age, the report and the totals are as they were.
 spec fn ObjectHeap.has_not_collected_since(self, earlier: ObjectHeap) -> Bool {
   @young.base == earlier.young.base
+    and @tenured.space.base == earlier.tenured.space.base
     and @promotion_age == earlier.promotion_age
     and @last_collection == earlier.last_collection
     and @totals == earlier.totals
@@ -156,6 +163,7 @@ spec fn ObjectHeap.field(self, holder: Ref?, index: Int) -> Ref? {
 // The heap has all the objects that it had, where they were and as they were.
 spec fn ObjectHeap.only_adds_to(self, earlier: ObjectHeap) -> Bool {
   @young.base == earlier.young.base
+    and @tenured.space.base == earlier.tenured.space.base
     and @young.starts_with(earlier.young)
     and @tenured.space.starts_with(earlier.tenured.space)
 }
@@ -172,7 +180,7 @@ spec fn ObjectHeap.differs_only_at(self, earlier: ObjectHeap, object: Ref, offse
     @young.base + at == object.address + offset or @young.words.get(at) == word
   })
     and every at, word in earlier.tenured.space.words {
-      first_old + at == object.address + offset or @tenured.space.words.get(at) == word
+      @tenured.space.base + at == object.address + offset or @tenured.space.words.get(at) == word
     }
 }
 
@@ -328,6 +336,24 @@ spec fn ObjectHeap.keeps_no_garbage(self, earlier: ObjectHeap, roots: [Ref?]) ->
   }
 }
 
+// A way to an object: one of the roots, or a field of the object that another route leads to.
+spec type Route = root(Int) | field(Route, Int)
+
+// Where a route leads. It's none if there's no such root or field, or that holds none.
+spec fn ObjectHeap.follow(self, roots: [Ref?], route: Route) -> Ref? {
+  match route {
+    :root(index) => if 0 <= index < roots.size { roots[index] } else { none }
+    :field(holder, index) => @field(@follow(roots, holder), index)
+  }
+}
+
+// Some root leads to this address.
+spec fn ObjectHeap.is_alive(self, roots: [Ref?], address: Int) -> Bool {
+  opaque
+
+  any route: Route { @follow(roots, route)?.address == address }
+}
+
 // The object has this shape, its references are none, and its data is zero.
 spec fn ObjectHeap.is_new(self, object: Ref, shape: Shape) -> Bool {
   @has(object)
@@ -366,6 +392,8 @@ spec fn ObjectHeap.due_bytes(self, earlier: ObjectHeap) -> Int {
 
 spec fn Totals.adds(self, report: Report, earlier: Totals) -> Bool {
   @collections == earlier.collections + 1
+    and @full_collections == earlier.full_collections + Int(report.is_full)
+    and @freed_old_bytes == earlier.freed_old_bytes + report.freed_old_bytes
     and @promoted_bytes == earlier.promoted_bytes + report.promoted_bytes
     and @scanned_bytes == earlier.scanned_bytes + report.scanned_bytes
     and @skipped_bytes == earlier.skipped_bytes + report.skipped_bytes

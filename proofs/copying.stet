@@ -62,7 +62,8 @@ spec fn Copying.is_valid(self) -> Bool {
     and @young.base == @began.young.base >= first_young
     and @spare.base == @young.base + @young.top
     and @spare.room == @young.room
-    and @tenured.base == @began.tenured.space.base == first_old
+    and @tenured.base == @began.tenured.space.base
+    and first_old <= @tenured.base <= last_old_base
     and @tenured.top >= @began.tenured.space.top
     and @keeps_old_objects()
     and @forwards_to_copies()

@@ -10,6 +10,7 @@ spec fn is_collection(earlier: ObjectHeap, scanned: ObjectHeap, later: ObjectHea
     and scanned.has_scanned_objects(scanned.spare.top, scanned.tenured.space.top)
     and identical(later.young, scanned.spare)
     and identical(later.spare, scanned.young)
+    and later.tenured.space.base == scanned.tenured.space.base
     and later.tenured.space.top == scanned.tenured.space.top
     and later.tenured.space.room == scanned.tenured.space.room
     and later.tenured.space.starts_with(scanned.tenured.space)

@@ -10,9 +10,8 @@ const group_words = 64
 pub type Worklist { groups: List<u64>, stack: List<Size>, size: Size = 0 }
   // The stack has each group that isn't empty, once.
   claim @stack.size == @groups.size and @size == @groups.count(bits => bits != 0)
-  claim @size <= @stack.size and every index in 0..@size {
-    @stack[index] < @groups.size and @groups[@stack[index]] != 0
-  }
+  claim @size <= @stack.size
+    and every index in 0..@size { @stack[index] < @groups.size and @groups[@stack[index]] != 0 }
   claim @size <= @stack.size and every later in 0..@size {
     every earlier in 0..later { @stack[earlier] != @stack[later] }
   }
@@ -52,7 +51,12 @@ pub inline fn Worklist.add(edit self, at: Size) {
 pub inline fn Worklist.pop(edit self) -> Size? {
   claim @room() == (old self).room()
   claim every other: Int { @has(other) == (other != result and (old self).has(other)) }
-  claim if result is some(at) { (old self).has(at) } else { every other: Int { not @has(other) } }
+  claim if result is some(at) {
+    (old self).has(at)
+  } else {
+    every other: Int { not @has(other) }
+  }
+
   claim never panics
 
   if @size == 0 { return none }
