@@ -43,9 +43,9 @@ fn ObjectHeap.compact(edit self, edit roots: [Ref?]) {
   if base + top > last_old_base { out_of_addresses() }
   moves = Moves { packing: Packing.new(@mark(roots, proof_only(is_ready))), base, top }
 
-  slide_survivors(edit @tenured, moves)
-  forward_fields(edit @tenured.space, moves)
-  forward_fields(edit @young, moves)
+  slide_survivors(edit @tenured, moves, proof_only(is_ready))
+  forward_fields(edit @tenured.space, moves, proof_only(is_ready))
+  forward_fields(edit @young, moves, proof_only(is_ready))
   for edit root in roots {
     if edit root is some(object) { object.address = moves.forward(object.address) }
   }
@@ -149,9 +149,12 @@ inline fn verify(is_ready: ProofOnly<Bool>, holds: Bool) {
 
 // Where the old objects go. They had the `top` addresses from `base`, and get those that follow.
 type Moves { packing: Packing, base: Address, top: Size }
+  claim @top <= @packing.marks.room() and first_old <= @base and @base + @top <= last_old_base
 
 // Returns what a reference becomes. Only a dead object can point at a dead one, and gets none.
 inline fn Moves.forward(self, address: Int) -> Int {
+  claim result == @destination(address)
+
   if not @base <= address < @base + @top { return address }
 
   at = address - @base
@@ -159,23 +162,72 @@ inline fn Moves.forward(self, address: Int) -> Int {
 }
 
 // Empties old memory, and then adds each marked object again, from where it still lies.
-fn slide_survivors(edit tenured: OldSpace, moves: Moves) {
+fn slide_survivors(edit tenured: OldSpace, moves: Moves, is_ready: ProofOnly<Bool>) {
+  spec was = old tenured.space
+  spec marks = moves.packing.marks
+
+  proved require tenured.has_true_tables() and moves.top == tenured.space.top
+  proved require if is_ready {
+    was.has_true_headers() and was.is_blank_from(was.top) and marks_whole_objects(marks, was)
+  }
+
+  claim tenured.has_true_tables() and tenured.listed.fields().is_empty()
+  claim tenured.space.base == moves.base + moves.top and tenured.space.top <= moves.top
+  claim every card: Int {
+    tenured.flags.has(card) == (card * 64 >= was.top and (old tenured.flags).has(card))
+  }
+
+  claim if is_ready {
+    has_slid(tenured.space, was, marks, was.top) and tenured.space.is_blank_from(tenured.space.top)
+  }
+
+  claim never panics except [found_corruption]
+
   tenured.reset(moves.base + moves.top)
   var at: Size = 0
   while at < moves.top {
+    invariant tenured.has_true_tables() and tenured.space.top <= at <= moves.top
+    invariant if is_ready { is_sliding(tenured.space, was, marks, at) }
+
     shape = tenured.space.shape_at(at)
-    if moves.packing.marks.is_marked(at) { tenured.add_slid(at, shape) }
+    proof if is_ready { space.shape_gives_extent(was, at, shape) }
+    verify(is_ready, at + shape.words() <= moves.top)
+    spec before = tenured.space
+    if moves.packing.marks.is_marked(at) {
+      tenured.add_slid(at, shape)
+      proof if is_ready {
+        sliding_an_object(before, tenured.space, was, marks, at, shape)
+      }
+    } else {
+      proof if is_ready { skipping_an_object(before, was, marks, at, shape) }
+    }
+
     at += shape.words()
   }
 
+  spec slid = tenured.space
   tenured.space.clear_freed(moves.top)
+  proof if is_ready { clearing_keeps_slid(slid, tenured.space, was, marks) }
 }
 
-simd fn forward_fields(edit holder: Space, moves: Moves) {
+// Gives each reference field of a space its object's new address.
+simd fn forward_fields(edit holder: Space, moves: Moves, is_ready: ProofOnly<Bool>) {
+  proved require if is_ready { holder.has_true_headers() }
+  claim if is_ready { moves.has_forwarded(holder, old holder, holder.top) }
+  claim never panics except [found_corruption]
+
   var at: Size = 0
   while at < holder.top {
+    invariant if is_ready {
+      holder.is_boundary(at) and moves.has_forwarded(holder, old holder, at)
+    }
+
     shape = holder.shape_at(at)
+    proof if is_ready { space.shape_gives_extent(old holder, at, shape) }
+    verify(is_ready, at + shape.words() <= holder.top)
     for field in at + 1..at + 1 + shape.references {
+      invariant if is_ready { moves.has_forwarded(holder, old holder, field) }
+
       // An empty field isn't written, since its page may never have been.
       if holder.words[field] != null { holder.words[field] = moves.forward(holder.words[field]) }
     }

@@ -4,7 +4,7 @@ pub module
 
 part collector, full_collector, rules
 part proofs/copying, proofs/scanning, proofs/flagged_cards, proofs/finishing
-part proofs/paths, proofs/tally, proofs/garbage, proofs/marking
+part proofs/paths, proofs/tally, proofs/garbage, proofs/marking, proofs/sliding
 
 import hint
 import masks

@@ -54,7 +54,18 @@ pub fn CardFlags.clear(edit self, card: Size) {
 
 // Flags or clears each card that the first `words` words lie on.
 pub fn CardFlags.fill(edit self, words: Size, is_flagged: Bool) {
+  proved require words <= @card_count() * card_words
+  claim @card_count() == (old self).card_count()
+  claim every card: Int {
+    @has(card) == if 0 <= card * 64 < words { is_flagged } else { (old self).has(card) }
+  }
+
   for card in 0..words.ceil_div(card_words) {
+    invariant @card_count() == (old self).card_count()
+    invariant every other in 0..@card_count() {
+      @has(other) == if other < card { is_flagged } else { (old self).has(other) }
+    }
+
     if is_flagged { @flag(card) } else { @clear(card) }
   }
 }
@@ -128,6 +139,12 @@ pub fn ObjectStarts.grow_to(edit self, words: Size) {
 
 // Forgets the objects, which all lie in the first `words` words.
 pub fn ObjectStarts.clear(edit self, words: Size) {
+  proved require words <= @card_count() * card_words
+  claim @entries.size == old @entries.size
+  claim every card in 0..@entries.size {
+    @of_card(card) == if card * 64 < words { CardStart {} } else { (old self).of_card(card) }
+  }
+
   @entries[..words.ceil_div(card_words)].fill(CardStart {})
 }
 

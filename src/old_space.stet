@@ -78,6 +78,9 @@ pub inline fn OldSpace.add_copy(edit self, from: Space, start: Size, shape: Shap
 // Forgets every object and every flag, and gives the space new addresses. Its words stay as they
 // are, for `add_slid`.
 pub fn OldSpace.reset(edit self, base: Address) {
+  proved require @has_true_tables()
+  claim @has_true_tables()
+
   @flags.fill(@space.top, false)
   @listed.clear()
   @starts.clear(@space.top)
@@ -86,12 +89,19 @@ pub fn OldSpace.reset(edit self, base: Address) {
 
 // Adds an object whose words lie at `start`, which is at or beyond the top. No card is flagged.
 pub inline fn OldSpace.add_slid(edit self, start: Size, shape: Shape) {
+  proved require @has_true_tables() and @space.top <= start and start + shape.words() <= @space.room
+  claim @has_true_tables() and @space.has_slid_one(old @space, start, shape)
+
   at = @space.top
   @space.add_slid(start, shape)
   @starts.record(at, at + 1 + shape.references, @space.top)
 }
 
-pub fn OldSpace.flag_used_cards(edit self) { @flags.fill(@space.top, true) }
+pub fn OldSpace.flag_used_cards(edit self) {
+  proved require @has_true_tables()
+
+  @flags.fill(@space.top, true)
+}
 
 // The write barrier. It flags the field's card, and not the header's, so that a store into a huge
 // array costs the next collection just one card.

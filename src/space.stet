@@ -113,6 +113,17 @@ pub spec fn Space.has_gained_empty(self, earlier: Space, shape: Shape) -> Bool {
     and every at in earlier.top + 1..@top { @words[at] == 0 }
 }
 
+// The space has gained the object whose words lay at `start`, and no other word differs.
+pub spec fn Space.has_slid_one(self, earlier: Space, start: Int, shape: Shape) -> Bool {
+  @has_gained(earlier, shape, start)
+    and @base == earlier.base
+    and @room == earlier.room
+    and (every at in earlier.top..@top {
+      earlier.words.get(start + at - earlier.top) == @words[at]
+    })
+    and every at in @top..@words.size { @words[at] == earlier.words[at] }
+}
+
 pub fn Space.new(bytes: Size, base: Address) -> Space {
   claim result.is_blank_from(0) and result.is_clear_ahead()
 
@@ -226,6 +237,10 @@ pub fn Space.clear_overrun(edit self) {
 
 // Adds an object whose words are left from before a `reset`, at or beyond the top.
 pub inline fn Space.add_slid(edit self, start: Size, shape: Shape) {
+  proved require @top <= start and start + shape.words() <= @room
+  claim @has_slid_one(old self, start, shape)
+  claim never panics
+
   at = @top
   @top += shape.words()
   @extents = proof_only(with_object(@extents, shape, start))
@@ -233,6 +248,11 @@ pub inline fn Space.add_slid(edit self, start: Size, shape: Shape) {
 
   var done = 0
   while done < shape.words() {
+    invariant 0 <= done <= shape.words()
+    invariant every word in 0..@words.size {
+      @words[word] == (old @words)[if at <= word < at + done { start + word - at } else { word }]
+    }
+
     size = min(shape.words() - done, page_words)
     (from, to) = (start + done, at + done)
     if size < page_words or not @is_blank(from, size) or not @is_blank(to, size) {
@@ -245,8 +265,20 @@ pub inline fn Space.add_slid(edit self, start: Size, shape: Shape) {
 
 // Makes all the free room blank, given that it already is from `end` on.
 pub fn Space.clear_freed(edit self, end: Size) {
+  proved require @top <= end <= @room
+  claim every at in 0..@words.size {
+    @words[at] == if @top <= at < end { 0 } else { (old @words)[at] }
+  }
+
+  claim never panics
+
   var at = @top
   while at < end {
+    invariant @top <= at <= end
+    invariant every word in 0..@words.size {
+      @words[word] == if @top <= word < at { 0 } else { (old @words)[word] }
+    }
+
     size = min(end - at, page_words)
     if not @is_blank(at, size) { @words[at..at + size].fill(0) }
     at += size
@@ -256,6 +288,11 @@ pub fn Space.clear_freed(edit self, end: Size) {
 }
 
 fn Space.is_blank(self, start: Size, size: Size) -> Bool {
+  proved require start + size <= @room
+  claim if result {
+    every at in start..start + size { @words[at] == 0 }
+  }
+
   @words[start..start + size].all(word => word == 0)
 }
 
