@@ -38,20 +38,55 @@ pub fn ObjectHeap.collect_full(edit self, edit roots: [Ref?]) -> ignorable Repor
 fn ObjectHeap.compact(edit self, edit roots: [Ref?]) {
   spec is_ready = (old self).is_sound() and (old self).has_all(old roots)
 
+  claim if is_ready { @is_sound() and @has_all(roots) and @knows_all_of(old self) }
+  claim if is_ready { @keeps_routes(roots, old self, old roots) }
+  claim if is_ready {
+    @keeps_ages(roots, old self, old roots) and @has_no_dead_old_object(roots)
+  }
+
+  claim if is_ready { keeps_headers(@young, old @young) }
+  claim @tenured.space.base == old @tenured.space.base + old @tenured.space.top
+  claim @tenured.space.top <= old @tenured.space.top
+  claim never panics except [out_of_addresses, found_corruption]
+  claim terminates
+
   // No old address is ever used twice either, so even an object that stays put gets a new one.
   (base, top) = (@tenured.space.base, @tenured.space.top)
   if base + top > last_old_base { out_of_addresses() }
   moves = Moves { packing: Packing.new(@mark(roots, proof_only(is_ready))), base, top }
 
+  proof if is_ready { old_objects_are_whole(self, roots, moves.packing.marks) }
   slide_survivors(edit @tenured, moves, proof_only(is_ready))
+  spec slid = @tenured.space
+  proof if is_ready {
+    sliding_keeps_headers(slid, old @tenured.space, moves.packing.marks)
+  }
+
   forward_fields(edit @tenured.space, moves, proof_only(is_ready))
   forward_fields(edit @young, moves, proof_only(is_ready))
-  for edit root in roots {
-    if edit root is some(object) { object.address = moves.forward(object.address) }
-  }
+  forward_roots(edit roots, moves)
 
   // The young collection then finds the fields that point at young objects, and clears the rest.
   @tenured.flag_used_cards()
+  proof if is_ready {
+    compaction = Compaction {
+      earlier: old self,
+      from: copy old roots,
+      moves,
+      slid,
+      later: self,
+      to: copy roots,
+    }
+
+    prove compaction.is_valid()
+    compacted_fields_are_sound(compaction)
+    compaction_keeps_routes(compaction)
+    compaction_frees_garbage(compaction)
+    storing_keeps_tally(@last_collection.kept_bytes_by_age, old @young, @young)
+    prove flags_young_fields(@tenured)
+      and flags_only_used_cards(@tenured)
+      and has_true_list(@tenured)
+  }
 }
 
 // Marks every word of the objects that the roots lead to. A word's position in the marks counts
@@ -233,5 +268,13 @@ simd fn forward_fields(edit holder: Space, moves: Moves, is_ready: ProofOnly<Boo
     }
 
     at += shape.words()
+  }
+}
+
+fn forward_roots(edit roots: [Ref?], moves: Moves) {
+  claim moves.has_forwarded_roots(roots, old roots)
+
+  for edit root in roots {
+    if edit root is some(object) { object.address = moves.forward(object.address) }
   }
 }

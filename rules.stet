@@ -354,6 +354,37 @@ spec fn ObjectHeap.is_alive(self, roots: [Ref?], address: Int) -> Bool {
   any route: Route { @follow(roots, route)?.address == address }
 }
 
+// Both are none, or the two objects are alike, and one that was old still is.
+spec fn ObjectHeap.is_kept_as(self, to: Ref?, earlier: ObjectHeap, from: Ref?) -> Bool {
+  opaque
+
+  was = from else return to is none
+  now = to else return false
+  @has(now) and @is_alike(now, earlier, was) and (now.is_old() or not was.is_old())
+}
+
+// Each route leads to an object that's like the one that it led to, and two routes lead to the same
+// object just if they did before.
+spec fn ObjectHeap.keeps_routes(
+  self,
+  roots: [Ref?],
+  earlier: ObjectHeap,
+  earlier_roots: [Ref?],
+) -> Bool {
+  opaque
+
+  roots.size == earlier_roots.size
+    and (every route: Route {
+      @is_kept_as(@follow(roots, route), earlier, earlier.follow(earlier_roots, route))
+    })
+    and every one: Route {
+      every other: Route {
+        (@follow(roots, one) == @follow(roots, other))
+          == (earlier.follow(earlier_roots, one) == earlier.follow(earlier_roots, other))
+      }
+    }
+}
+
 // The object has this shape, its references are none, and its data is zero.
 spec fn ObjectHeap.is_new(self, object: Ref, shape: Shape) -> Bool {
   @has(object)

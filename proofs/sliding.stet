@@ -24,6 +24,13 @@ spec fn Moves.has_forwarded(self, now: Space, was: Space, end: Int) -> Bool {
     }
 }
 
+spec fn Moves.has_forwarded_roots(self, now: [Ref?], was: [Ref?]) -> Bool {
+  now.size == was.size and every index in 0..now.size {
+    (now[index] is none) == (was[index] is none)
+      and (now[index]?.address else null) == @destination(was[index]?.address else null)
+  }
+}
+
 spec fn marks_whole_objects(marks: Marks, holder: Space) -> Bool {
   opaque
 
