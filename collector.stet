@@ -117,6 +117,7 @@ pub fn ObjectHeap.collect(edit self, edit roots: [Ref?]) -> ignorable Report {
   }
 
   claim if is_ready { result.stranded_bytes == @due_bytes(old self) }
+  claim if is_ready { has_copies_of(@young, old @young) }
   claim @totals.adds(result, old @totals)
 
   // It can't leave a sound heap half copied. The first two panics come before anything has changed,

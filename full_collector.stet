@@ -9,16 +9,62 @@ part of nursery
 // It can't fail, however full the heap is. Before it changes anything, it takes tables of under 5%
 // of the bytes in use, which it then gives back.
 pub fn ObjectHeap.collect_full(edit self, edit roots: [Ref?]) -> ignorable Report {
+  spec is_ready = (old self).is_sound() and every root in old roots { (old self).knows(root) }
+
+  claim if is_ready { @is_sound() and @knows_all_of(old self) and @has_all(roots) }
+
+  // The harm: following fields from a root finds the same shapes, data and sharing as before.
+  claim if is_ready { @keeps_routes(roots, old self, old roots) }
+
+  // Nothing else is kept, and no card stays flagged that the next collection could skip.
+  claim if is_ready {
+    @has_only_live_objects(roots) and flags_only_young_fields(@tenured)
+  }
+
+  // Every Ref is now stale, and a root that was already stale is refused.
+  claim every object: Ref {
+    if (old self).knows(object) { @is_stale(object) }
+  }
+
+  claim every root in old roots {
+    if root is some(object) { (old self).spans(object) }
+  }
+
+  // The young survivors fare as in a young collection, with the reclaimed room to go to.
+  claim if is_ready { @ages_live_objects(roots, old self, old roots) }
+  claim if is_ready { result.stranded_bytes == @due_bytes(old self) }
+  claim if is_ready {
+    every age in 0..16 { result.kept_bytes_by_age[age] == bytes_of_age(@young, age) }
+  }
+
+  claim @promotion_age == ages.choose_promotion_age(result.kept_bytes_by_age, old @target_bytes)
+
+  // The report says truly what became of each generation's bytes, and that no scanning was saved.
+  spec used = (old self).usage()
+  claim result == @last_collection and result.is_full and @totals.adds(result, old @totals)
+  claim result.kept_bytes == @usage().young_used_bytes
+  claim result.freed_bytes + result.kept_bytes + result.promoted_bytes == used.young_used_bytes
+  claim @usage().old_used_bytes
+    == used.old_used_bytes - result.freed_old_bytes + result.promoted_bytes
+  claim result.scanned_bytes == used.old_used_bytes and result.skipped_bytes == 0
+  claim result.scanned_cards == used.old_used_bytes.ceil_div(512)
+
+  // As with `collect`, it can't leave a sound heap half moved.
+  claim never panics except [refuse_root, out_of_addresses, Totals.add, found_corruption]
+  claim terminates
+
   @check_roots(roots)
   if Address.of(@young.base + @young.top) is none { out_of_addresses() }
 
   old_top = @tenured.space.top
   @compact(edit roots)
   freed_words = old_top - @tenured.space.top
+  spec (compacted, compacted_roots) = (self, copy roots)
 
   // The totals get the whole report, in place of the young collection's part of it.
   totals = @totals
   report = @collect(edit roots)
+  spec collected = self
   @last_collection = Report {
     ..report,
     is_full: true,
@@ -31,6 +77,16 @@ pub fn ObjectHeap.collect_full(edit self, edit roots: [Ref?]) -> ignorable Repor
   @totals = totals
   @totals.add(@last_collection)
   @stranded_after = if report.stranded_bytes > 0 { @totals.collections } else { none }
+  proof if is_ready {
+    collection_keeps_routes(compacted, collected, compacted_roots, roots)
+    collection_keeps_only_live_objects(compacted, collected, compacted_roots, roots)
+    keeping_routes_twice(old self, old roots, compacted, compacted_roots, collected, roots)
+    ages_follow_compaction(old self, old roots, compacted, compacted_roots, collected, roots)
+    due_bytes_follow_compaction(old self, compacted, collected)
+    allocation_keeps_routes(old self, old roots, collected, self, roots)
+    reporting_changes_no_object(old self, old roots, collected, self, roots)
+  }
+
   @last_collection
 }
 

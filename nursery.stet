@@ -5,7 +5,7 @@ pub module
 part collector, full_collector, rules
 part proofs/copying, proofs/scanning, proofs/flagged_cards, proofs/finishing
 part proofs/paths, proofs/tally, proofs/garbage, proofs/marking, proofs/sliding
-part proofs/compacting
+part proofs/compacting, proofs/routes
 
 import hint
 import masks

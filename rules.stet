@@ -385,6 +385,30 @@ spec fn ObjectHeap.keeps_routes(
     }
 }
 
+spec fn ObjectHeap.has_only_live_objects(self, roots: [Ref?]) -> Bool {
+  opaque
+
+  every object: Ref {
+    if @has(object) { @is_alive(roots, object.address) }
+  }
+}
+
+// Each young object that a root led to has aged, or been promoted or stranded, by the usual rule.
+spec fn ObjectHeap.ages_live_objects(
+  self,
+  roots: [Ref?],
+  earlier: ObjectHeap,
+  earlier_roots: [Ref?],
+) -> Bool {
+  opaque
+
+  every route: Route {
+    if earlier.follow(earlier_roots, route) is some(was) and @follow(roots, route) is some(now) {
+      @has_aged(now, earlier, was)
+    }
+  }
+}
+
 // The object has this shape, its references are none, and its data is zero.
 spec fn ObjectHeap.is_new(self, object: Ref, shape: Shape) -> Bool {
   @has(object)
@@ -419,6 +443,13 @@ spec fn ObjectHeap.due_bytes(self, earlier: ObjectHeap) -> Int {
   8 * @young.extents.count(
     extent => header.age_of(earlier.young.words.get(extent.origin) else 0) >= earlier.promotion_age
   )
+}
+
+// Each object of one space was copied from an object of the other.
+spec fn has_copies_of(copies: Space, originals: Space) -> Bool {
+  opaque
+
+  every extent in copies.extents { originals.is_header(extent.origin) }
 }
 
 spec fn Totals.adds(self, report: Report, earlier: Totals) -> Bool {

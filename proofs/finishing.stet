@@ -126,6 +126,7 @@ proof fn tally_is_true(scanned: ObjectHeap, age: Age) {
 proof fn stranded_bytes_are_true(earlier: ObjectHeap, scanned: ObjectHeap, later: ObjectHeap) {
   require is_collection(earlier, scanned, later)
   claim scanned.last_collection.stranded_bytes == later.due_bytes(earlier)
+  claim has_copies_of(later.young, earlier.young)
 }
 
 proof fn flags_are_needed(earlier: ObjectHeap, scanned: ObjectHeap, later: ObjectHeap) {
