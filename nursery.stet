@@ -121,9 +121,11 @@ pub unique type ObjectHeap {
   claim every pub method except [allocate, collect, collect_full, data, set] {
     @has_same_flags(old self, none)
   }
-  // The sizes stay as the caller chose them.
+  // The sizes, and whether full collections are automatic, stay as the caller chose them.
   claim every pub method except [data] {
-    @target_bytes == old @target_bytes and @young.room == old @young.room
+    @target_bytes == old @target_bytes
+      and @young.room == old @young.room
+      and @full_collections == old @full_collections
   }
   claim every pub method except [data, grow_old] { @tenured.space.room == old @tenured.space.room }
   // A method that's given no Ref keeps the heap sound. The others have claims of their own.
@@ -135,6 +137,7 @@ pub fn ObjectHeap.new(sizes: Sizes, full_collections: FullCollections = :on_requ
   claim result.is_sound()
     and result.promotion_age == 15
     and result.target_bytes == sizes.target_bytes
+    and result.full_collections == full_collections
   claim flags_only_young_fields(result.tenured)
   claim result.last_collection == Report {} and result.totals == Totals {}
   claim result.usage() == Usage {
@@ -181,32 +184,58 @@ pub inline fn ObjectHeap.allocate(edit self, shape: Shape, edit roots: [Ref?]) -
     @has_no_field_to(result) and every root in roots { root != result }
   }
 
-  // It collects once if that could make room, and otherwise not at all.
+  // It collects the nursery once if that could make room, and otherwise not at all.
   spec collects = (old self).usage().young_free_bytes < shape.bytes() <= 8 * old @young.room
-  claim if collects {
+  claim if @ran_full_since(old self) {
+    @last_collection.is_full
+      and @totals.full_collections == old @totals.full_collections + 1
+      and @totals.collections == old @totals.collections + Int(collects) + 1
+  } else if collects {
     @totals.adds(@last_collection, old @totals)
   } else {
     @has_not_collected_since(old self) and @has_same_flags(old self, none)
   }
 
-  claim if is_ready and collects { flags_only_young_fields(@tenured) }
+  claim if is_ready and (collects or @ran_full_since(old self)) {
+    flags_only_young_fields(@tenured)
+  }
 
-  // Old memory is never freed, so it's spent only on survivors and on an object that needs it.
+  // A full collection has to be automatic, and able to help. If it's both, no object is refused
+  // without one. Unless there's one, every old Ref stays good.
+  spec may_collect_fully = old @full_collections is :automatic
+    and shape.words() <= max(old @young.room, old @tenured.space.room)
+  claim if @ran_full_since(old self) {
+    may_collect_fully and (collects or shape.bytes() > (old self).usage().old_free_bytes)
+  } else {
+    (succeeds or not may_collect_fully) and @tenured.space.base == old @tenured.space.base
+  }
+
+  // Old memory is spent only on survivors and on an object that needs it.
   claim if succeeds and result.is_old() { shape.bytes() > @usage().young_free_bytes }
   claim @usage().old_used_bytes - (old self).usage().old_used_bytes
-    == (if collects { @last_collection.promoted_bytes } else { 0 })
+    == @totals.promoted_bytes
+      - old @totals.promoted_bytes
+      - (@totals.freed_old_bytes - old @totals.freed_old_bytes)
       + if succeeds and result.is_old() { shape.bytes() } else { 0 }
+  claim @ran_full_since(old self) or @totals.freed_old_bytes == old @totals.freed_old_bytes
   claim if fails {
     shape.bytes() > max(@usage().young_free_bytes, @usage().old_free_bytes)
   }
 
   // Even if it fails, either nothing has moved, or nothing that could be reached is lost or
-  // altered.
-  claim if is_ready {
+  // altered. After a full collection, that's from the roots alone, and every other Ref is stale.
+  claim if is_ready and @ran_full_since(old self) { @keeps_routes(roots, old self, old roots) }
+  claim if is_ready and @ran_full_since(old self) {
+    every object: Ref {
+      if (old self).knows(object) { @is_stale(object) }
+    }
+  }
+
+  claim if is_ready and not @ran_full_since(old self) {
     (roots == old roots and @only_adds_to(old self)) or @keeps_reachable(roots, old self, old roots)
   }
 
-  // It panics only where `collect` does.
+  // It panics only where its collections do.
   claim never panics except [refuse_root, out_of_addresses, Totals.add, found_corruption]
 
   @allocate_young(shape) else @allocate_slowly(shape, edit roots)
@@ -214,19 +243,41 @@ pub inline fn ObjectHeap.allocate(edit self, shape: Shape, edit roots: [Ref?]) -
 
 fn ObjectHeap.allocate_slowly(edit self, shape: Shape, edit roots: [Ref?]) -> Ref {
   spec is_ready = (old self).is_sound() and every root in old roots { (old self).knows(root) }
+  spec collects = shape.words() <= old @young.room
 
-  claim if is_ready and shape.words() <= old @young.room {
+  claim if is_ready and @ran_full_since(old self) { @keeps_routes(roots, old self, old roots) }
+  claim if is_ready and collects and not @ran_full_since(old self) {
     @keeps_reachable(roots, old self, old roots)
+  }
+
+  claim if is_ready and (collects or @ran_full_since(old self)) {
+    flags_only_young_fields(@tenured)
   }
 
   // Without this, a loop that allocates can lose its registers to this call.
   hint.cold_path()
   has_stranded = shape.words() <= @young.room and @collect(edit roots).stranded_bytes > 0
-  if @needs_full_collection(shape, has_stranded) { @collect_full(edit roots) }
+  spec (between, between_roots) = (self, copy roots)
+  proof if is_ready and collects { collection_keeps_routes(old self, self, old roots, roots) }
+
+  is_full = @needs_full_collection(shape, has_stranded)
+  if is_full { @collect_full(edit roots) }
   spec collected = self
   object = @allocate_young(shape) else @allocate_old(shape)
-  proof if is_ready and shape.words() <= old @young.room {
+  proof if is_ready and is_full {
+    if collects {
+      keeping_routes_twice(old self, old roots, between, between_roots, collected, roots)
+    }
+
+    allocation_keeps_routes(old self, old roots, collected, self, roots)
+  }
+
+  proof if is_ready and collects and not is_full {
     allocation_keeps_reachable(old self, collected, self, old roots, roots)
+  }
+
+  proof if is_ready and (collects or is_full) {
+    allocation_keeps_flags_needed(collected.tenured, @tenured)
   }
 
   object else fail OutOfMemory { bytes: shape.bytes() }

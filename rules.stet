@@ -139,6 +139,10 @@ spec fn ObjectHeap.has_not_collected_since(self, earlier: ObjectHeap) -> Bool {
     and @totals == earlier.totals
 }
 
+spec fn ObjectHeap.ran_full_since(self, earlier: ObjectHeap) -> Bool {
+  @totals.full_collections != earlier.totals.full_collections
+}
+
 // The space that an object is in.
 spec fn ObjectHeap.home(self, object: Ref) -> Space {
   if object.is_old() { @tenured.space } else { @young }

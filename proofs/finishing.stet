@@ -142,3 +142,14 @@ proof fn flags_are_needed(earlier: ObjectHeap, scanned: ObjectHeap, later: Objec
     has_young_field(later.tenured.space, field / 64)
   }
 }
+
+// An object that `allocate` then adds to old memory takes away no card's reason for its flag.
+proof fn allocation_keeps_flags_needed(was: OldSpace, now: OldSpace) {
+  require flags_only_young_fields(was), now.space.starts_with(was.space)
+  require identical(now.flags, was.flags), identical(now.listed, was.listed)
+  claim flags_only_young_fields(now)
+
+  prove every card: Int {
+    if has_young_field(was.space, card) { has_young_field(now.space, card) }
+  }
+}
