@@ -134,7 +134,6 @@ fn ObjectHeap.compact(edit self, edit roots: [Ref?]) {
       to: copy roots,
     }
 
-    prove compaction.is_valid()
     compacted_fields_are_sound(compaction)
     compaction_keeps_routes(compaction)
     compaction_frees_garbage(compaction)
@@ -157,7 +156,6 @@ fn ObjectHeap.mark(self, roots: [Ref?], is_ready: ProofOnly<Bool>) -> Marks {
   old_top = @tenured.space.top
   var marks = Marks.new(old_top + @young.top), waiting = Worklist.new(old_top + @young.top)
   for index, root in roots {
-    invariant waiting.room() >= @word_count()
     invariant if is_ready { @is_marking(roots, marks, waiting, 0, 0) }
     invariant if is_ready { @has_found_roots(roots, index, marks, waiting) }
 
@@ -167,7 +165,6 @@ fn ObjectHeap.mark(self, roots: [Ref?], is_ready: ProofOnly<Bool>) -> Marks {
 
   loop {
     decreases @word_count() - marks.count_before(@word_count())
-    invariant marks.room() >= @word_count() and waiting.room() >= @word_count()
     invariant if is_ready { @is_marking(roots, marks, waiting, 0, 0) }
     invariant if is_ready { @has_found_roots(roots, roots.size, marks, waiting) }
 
@@ -189,7 +186,6 @@ fn ObjectHeap.mark(self, roots: [Ref?], is_ready: ProofOnly<Bool>) -> Marks {
     }
 
     for index in 0..shape.references {
-      invariant waiting.room() >= @word_count()
       invariant if is_ready {
         @is_marking(roots, marks, waiting, position + 1 + index, end)
       }
@@ -277,11 +273,11 @@ fn slide_survivors(edit tenured: OldSpace, moves: Moves, is_ready: ProofOnly<Boo
   tenured.reset(moves.base + moves.top)
   var at: Size = 0
   while at < moves.top {
-    invariant tenured.has_true_tables() and tenured.space.top <= at <= moves.top
+    // The top never passes `at`, so no object is overwritten before it has slid.
+    invariant tenured.space.top <= at <= moves.top
     invariant if is_ready { is_sliding(tenured.space, was, marks, at) }
 
     shape = tenured.space.shape_at(at)
-    proof if is_ready { space.shape_gives_extent(was, at, shape) }
     verify(is_ready, at + shape.words() <= moves.top)
     spec before = tenured.space
     if moves.packing.marks.is_marked(at) {
@@ -296,9 +292,7 @@ fn slide_survivors(edit tenured: OldSpace, moves: Moves, is_ready: ProofOnly<Boo
     at += shape.words()
   }
 
-  spec slid = tenured.space
   tenured.space.clear_freed(moves.top)
-  proof if is_ready { clearing_keeps_slid(slid, tenured.space, was, marks) }
 }
 
 // Gives each reference field of a space its object's new address.

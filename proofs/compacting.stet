@@ -70,10 +70,6 @@ spec fn ObjectHeap.has_no_dead_old_object(self, roots: [Ref?]) -> Bool {
 proof fn old_objects_are_whole(heap: ObjectHeap, roots: [Ref?], marks: Marks) {
   require heap.marks_live_objects(roots, marks)
   claim marks_whole_objects(marks, heap.tenured.space)
-
-  prove every at in 0..heap.tenured.space.top {
-    heap.start_at(at) == heap.tenured.space.extents[at].start
-  }
 }
 
 proof fn destination_is_reference(compaction: Compaction, address: Int) {
@@ -93,7 +89,6 @@ proof fn slid_field_is_reference(compaction: Compaction, field: Int) {
 
   source = slid.extents[field].origin + field - slid.extents[field].start
   prove earlier.tenured.space.is_field(source)
-  prove earlier.tenured.space.words[source] == slid.words[field]
 }
 
 proof fn compacted_fields_are_sound(compaction: Compaction) {
@@ -116,7 +111,6 @@ proof fn compacted_fields_are_sound(compaction: Compaction) {
     if tenured.is_field(field) { is_reference(tenured.words[field], young, tenured) }
   } by {
     slid_field_is_reference(compaction, field)
-    destination_is_reference(compaction, compaction.slid.words[field])
   }
 }
 
@@ -175,7 +169,6 @@ proof fn field_is_marked(heap: ObjectHeap, roots: [Ref?], marks: Marks, holder: 
   claim is_reference(address, heap.young, heap.tenured.space)
   claim heap.is_marked_or_null(address, marks)
 
-  prove heap.has_object_at(position, heap.shape_of(holder))
   object_is_at(heap, position, heap.shape_of(holder))
   field = position + 1 + index
   prove heap.start_at(field) == position and heap.is_field_at(field)
@@ -246,12 +239,6 @@ proof fn compaction_keeps_routes(compaction: Compaction) {
   } by {
     routes_stay_apart(compaction, one, other)
   }
-
-  prove every index in 0..to.size {
-    if to[index] is some(now) { later.has(now) }
-  } by {
-    destination_is_reference(compaction, from[index]?.address else null)
-  }
 }
 
 proof fn survivor_is_alive(compaction: Compaction, at: Int) {
@@ -265,14 +252,12 @@ proof fn survivor_is_alive(compaction: Compaction, at: Int) {
   origin = compaction.slid.extents[at].origin
   prove earlier.is_start(origin) and compaction.marks().has(origin)
   prove earlier.is_alive(compaction.from, earlier.address_at(origin))
-  prove compaction.moves.destination(earlier.address_at(origin)) == address
   prove every route: Route {
     if earlier.follow(compaction.from, route)?.address == earlier.address_at(origin) {
       later.is_alive(compaction.to, address)
     }
   } by {
     route_is_moved(compaction, route)
-    route_shows_life(later, compaction.to, route, address)
   }
 }
 

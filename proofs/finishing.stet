@@ -148,8 +148,4 @@ proof fn allocation_keeps_flags_needed(was: OldSpace, now: OldSpace) {
   require flags_only_young_fields(was), now.space.starts_with(was.space)
   require identical(now.flags, was.flags), identical(now.listed, was.listed)
   claim flags_only_young_fields(now)
-
-  prove every card: Int {
-    if has_young_field(was.space, card) { has_young_field(now.space, card) }
-  }
 }

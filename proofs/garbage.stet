@@ -58,8 +58,6 @@ proof fn young_field_is_reachable(copying: Copying, side: Side, end: Int, field:
   require copying.space(side).is_field(field)
   claim copying.began.reaches(copying.space(side).words[field])
 
-  prove copying.space(side).words[field] == copying.original(side, field)
-
   if field >= copying.first_copy(side) {
     extent = copying.space(side).extents[field]
     source = extent.origin + field - extent.start

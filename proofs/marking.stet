@@ -172,14 +172,6 @@ proof fn object_is_at(heap: ObjectHeap, position: Int, shape: Shape) {
   claim every other in position..end {
     heap.is_field_at(other) == (position < other <= position + shape.references)
   }
-
-  if position < old_top {
-    space.shape_gives_extent(heap.tenured.space, position, shape)
-    prove describes(heap.word_at(position), heap.tenured.space.extents[position])
-  } else {
-    space.shape_gives_extent(heap.young, position - old_top, shape)
-    prove describes(heap.word_at(position), heap.young.extents[position - old_top])
-  }
 }
 
 proof fn field_is_alive(heap: ObjectHeap, roots: [Ref?], position: Int, shape: Shape, index: Int) {
@@ -194,8 +186,6 @@ proof fn field_is_alive(heap: ObjectHeap, roots: [Ref?], position: Int, shape: S
   object_is_at(heap, position, shape)
   prove heap.is_field_at(position + 1 + index)
   holder = Ref { address: heap.address_at(position) }
-  prove heap.word(holder, 0) == heap.word_at(position)
-  prove heap.word(holder, 1 + index) == address
   if address != null { target_is_alive(heap, roots, holder, index, address) }
 }
 

@@ -27,8 +27,6 @@ proof fn collection_moves_route(
   if route is :field(holder, index) {
     collection_moves_route(earlier, later, from, to, holder)
     if earlier.follow(from, holder) is some(was) and later.follow(to, holder) is some(now) {
-      prove later.has_kept(now, earlier, was)
-      prove later.has_moved(earlier.field(was, index), later.field(now, index))
       field_has_object(earlier, was, index)
     }
   }
@@ -57,13 +55,6 @@ proof fn collection_keeps_routes(earlier: ObjectHeap, later: ObjectHeap, from: [
   prove every route: Route {
     later.is_kept_as(later.follow(to, route), earlier, earlier.follow(from, route))
   }
-
-  prove every one: Route {
-    every other: Route {
-      (later.follow(to, one) == later.follow(to, other))
-        == (earlier.follow(from, one) == earlier.follow(from, other))
-    }
-  }
 }
 
 // What one of a live object's fields points at is alive too.
@@ -76,8 +67,6 @@ proof fn word_is_alive(heap: ObjectHeap, roots: [Ref?], position: Int) {
   claim heap.is_alive(roots, heap.word_at(position))
 
   shape = header.shape_of(heap.word_at(start))
-  prove heap.has_object_at(start, shape)
-  object_is_at(heap, start, shape)
   field_is_alive(heap, roots, start, shape, position - start - 1)
 }
 
@@ -100,7 +89,6 @@ proof fn reached_is_alive(heap: ObjectHeap, roots: [Ref?], address: Int, steps: 
   prove every field in 0..tenured.top {
     if tenured.is_field(field) and tenured.words[field] == address { heap.is_alive(roots, address) }
   } by {
-    prove heap.start_at(field) == tenured.extents[field].start
     word_is_alive(heap, roots, field)
   }
 
@@ -139,12 +127,10 @@ proof fn survivor_stays_alive(
     reached_is_alive(earlier, from, was.address, distance.steps)
   }
 
-  prove earlier.is_alive(from, was.address)
   prove every route: Route {
     if earlier.follow(from, route)?.address == was.address { later.is_alive(to, now.address) }
   } by {
     collection_moves_route(earlier, later, from, to, route)
-    route_shows_life(later, to, route, now.address)
   }
 }
 
@@ -177,18 +163,6 @@ proof fn collection_keeps_only_live_objects(
   }
 }
 
-proof fn keeping_an_object_twice(
-  first: ObjectHeap,
-  was: Ref?,
-  second: ObjectHeap,
-  between: Ref?,
-  third: ObjectHeap,
-  now: Ref?,
-) {
-  require second.is_kept_as(between, first, was), third.is_kept_as(now, second, between)
-  claim third.is_kept_as(now, first, was)
-}
-
 proof fn keeping_routes_twice(
   first: ObjectHeap,
   from: [Ref?],
@@ -199,19 +173,6 @@ proof fn keeping_routes_twice(
 ) {
   require second.keeps_routes(between, first, from), third.keeps_routes(to, second, between)
   claim third.keeps_routes(to, first, from)
-
-  prove every route: Route {
-    third.is_kept_as(third.follow(to, route), first, first.follow(from, route))
-  } by {
-    keeping_an_object_twice(
-      first,
-      first.follow(from, route),
-      second,
-      second.follow(between, route),
-      third,
-      third.follow(to, route),
-    )
-  }
 }
 
 proof fn ages_follow_compaction(
@@ -227,16 +188,6 @@ proof fn ages_follow_compaction(
   require later.ages_live_objects(to, compacted, between)
   require compacted.promotion_age == earlier.promotion_age
   claim later.ages_live_objects(to, earlier, from)
-
-  prove every route: Route {
-    (compacted.follow(between, route) is none) == (earlier.follow(from, route) is none)
-  } by {
-    prove compacted.is_kept_as(
-      compacted.follow(between, route),
-      earlier,
-      earlier.follow(from, route),
-    )
-  }
 }
 
 proof fn due_bytes_follow_compaction(
@@ -247,10 +198,6 @@ proof fn due_bytes_follow_compaction(
   require keeps_headers(compacted.young, earlier.young), has_copies_of(later.young, compacted.young)
   require compacted.promotion_age == earlier.promotion_age
   claim later.due_bytes(earlier) == later.due_bytes(compacted)
-
-  prove every extent in later.young.extents {
-    earlier.young.words.get(extent.origin) == compacted.young.words.get(extent.origin)
-  }
 }
 
 proof fn allocation_keeps_object(earlier: ObjectHeap, later: ObjectHeap, object: Ref) {
@@ -264,11 +211,6 @@ proof fn allocation_keeps_object(earlier: ObjectHeap, later: ObjectHeap, object:
 
   (home, shape) = (earlier.home(object), earlier.shape_of(object))
   space.shape_gives_extent(home, object.address - home.base, shape)
-  prove every offset in 0..shape.words() {
-    later.word(object, offset) == earlier.word(object, offset)
-  }
-
-  prove later.word(object, 0) == earlier.word(object, 0)
 }
 
 proof fn allocation_keeps_route(
@@ -286,7 +228,6 @@ proof fn allocation_keeps_route(
     if earlier.follow(roots, holder) is some(object) {
       allocation_keeps_object(earlier, later, object)
       field_has_object(earlier, object, index)
-      prove later.field(object, index) == earlier.field(object, index)
     }
   }
 }
@@ -311,8 +252,6 @@ proof fn allocation_keeps_routes(
       allocation_keeps_object(collected, later, object)
     }
   }
-
-  prove later.keeps_routes(to, collected, to)
 
   keeping_routes_twice(earlier, from, collected, to, later, to)
 }

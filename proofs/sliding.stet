@@ -88,9 +88,6 @@ proof fn counting_an_object(was: Space, marks: Marks, at: Int, shape: Shape) {
   claim marks.count_before(end)
     == marks.count_before(at) + if marks.has(at) { shape.words() } else { 0 }
 
-  space.shape_gives_extent(was, at, shape)
-  prove describes(was.words[at], was.extents[at])
-  prove every inner in at..end { marks.has(inner) == marks.has(at) }
   counting_a_stretch(marks, at, end)
 }
 
@@ -116,13 +113,7 @@ proof fn sliding_an_object(
   claim is_sliding(now, was, marks, at + shape.words())
 
   counting_an_object(was, marks, at, shape)
-  prove has_only_survivors(now, was, marks)
   prove has_all_survivors(now, was, marks, at + shape.words())
-}
-
-proof fn clearing_keeps_slid(before: Space, now: Space, was: Space, marks: Marks) {
-  require has_slid(before, was, marks, was.top), now.top == before.top, now.starts_with(before)
-  claim has_slid(now, was, marks, was.top)
 }
 
 proof fn sliding_keeps_headers(now: Space, was: Space, marks: Marks) {

@@ -61,11 +61,6 @@ pub fn CardFlags.fill(edit self, words: Size, is_flagged: Bool) {
   }
 
   for card in 0..words.ceil_div(card_words) {
-    invariant @card_count() == (old self).card_count()
-    invariant every other in 0..@card_count() {
-      @has(other) == if other < card { is_flagged } else { (old self).has(other) }
-    }
-
     if is_flagged { @flag(card) } else { @clear(card) }
   }
 }

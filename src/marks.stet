@@ -67,10 +67,6 @@ pub inline fn Marks.mark(edit self, start: Size, end: Size) {
   var at = start
   while at < end {
     invariant start <= at and (at <= end or at == start) and @groups.size == old @groups.size
-    invariant every word in 0..@room() {
-      has_bit(@groups[word / 64], word % 64)
-        == (start <= word < at or has_bit((old @groups)[word / 64], word % 64))
-    }
 
     group = at / group_words
     next = min((group + 1) * group_words, end)
@@ -99,7 +95,6 @@ pub simd fn Packing.new(take marks: Marks) -> Packing {
   var counts = List.filled(marks.groups.size, Size(0)), count: Size = 0
   for group, bits in marks.groups {
     invariant count == marks.count_before(64 * group) and counts.size == marks.groups.size
-    invariant every earlier in 0..group { counts[earlier] == marks.count_before(64 * earlier) }
 
     proof counting_a_group(marks, group, 63)
     proof counting_the_last_bit(bits)

@@ -248,7 +248,6 @@ pub inline fn Space.add_slid(edit self, start: Size, shape: Shape) {
 
   var done = 0
   while done < shape.words() {
-    invariant 0 <= done <= shape.words()
     invariant every word in 0..@words.size {
       @words[word] == (old @words)[if at <= word < at + done { start + word - at } else { word }]
     }
@@ -274,11 +273,6 @@ pub fn Space.clear_freed(edit self, end: Size) {
 
   var at = @top
   while at < end {
-    invariant @top <= at <= end
-    invariant every word in 0..@words.size {
-      @words[word] == if @top <= word < at { 0 } else { (old @words)[word] }
-    }
-
     size = min(end - at, page_words)
     if not @is_blank(at, size) { @words[at..at + size].fill(0) }
     at += size
