@@ -6,7 +6,7 @@ part of nursery
 // Frees every object that no root leads to, moves the rest, updates the roots, and chooses the next
 // promotion age. Every other Ref goes stale, even one to an old object.
 //
-// It can't fail, however full the heap is. Before it changes anything, it takes tables of under 5%
+// It can't fail, however full the heap is. Before it changes anything, it takes tables of about 5%
 // of the bytes in use, which it then gives back.
 pub fn ObjectHeap.collect_full(edit self, edit roots: [Ref?]) -> ignorable Report {
   spec is_ready = (old self).is_sound() and every root in old roots { (old self).knows(root) }
