@@ -7,7 +7,6 @@ part proofs/copying, proofs/scanning, proofs/flagged_cards, proofs/finishing
 part proofs/paths, proofs/tally, proofs/garbage, proofs/marking, proofs/sliding
 part proofs/compacting, proofs/routes
 
-import hint
 import masks
 import ./src/ages
 import ./src/cards { card_words }
@@ -241,7 +240,9 @@ pub inline fn ObjectHeap.allocate(edit self, shape: Shape, edit roots: [Ref?]) -
   @allocate_young(shape) else @allocate_slowly(shape, edit roots)
 }
 
-fn ObjectHeap.allocate_slowly(edit self, shape: Shape, edit roots: [Ref?]) -> Ref {
+// Without `inline`, the loop of bench/main.stet's huge array spills its registers, and takes a
+// fifth longer. The collections themselves stay out of line.
+inline fn ObjectHeap.allocate_slowly(edit self, shape: Shape, edit roots: [Ref?]) -> Ref {
   spec is_ready = (old self).is_sound() and every root in old roots { (old self).knows(root) }
   spec collects = shape.words() <= old @young.room
 
@@ -254,8 +255,6 @@ fn ObjectHeap.allocate_slowly(edit self, shape: Shape, edit roots: [Ref?]) -> Re
     flags_only_young_fields(@tenured)
   }
 
-  // Without this, a loop that allocates can lose its registers to this call.
-  hint.cold_path()
   has_stranded = shape.words() <= @young.room and @collect(edit roots).stranded_bytes > 0
   spec (between, between_roots) = (self, copy roots)
   proof if is_ready and collects { collection_keeps_routes(old self, self, old roots, roots) }
