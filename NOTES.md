@@ -15,9 +15,13 @@ None.
 6. Running out of old space midway loses nothing.
 7. A stale reference never reads or writes any object, even once its room is reused. Any collection
    makes the references to young objects stale, and a full one those to old objects too.
-8. An index never reaches a header, a word of the other kind or another object.
+8. An index or a run never reaches a header, a word of the other kind or another object, however
+   large its numbers are.
 9. A new object starts empty, even in room that was reclaimed.
 10. A collection never stops halfway.
+11. After a copy, the destination's run holds exactly what the source's run held before it, however
+    the two overlap.
+12. A copy changes no other field or data word of any object, and one that's refused changes nothing.
 
 They hold as long as a heap is only given its own Refs, which is the caller's job.
 
@@ -30,6 +34,8 @@ They hold as long as a heap is only given its own Refs, which is the caller's jo
 - A new heap's promotion age is 15. Survivors that exactly fill the target space fit it.
 - Any store into an old reference field flags its card, even of none or of an old object. A
   collection leaves a card flagged only if a field on it still points at a young object.
+- A copy counts as a store into each field of the destination's run, even if it leaves them as they
+  were. So it flags just the cards that the run lies on, and none if the count is zero.
 - In a young collection, a flagged card counts as scanned in full, up to the end of the last old
   object, even if only its listed fields were read. The rest of the old objects' bytes count as
   skipped, so unused old memory counts as neither.
