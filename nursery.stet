@@ -116,8 +116,8 @@ pub unique type ObjectHeap {
   claim every pub method except [allocate, collect, collect_full, data] {
     @has_not_collected_since(old self) and @knows_all_of(old self)
   }
-  // Only a store or a collection changes which cards are flagged.
-  claim every pub method except [allocate, collect, collect_full, data, set] {
+  // Only a store, a copy or a collection changes which cards are flagged.
+  claim every pub method except [allocate, collect, collect_full, copy_references, data, set] {
     @has_same_flags(old self, none)
   }
   // The sizes, and whether full collections are automatic, stay as the caller chose them.
@@ -128,7 +128,7 @@ pub unique type ObjectHeap {
   }
   claim every pub method except [data, grow_old] { @tenured.space.room == old @tenured.space.room }
   // A method that's given no Ref keeps the heap sound. The others have claims of their own.
-  claim every pub method except [allocate, collect, collect_full, data, set] {
+  claim every pub method except [allocate, collect, collect_full, copy_references, data, set] {
     if (old self).is_sound() { @is_sound() }
   }
 
@@ -444,6 +444,31 @@ pub inline fn ObjectHeap.set(edit self, object: Ref, index: Int, target: Ref?) {
   }
 }
 
+// Copies `count` reference fields, as if they were all read and then all stored by `set`. So the
+// two runs may overlap, and the objects that they point at are shared. It never collects.
+// It panics, before it copies anything, unless each run lies within its object's reference fields.
+pub fn ObjectHeap.copy_references(
+  edit self,
+  source: Ref,
+  source_index: Int,
+  destination: Ref,
+  destination_index: Int,
+  count: Int,
+) {
+  from = @run_start(source, source_index, count)
+  to = @run_start(destination, destination_index, count)
+  edit young = @young.words
+  edit tenured = @tenured.space.words
+  match (source.is_old(), destination.is_old()) {
+    (false, false) => young.copy_items(from, to, count)
+    (true, false) => young[to..to + count].copy_from(tenured[from..from + count])
+    (false, true) => tenured[to..to + count].copy_from(young[from..from + count])
+    (true, true) => tenured.copy_items(from, to, count)
+  }
+
+  if destination.is_old() { @tenured.flags.flag_run(to, count) }
+}
+
 // Lends an object's data words, to read or to change in place, as in `heap.data(object)[0] = 7`.
 pub inline fn ObjectHeap.data(self, object: Ref) -> edit [Int] {
   if @young.find(object.address) is some(at) {
@@ -491,6 +516,12 @@ fn use_object(edit heap: ObjectHeap, object: Ref, index: Int, target: Ref?) {
 
 inline fn ObjectHeap.old_field(self, object: Ref, index: Int) -> Size {
   @tenured.space.field_at(@tenured.space.offset_of(object.address), index)
+}
+
+// Returns where a run of an object's reference fields starts, among the words of its own space.
+inline fn ObjectHeap.run_start(self, object: Ref, index: Int, count: Int) -> Size {
+  holder = if object.is_old() { @tenured.space } else { @young }
+  holder.run_at(holder.offset_of(object.address), index, count)
 }
 
 // The collector trusts every address that it follows, so a stale one is stopped on its way in.

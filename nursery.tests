@@ -635,3 +635,165 @@ test "an object slides whole, whichever of its pages are blank, and leaves blank
   expect heap.data(try roots[0]) == List.filled_by(2000, at => if at == index { 7 } else { 0 })
   expect heap.data(try heap.allocate_old(Shape { data_words: dead_words })).all(word => word == 0)
 }
+
+fn ObjectHeap.make(edit self, shape: Shape, is_old: Bool) -> Ref {
+  made = if is_old { @allocate_old(shape) } else { @allocate_young(shape) }
+  made else panic("the test's heap is too small")
+}
+
+// Makes an array whose fields are empty, or point at new cells that hold these numbers.
+fn ObjectHeap.array_of(edit self, numbers: [Int?], is_old: Bool, has_old_cells: Bool) -> Ref {
+  array = @make(Shape { references: numbers.size }, is_old)
+  for index, entry in numbers {
+    number = entry else continue
+    @set(array, index, if has_old_cells { @old_cell(number) } else { @young_cell(number) })
+  }
+
+  array
+}
+
+fn ObjectHeap.fields_of(self, object: Ref) -> List<Ref?> {
+  List.filled_by(@shape(object).references, index => @get(object, index))
+}
+
+// The number in the cell that each of an array's fields points at.
+fn ObjectHeap.items(self, array: Ref) -> List<Int?> {
+  @fields_of(array).map(field => field.map(object => @data(object)[0]))
+}
+
+test "a copy shares the objects of one run with another, and changes nothing else" {
+  var heap = small_heap(1024, 1024, 1024)
+  source = heap.array_of([1, 2, 3, 4, 5], false, false)
+  destination = heap.make(Shape { references: 4, data_words: 1 }, false)
+  heap.data(destination)[0] = 9
+
+  heap.copy_references(source, 1, destination, 2, 2)
+  expect heap.items(destination) == [none, none, 2, 3] and heap.data(destination) == [9]
+  expect heap.items(source) == [1, 2, 3, 4, 5]
+
+  heap.data(try heap.get(destination, 2))[0] = 20
+  expect heap.items(source) == [1, 20, 3, 4, 5]
+}
+
+test "an array can be copied onto itself, with the runs overlapping in either direction" {
+  is_old = each(true, false)
+  (from, to, count, wanted) =
+    each((0, 1, 4, [1, 1, 2, 3, 4]), (1, 0, 4, [2, 3, 4, 5, 5]), (0, 0, 5, [1, 2, 3, 4, 5]))
+  var heap = small_heap(1024, 1024, 1024)
+  array = heap.array_of([1, 2, 3, 4, 5], is_old, is_old)
+  heap.copy_references(array, from, array, to, count)
+  expect heap.items(array) == wanted.map(number => some(number))
+}
+
+test "a copy takes empty fields too, from either generation to either" {
+  var heap = small_heap(1024, 1024, 1024)
+  source = heap.array_of([1, none, 3], each(true, false), true)
+  destination = heap.array_of([4, 5, 6], each(false, true), true)
+  heap.copy_references(source, 0, destination, 0, 3)
+  expect heap.items(destination) == [1, none, 3]
+}
+
+// Copies from five references to four. Each object has data after them.
+fn ObjectHeap.copy_between_new_objects(edit self, from: Int, to: Int, count: Int) {
+  source = @make(Shape { references: 5, data_words: 3 }, each(false, true))
+  destination = @make(Shape { references: 4, data_words: 3 }, each(false, true))
+  @copy_references(source, from, destination, to, count)
+}
+
+test "a run that isn't within its object's reference fields is refused" {
+  (least, most) = (Int.min_value(), Int.max_value())
+  (from, to, count) = each(
+    (3, 0, 3),
+    (0, 2, 3),
+    (-1, 0, 1),
+    (0, -1, 1),
+    (0, 0, -1),
+    (6, 0, 0),
+    (0, 5, 0),
+    (1, 1, most),
+    (-1, 0, 0),
+    (0, -1, 0),
+    (most, most, most),
+    (most, 0, 1),
+    (0, most, 1),
+    (least, least, least),
+    (0, 0, least),
+  )
+  expect panics((edit heap, _) => heap.copy_between_new_objects(from, to, count))
+}
+
+test "a run can end at the last reference field, and an empty one can start after it" {
+  (from, to, count) = each((5, 4, 0), (1, 0, 4), (0, 0, 0))
+  var heap = small_heap(1024, 1024, 1024)
+  heap.copy_between_new_objects(from, to, count)
+  expect heap.totals.collections == 0
+}
+
+test "a stale source or destination is refused, even with a count of zero" {
+  (is_old, is_full, is_source) = (each(false, true), each(false, true), each(false, true))
+  count = each(0, 1)
+  did_panic = panics((edit heap, _) => {
+    earlier = heap.array_of([1, 2], is_old, is_old)
+    var roots: List<Ref?> = [earlier]
+    if is_full { heap.collect_full(edit roots) } else { heap.collect(edit roots) }
+
+    fresh = heap.array_of([3, 4], is_old, is_old)
+    (source, destination) = if is_source { (earlier, fresh) } else { (fresh, earlier) }
+    heap.copy_references(source, 0, destination, 0, count)
+  })
+
+  expect did_panic == (is_full or not is_old)
+}
+
+test "a copy needs no room, and starts no collection even on a full automatic heap" {
+  var heap = automatic_heap(0, 96), roots = List<Ref?>()
+  source = heap.allocate(Shape { references: 3 }, edit roots)
+  destination = heap.allocate(Shape { references: 3 }, edit roots)
+  first = heap.allocate(Shape { data_words: 1 }, edit roots)
+  second = heap.allocate(Shape { data_words: 1 }, edit roots)
+  for index, target in [first, second, first] { heap.set(source, index, target) }
+
+  heap.copy_references(source, 0, destination, 0, 3)
+  expect heap.fields_of(destination) == [first, second, first]
+  expect heap.totals.collections == 0 and heap.usage().old_used_bytes == 96
+}
+
+test "a young object lives on when only a copy in an old array points at it" {
+  var heap = small_heap(old_bytes: 1 << 20), roots = List<Ref?>()
+  source = heap.make(Shape { references: 100 }, each(false, true))
+  destination = heap.make(Shape { references: 10_000 }, true)
+  (index, to) = (each(0, 50, 99), each(0, 63, 4050, 9900))
+  heap.set(source, index, heap.young_cell(7))
+  heap.copy_references(source, 0, destination, to, 100)
+  heap.set(source, index, none)
+
+  for _ in 0..17 {
+    heap.collect(edit roots)
+    expect heap.numbers(heap.get(destination, to + index)) == [7]
+  }
+}
+
+test "a copy can move a listed field's object to another card, or overwrite it" {
+  var heap = small_heap(), roots = List<Ref?>()
+  array = heap.make(Shape { references: 300 }, true)
+  for index in [10, 110] { heap.set(array, index, heap.young_cell(index)) }
+  heap.collect(edit roots)
+
+  heap.copy_references(array, 100, array, 200, 20)
+  heap.copy_references(array, 250, array, 0, 20)
+  heap.set(array, 110, none)
+  expect heap.collect(edit roots) is Report { kept_bytes: 24, freed_bytes: 24, .. }
+  expect heap.items(array) == List.filled_by(300, index => if index == 210 { 110 } else { none })
+  expect heap.collect(edit roots).scanned_cards == 1
+}
+
+test "a copy flags just the cards that the destination's run lies on, whatever it holds" {
+  // The header is the first word of the first card, so field 63 begins the second.
+  (to, count, cards_flagged) =
+    each((10, 0, 0), (63, 0, 0), (0, 63, 1), (0, 64, 2), (62, 2, 2), (63, 64, 1), (100, 9000, 142))
+  var heap = small_heap(old_bytes: 1 << 20), roots = List<Ref?>()
+  array = heap.make(Shape { references: 20_000 }, true)
+  heap.copy_references(array, each(to, 10_000), array, to, count)
+  expect heap.collect(edit roots).scanned_cards == cards_flagged
+  expect heap.collect(edit roots).scanned_cards == 0
+}

@@ -44,6 +44,13 @@ pub fn CardFlags.flag(edit self, card: Size) {
   @groups[card / group_cards] |= bit_of(card)
 }
 
+// Flags each card that a run of words lies on. An empty run lies on none.
+pub fn CardFlags.flag_run(edit self, start: Size, words: Size) {
+  if words == 0 { return }
+
+  for card in start / card_words..(start + words).ceil_div(card_words) { @flag(card) }
+}
+
 pub fn CardFlags.clear(edit self, card: Size) {
   proved require card < @card_count()
   claim not @has(card) and @card_count() == (old self).card_count()

@@ -56,3 +56,21 @@ test "each card knows where its first fields end" (shapes: List<(PartWords, Part
     }
   }
 }
+
+type Offset = Int where 0 <= it <= card_count * card_words
+
+test "a run flags the cards of its words, and no others change" (
+  a: Offset,
+  b: Offset,
+  earlier: List<Card>,
+) {
+  var flags = CardFlags.new(card_count * card_words), model = List.filled(card_count, false)
+  for card in earlier {
+    flags.flag(card)
+    model[card] = true
+  }
+
+  flags.flag_run(min(a, b), (a - b).abs())
+  for word in min(a, b)..max(a, b) { model[word / card_words] = true }
+  for card in 0..card_count { expect flags.is_flagged(card) == model[card] }
+}

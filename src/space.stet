@@ -333,6 +333,17 @@ pub inline fn Space.field_at(self, at: Size, index: Int) -> Int {
   at + 1 + index
 }
 
+// Returns where in `words` a run of an object's reference fields starts. An empty run may start
+// just after the last field.
+pub inline fn Space.run_at(self, at: Size, index: Int, count: Int) -> Int {
+  // The count is subtracted, since adding it to the index could overflow.
+  if count < 0 or not 0 <= index <= @shape_at(at).references - count {
+    panic("the object has no such reference field")
+  }
+
+  at + 1 + index
+}
+
 pub inline fn Space.data_at(self, at: Size) -> edit [Int] {
   shape = @shape_at(at)
   start = at + 1 + shape.references
