@@ -21,10 +21,13 @@ type Step =
   | allocate(Slot, Count, Count)
   | allocate_old(Slot, Count, Count)
   | link(u16, u16, u16?)
+  | copy_run(Place, Place, Count)
   | hold(Slot, u16?)
   | collect
   | collect_full
   | grow(Count)
+
+data Place { object: u16, field: u16 }
 
 fn Trial.new(room: Room) -> Trial {
   (young_bytes, old_bytes, target_bytes) = (8 * room.young, 8 * room.tenured, 8 * room.target)
@@ -183,6 +186,17 @@ fn Trial.take_step(edit self, step: Step, refs: Map<Id, Ref>) {
       @model.store(id, index, target)
       @heap.set(refs[id], index, target.map(other => refs[other]))
     }
+    :copy_run(read_at, write_at, most) => {
+      source = picked(ids, read_at.object) else return
+      destination = picked(ids, write_at.object) else return
+      source_size = @model.objects[source].references.size
+      destination_size = @model.objects[destination].references.size
+      count = min(most, min(source_size, destination_size))
+      from = Int(read_at.field) % (source_size - count + 1)
+      to = Int(write_at.field) % (destination_size - count + 1)
+      @model.copy_run(source, from, destination, to, count)
+      @heap.copy_references(refs[source], from, refs[destination], to, count)
+    }
     :hold(slot, pick) => {
       @model.roots[slot] = picked(ids, pick)
       @roots[slot] = @model.roots[slot].map(id => refs[id])
@@ -276,6 +290,27 @@ test "the heap agrees with its model over a long run with full collections" (see
     :collect_full
   } else {
     likely_step(edit rng)
+  }))
+}
+
+// Half of these copy an object onto itself.
+fn likely_copy(edit rng: random.Rng) -> Step {
+  source = Place { object: u16(rng.below(1000)), field: u16(rng.below(1000)) }
+  object = if rng.below(2) == 0 { source.object } else { u16(rng.below(1000)) }
+  most = rng.below(if rng.below(2) == 0 { 4 } else { 200 })
+  :copy_run(source, Place { object, field: u16(rng.below(1000)) }, most)
+}
+
+test "the heap agrees with its model over a long run with copies" (seed: u64) {
+  set_time_limit(120s)
+  var rng = random.new(seed)
+  room = Room { young: 30 + rng.below(400), tenured: rng.below(1000), target: rng.below(120) }
+  var trial = Trial.new(room)
+  trial.run(List.filled_by(300, _ => match rng.below(60) {
+    0 => :collect_full
+    1 => :allocate_old(rng.below(root_count), rng.below(200), rng.below(3))
+    2..=16 => likely_copy(edit rng)
+    else => likely_step(edit rng)
   }))
 }
 

@@ -73,6 +73,12 @@ pub fn Model.store(edit self, id: Id, index: Int, target: Id?) {
   if @objects[id].card_of(index) is some(card) { @flagged.add(card) }
 }
 
+// Reads all of one run, and then stores each reference into the other.
+pub fn Model.copy_run(edit self, source: Id, from: Int, destination: Id, to: Int, count: Int) {
+  run = copy @objects[source].references[from..from + count]
+  for offset, target in run { @store(destination, to + offset, target) }
+}
+
 // The cards on which an old field points at a young object.
 pub fn Model.needed_cards(self) -> Set<Int> {
   var needed = Set<Int>()
