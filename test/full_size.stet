@@ -162,10 +162,59 @@ fn try_sessions() {
   }
 }
 
+fn list_heap() -> ObjectHeap {
+  ObjectHeap.new(Sizes { young_bytes: 1024, old_bytes: 64 << 20, target_bytes: 1024 })
+}
+
+// Makes an old array of old cells, each of which holds its own index.
+fn numbered_array(edit heap: ObjectHeap, length: Int) -> Ref {
+  array = heap.allocate_old(Shape { references: length }) else panic("the array has to fit")
+  for number in 0..length {
+    object = heap.allocate_old(cell) else panic("its cells have to fit")
+    heap.data(object)[0] = number
+    heap.set(array, number, object)
+  }
+
+  array
+}
+
+fn try_growing_a_list() {
+  length = 1_000_000
+  var heap = list_heap()
+  array = numbered_array(edit heap, length)
+  larger = heap.allocate_old(Shape { references: 2 * length }) else panic("there's room for it")
+  heap.copy_references(array, 0, larger, 0, length)
+
+  var roots: List<Ref?> = [larger]
+  verify(heap.collect_full(edit roots).freed_old_bytes == 8_000_008, "only the first array dies")
+  kept = roots[0] else panic("the larger array is a root")
+  for index in 0..length {
+    verify(number_in(heap, heap.get(kept, index)) == index, "the cells are in order")
+    verify(heap.get(kept, length + index) is none, "the rest is empty")
+  }
+}
+
+fn try_rotating_a_list() {
+  (length, turns) = (100_000, 10_000)
+  var heap = list_heap()
+  array = numbered_array(edit heap, length)
+  for _ in 0..turns {
+    first = heap.get(array, 0)
+    heap.copy_references(array, 1, array, 0, length - 1)
+    heap.set(array, length - 1, first)
+  }
+
+  for index in 0..length {
+    verify(number_in(heap, heap.get(array, index)) == (index + turns) % length, "it has turned")
+  }
+}
+
 fn main() {
   try_largest_object()
   try_long_list()
   try_deep_full_collection()
   try_deep_and_wide_full_collection()
   try_sessions()
+  try_growing_a_list()
+  try_rotating_a_list()
 }
