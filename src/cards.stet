@@ -48,7 +48,15 @@ pub fn CardFlags.flag(edit self, card: Size) {
 pub fn CardFlags.flag_run(edit self, start: Size, words: Size) {
   if words == 0 { return }
 
-  for card in start / card_words..(start + words).ceil_div(card_words) { @flag(card) }
+  // A group is flagged at once, since a card at a time would add a fifth to a long copy.
+  (first, last) = (start / card_words, (start + words - 1) / card_words)
+  var bits = bits_from(first)
+  for group in first / group_cards..last / group_cards {
+    @groups[group] |= bits
+    bits = u64.max_value()
+  }
+
+  @groups[last / group_cards] |= bits & bits_through(last)
 }
 
 pub fn CardFlags.clear(edit self, card: Size) {
@@ -100,6 +108,12 @@ pub fn CardFlags.next_flagged(self, from: Size, end: Size) -> Size? {
 }
 
 fn bit_of(card: Size) -> u64 { u64(1) << (card % group_cards) }
+
+// The bits of a card and of the later ones in its group.
+fn bits_from(card: Size) -> u64 { u64.max_value() <<% (card % group_cards) }
+
+// The bits of a card and of the earlier ones in its group.
+fn bits_through(card: Size) -> u64 { u64.max_value() >> (group_cards - 1 - card % group_cards) }
 
 // How a card begins, counted from its first word. It may begin with the rest of an earlier object:
 // that has this many of its reference fields on the card, and then its data, up to `next_object`.

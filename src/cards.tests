@@ -74,3 +74,10 @@ test "a run flags the cards of its words, and no others change" (
   for word in min(a, b)..max(a, b) { model[word / card_words] = true }
   for card in 0..card_count { expect flags.is_flagged(card) == model[card] }
 }
+
+test "a run can start and end on either side of a group's edge" {
+  (first, last) = (each(0, 1, 63, 64), each(64, 65, 127, 128, 191, 192))
+  var flags = CardFlags.new(card_count * card_words)
+  flags.flag_run(first * card_words, (last - first) * card_words + each(1, card_words))
+  for card in 0..card_count { expect flags.is_flagged(card) == (first <= card <= last) }
+}
