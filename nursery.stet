@@ -5,7 +5,7 @@ pub module
 part collector, full_collector, rules
 part proofs/copying, proofs/scanning, proofs/flagged_cards, proofs/finishing
 part proofs/paths, proofs/tally, proofs/garbage, proofs/marking, proofs/sliding
-part proofs/compacting, proofs/routes
+part proofs/compacting, proofs/routes, proofs/runs
 
 import masks
 import ./src/ages
@@ -455,6 +455,42 @@ pub fn ObjectHeap.copy_references(
   destination_index: Int,
   count: Int,
 ) {
+  spec is_ready =
+    (old self).is_sound() and (old self).knows(source) and (old self).knows(destination)
+
+  claim (old self).spans(source) and (old self).has_run(source, source_index, count)
+  claim (old self).spans(destination) and (old self).has_run(destination, destination_index, count)
+
+  // The destination's run holds what the source's did, and no other word changes.
+  claim every offset in 0..count {
+    @field(destination, destination_index + offset)
+      == (old self).field(source, source_index + offset)
+  }
+
+  claim @differs_only_in(old self, destination, 1 + destination_index, count)
+  claim @has_grown_by(old self, 0, 0)
+  claim if is_ready { @is_sound() }
+
+  // The harm: no object is lost, or has its shape, its data or a field outside the run altered.
+  claim if is_ready {
+    every object: Ref {
+      if (old self).has(object) {
+        @keeps_all_but_run(object, old self, destination, destination_index, count)
+      }
+    }
+  }
+
+  // It flags just the cards that an old destination's run lies on, and clears none.
+  spec first_field = destination.address - old @tenured.space.base + 1 + destination_index
+  claim @tenured.listed.fields() == (old @tenured.listed).fields()
+  claim every card: Int {
+    @tenured.flags.has(card)
+      == ((old @tenured.flags).has(card)
+        or (destination.is_old() and cards.lies_on(card, first_field, count)))
+  }
+
+  claim never allocates
+
   from = @run_start(source, source_index, count)
   to = @run_start(destination, destination_index, count)
   edit young = @young.words
@@ -467,6 +503,21 @@ pub fn ObjectHeap.copy_references(
   }
 
   if destination.is_old() { @tenured.flags.flag_run(to, count) }
+  proof if is_ready {
+    (young_count, old_count) = if destination.is_old() { (0, count) } else { (count, 0) }
+    copying_a_run(old self, self, source, source_index, destination, destination_index, count)
+    refilling_a_space(old self, self, old @young, @young, to, young_count)
+    refilling_a_space(old self, self, old @tenured.space, @tenured.space, to, old_count)
+    flagging_a_run(old @tenured, @tenured, to, old_count)
+    storing_keeps_tally(@last_collection.kept_bytes_by_age, old @young, @young)
+    prove every object: Ref {
+      if (old self).has(object) {
+        @keeps_all_but_run(object, old self, destination, destination_index, count)
+      }
+    } by {
+      copy_keeps_object(old self, self, destination, destination_index, count, object)
+    }
+  }
 }
 
 // Lends an object's data words, to read or to change in place, as in `heap.data(object)[0] = 7`.
@@ -512,6 +563,22 @@ fn use_object(edit heap: ObjectHeap, object: Ref, index: Int, target: Ref?) {
     _ = heap.get(object, index)
     heap.set(object, index, target)
   }
+}
+
+// The same, for a copy.
+fn copy_good_run(
+  edit heap: ObjectHeap,
+  source: Ref,
+  from: Int,
+  destination: Ref,
+  to: Int,
+  count: Int,
+) {
+  proved require heap.is_sound() and heap.has(source) and heap.has(destination)
+  proved require heap.has_run(source, from, count) and heap.has_run(destination, to, count)
+  claim never panics
+
+  heap.copy_references(source, from, destination, to, count)
 }
 
 inline fn ObjectHeap.old_field(self, object: Ref, index: Int) -> Size {

@@ -188,6 +188,30 @@ spec fn ObjectHeap.differs_only_at(self, earlier: ObjectHeap, object: Ref, offse
     }
 }
 
+// Every word of both generations is as it was, apart from a run of this object's.
+spec fn ObjectHeap.differs_only_in(
+  self,
+  earlier: ObjectHeap,
+  object: Ref,
+  offset: Int,
+  count: Int,
+) -> Bool {
+  start = object.address + offset
+  (every at, word in earlier.young.words {
+    (not object.is_old() and start <= @young.base + at < start + count)
+      or @young.words.get(at) == word
+  })
+    and every at, word in earlier.tenured.space.words {
+      (object.is_old() and start <= @tenured.space.base + at < start + count)
+        or @tenured.space.words.get(at) == word
+    }
+}
+
+// The object has `count` reference fields, from `index` on.
+spec fn ObjectHeap.has_run(self, object: Ref, index: Int, count: Int) -> Bool {
+  0 <= index <= index + count <= @shape_of(object).references
+}
+
 // Just after a collection, whether what was at one place is now at the other. An old object stays
 // where it is, and a young one that survived has left its new address behind in the spare space.
 spec fn ObjectHeap.has_moved(self, from: Ref?, to: Ref?) -> Bool {
@@ -205,6 +229,23 @@ spec fn ObjectHeap.is_alike(self, now: Ref, earlier: ObjectHeap, was: Ref) -> Bo
   shape = earlier.shape_of(was)
   @shape_of(now) == shape and every offset in 1 + shape.references..shape.words() {
     @word(now, offset) == earlier.word(was, offset)
+  }
+}
+
+// An object has its shape, its data, and each of its fields that isn't in this run of `holder`'s.
+spec fn ObjectHeap.keeps_all_but_run(
+  self,
+  object: Ref,
+  earlier: ObjectHeap,
+  holder: Ref,
+  start: Int,
+  count: Int,
+) -> Bool {
+  opaque
+
+  @has(object) and @is_alike(object, earlier, object) and every index: Int {
+    (object == holder and start <= index < start + count)
+      or @field(object, index) == earlier.field(object, index)
   }
 }
 

@@ -44,14 +44,29 @@ pub fn CardFlags.flag(edit self, card: Size) {
   @groups[card / group_cards] |= bit_of(card)
 }
 
+// Whether any word of a run lies on a card.
+pub spec fn lies_on(card: Int, start: Int, words: Int) -> Bool {
+  max(start, card * 64) < min(start + words, card * 64 + 64)
+}
+
 // Flags each card that a run of words lies on. An empty run lies on none.
 pub fn CardFlags.flag_run(edit self, start: Size, words: Size) {
+  claim @card_count() == (old self).card_count()
+  claim every card: Int {
+    @has(card) == ((old self).has(card) or lies_on(card, start, words))
+  }
+
   if words == 0 { return }
 
   // A group is flagged at once, since a card at a time would add a fifth to a long copy.
   (first, last) = (start / card_words, (start + words - 1) / card_words)
   var bits = bits_from(first)
   for group in first / group_cards..last / group_cards {
+    invariant bits == if group == first / 64 { bits_from(first) } else { u64.max_value() }
+    invariant every card in 0..@card_count() {
+      @is_flagged(card) == ((old self).is_flagged(card) or first <= card < group * 64)
+    }
+
     @groups[group] |= bits
     bits = u64.max_value()
   }
