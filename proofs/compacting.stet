@@ -251,6 +251,8 @@ proof fn survivor_is_alive(compaction: Compaction, at: Int) {
 
   origin = compaction.slid.extents[at].origin
   prove earlier.is_start(origin) and compaction.marks().has(origin)
+
+  // Its original was marked, so a root led to that.
   prove earlier.is_alive(compaction.from, earlier.address_at(origin))
   prove every route: Route {
     if earlier.follow(compaction.from, route)?.address == earlier.address_at(origin) {
