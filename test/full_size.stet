@@ -209,6 +209,32 @@ fn try_rotating_a_list() {
   }
 }
 
+// Moves all the fields of the longest array up one, and back. That writes to 4 GiB.
+fn try_longest_run() {
+  most = (1 << 29) - 1
+  longest = Shape { references: most, data_words: 1 }
+  var roots = List<Ref?>()
+  var heap =
+    ObjectHeap.new(Sizes { young_bytes: 1024, old_bytes: longest.bytes(), target_bytes: 1024 })
+  array = heap.allocate(longest, edit roots)
+  heap.data(array)[0] = -1
+  indexes = [0, most / 2, most - 2]
+  for index in indexes {
+    object = heap.allocate(cell, edit roots)
+    heap.data(object)[0] = index
+    heap.set(array, index, object)
+  }
+
+  for (from, to) in [(0, 1), (1, 0)] {
+    heap.copy_references(array, from, array, to, most - 1)
+    verify(heap.collect(edit roots).scanned_bytes == (4 << 30), "the run's cards are scanned")
+    verify(heap.data(array)[0] == -1, "the data is as it was")
+    for index in indexes {
+      verify(number_in(heap, heap.get(array, index + to)) == index, "each field has moved")
+    }
+  }
+}
+
 fn main() {
   try_largest_object()
   try_long_list()
@@ -217,4 +243,5 @@ fn main() {
   try_sessions()
   try_growing_a_list()
   try_rotating_a_list()
+  try_longest_run()
 }
