@@ -131,6 +131,24 @@ test "memory that is used again starts empty" {
   expect heap.data(object) == [0] and [0, 1, 2, 3].all(index => heap.get(object, index) is none)
 }
 
+test "a heap that replaces a full one starts its old objects empty" {
+  set_time_limit(120s)
+  var heap = small_heap(64 << 10, 16 << 20, 16 << 10)
+  while heap.allocate_old(Shape { data_words: 1023 }) is some(object) { heap.data(object).fill(-1) }
+  for _ in 0..each(1, 2) { heap = small_heap(64 << 10, 16 << 20, 16 << 10) }
+
+  object = try heap.allocate_old(Shape { references: 1_000_000, data_words: 1_000_000 })
+  expect heap.fields_of(object).all(field => field is none)
+  expect heap.data(object).all(word => word == 0)
+}
+
+// What a heap asks for is what counts against a memory limit, whether or not it's used.
+test "a new heap asks for no more memory than its sizes call for" {
+  (young_bytes, old_bytes) = (64 << 10, each(0, 1, 16, 31, 32, 64) << 20)
+  asked = sim.bytes_allocated(() => { _ = small_heap(young_bytes, old_bytes) })
+  expect asked <= young_bytes * 9 / 4 + old_bytes + old_bytes / 240 + 10_000
+}
+
 test "a nursery that is cleared a stretch at a time starts every object empty" {
   words = each(0, 6, 255, 256, 257, 511, 512, 513, 1500)
   var heap = small_heap(young_bytes: 32_000), roots: List<Ref?> = [heap.young_cell(1)]

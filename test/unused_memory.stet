@@ -1,7 +1,8 @@
 // Measures the memory that heaps really take. That depends on what the process has freed before, so
 // each trial runs in a process of its own.
 import exec
-import nursery { ObjectHeap, Sizes }
+import nursery { ObjectHeap, Ref, Shape, Sizes }
+import random
 import runtime
 import tasks
 
@@ -30,12 +31,48 @@ fn try_replacing(old_mib: Size) {
   verify(heaps.all(heap => heap.usage().old_free_bytes == (old_mib << 20)), "each has its room")
 }
 
+// Makes a heap with any old room under 32 MiB, and uses a little of it in each way that there is.
+fn lightly_used_heap(edit rng: random.Rng) -> ObjectHeap {
+  var heap = heap_of(rng.between(1 << 20, (32 << 20) - 1)), roots: List<Ref?> = [none]
+  for _ in 0..rng.below(20) {
+    match rng.below(20) {
+      0 => heap.grow_old(rng.below(20_000))
+      1..=2 => heap.collect_full(edit roots)
+      3..=9 => _ = heap.allocate_old(Shape { data_words: rng.below(3000) })
+      else => {
+        for _ in 0..1000 {
+          object = heap.allocate(Shape { references: 1 }, edit roots)
+          heap.set(object, 0, roots[0])
+          roots[0] = object
+        }
+      }
+    }
+  }
+
+  heap
+}
+
+fn try_any_history(seed: u64) {
+  var rng = random.new(seed), heaps = List<ObjectHeap>()
+  for _ in 0..8 {
+    heaps.retain(_ => rng.below(2) == 0)
+    while heaps.size < 100 { heaps.push(lightly_used_heap(edit rng)) }
+
+    // That's for the nursery and the tables, and for a system that provides pages of 2 MiB.
+    allowed = heaps.sum(heap => heap.usage().old_used_bytes + (5 << 19))
+    taken = resident_bytes()
+    verify(taken <= allowed, "the heaps take at most {allowed >> 20} MiB, and not {taken >> 20}")
+  }
+}
+
 fn run_alone(trial: exec.Command) { _ = exec.output(trial, exec.Start { error: :inherit }) }
 
 fn main() {
   match Env.args() {
     ["replacing", old_mib] => try_replacing(old_mib.to_int() else panic("it's a number"))
+    ["history", seed] => try_any_history(seed.to_u64() else panic("it's a number"))
     else => {
+      for seed in 0..4 { run_alone("/proc/self/exe history {seed}") }
       for old_mib in [16, 1, 31, 32, 64] { run_alone("/proc/self/exe replacing {old_mib}") }
     }
   }
