@@ -1,7 +1,11 @@
 # Notes
 
 ## Open questions
-None.
+- Is it acceptable that an old room under 32 MiB is cleared as objects are put there? It's the only
+  way found to keep unused room out of memory, and heaps that replace others are no slower for it. But
+  a process's first heaps pay up to 0.3 ms for each MiB that they use, once, and a large array in one
+  now takes memory even if it's never written. If that counts as "slower", no size has all three of
+  the things that were asked for, and setting `most_reserved_words` to 0 leaves every size as it was.
 
 ## Rules that always hold
 1. A young collection never loses or alters an object that a root or an old object can reach.
@@ -17,7 +21,7 @@ None.
    makes the references to young objects stale, and a full one those to old objects too.
 8. An index or a run never reaches a header, a word of the other kind or another object, however
    large its numbers are.
-9. A new object starts empty, even in room that was reclaimed.
+9. A new object starts empty, whatever its memory held before.
 10. A collection never stops halfway.
 11. After a copy, the destination's run holds exactly what the source's run held before it, however
     the two overlap.

@@ -125,7 +125,6 @@ pub fn ObjectHeap.collect(edit self, edit roots: [Ref?]) -> ignorable Report {
   claim never panics except [refuse_root, out_of_addresses, Totals.add, found_corruption]
   claim @began.is_sound == is_ready
   claim terminates
-  claim never allocates
 
   @check_roots(roots)
   @began = proof_only(
@@ -140,6 +139,13 @@ pub fn ObjectHeap.collect(edit self, edit roots: [Ref?]) -> ignorable Report {
 
   // No young address is ever used twice, which is how a stale Ref is known.
   @spare.reset(Address.of(@young.base + @young.top) else out_of_addresses())
+
+  // The last tally says how much is due for promotion, if all of it is still alive.
+  @tenured.provide(@last_collection.kept_bytes_by_age[@promotion_age..].sum() / word_bytes)
+  proof if is_ready {
+    tally_counts_older_words(@last_collection.kept_bytes_by_age, @began, @promotion_age)
+  }
+
   @last_collection = Report {}
   old_top = @tenured.space.top
 
@@ -282,6 +288,7 @@ simd fn ObjectHeap.update_roots(edit self, edit roots: [Ref?]) {
 
   proved require if @began.is_sound { is_ready }
   claim never panics except [found_corruption]
+  claim never allocates
   claim roots.size == old roots.size
   claim if is_ready {
     @is_scanning() and @copying().has_moved_roots(old roots, roots, roots.size)
@@ -319,6 +326,7 @@ simd fn ObjectHeap.scan_flagged_cards(edit self, old_top: Size) {
   proved require if @began.is_sound { is_ready }
   proved require old_top <= @tenured.space.room
   claim never panics except [found_corruption]
+  claim never allocates
   claim if is_ready {
     @has_scanned_objects(0, old_top) and keeps_forwarding(@young, old @young)
   }
@@ -514,6 +522,7 @@ simd fn ObjectHeap.scan_copies(edit self, old_top: Size) {
 
   proved require if @began.is_sound { is_ready }
   claim never panics except [found_corruption]
+  claim never allocates
   claim if is_ready {
     @has_scanned_objects(@spare.top, @tenured.space.top) and keeps_forwarding(@young, old @young)
   }

@@ -126,7 +126,7 @@ pub unique type ObjectHeap {
       and @young.room == old @young.room
       and @full_collections == old @full_collections
   }
-  claim every pub method except [data, grow_old] { @tenured.space.room == old @tenured.space.room }
+  claim every pub method except [data, grow_old] { @tenured.room() == (old @tenured).room() }
   // A method that's given no Ref keeps the heap sound. The others have claims of their own.
   claim every pub method except [allocate, collect, collect_full, copy_references, data, set] {
     if (old self).is_sound() { @is_sound() }
@@ -202,7 +202,7 @@ pub inline fn ObjectHeap.allocate(edit self, shape: Shape, edit roots: [Ref?]) -
   // A full collection has to be automatic, and able to help. If it's both, no object is refused
   // without one. Unless there's one, every old Ref stays good.
   spec may_collect_fully = old @full_collections is :automatic
-    and shape.words() <= max(old @young.room, old @tenured.space.room)
+    and shape.words() <= max(old @young.room, (old @tenured).room())
   claim if @ran_full_since(old self) {
     may_collect_fully and (collects or shape.bytes() > (old self).usage().old_free_bytes)
   } else {
@@ -285,11 +285,9 @@ inline fn ObjectHeap.allocate_slowly(edit self, shape: Shape, edit roots: [Ref?]
 // Whether `allocate` should run a full collection, after any young one.
 fn ObjectHeap.needs_full_collection(self, shape: Shape, has_stranded: Bool) -> Bool {
   size = shape.words()
-  if @full_collections is :on_request or size > max(@young.room, @tenured.space.room) {
-    return false
-  }
+  if @full_collections is :on_request or size > max(@young.room, @tenured.room()) { return false }
 
-  fits = @young.has_room(size) or @tenured.space.has_room(size)
+  fits = @young.has_room(size) or @tenured.has_room(size)
   not fits or (has_stranded and not @tolerates_stranding())
 }
 
@@ -347,7 +345,7 @@ pub fn ObjectHeap.allocate_old(edit self, shape: Shape) -> Ref? {
 
 // Adds room to old memory, rounded down to whole words. Every Ref stays good.
 pub fn ObjectHeap.grow_old(edit self, more_bytes: Size) {
-  claim @tenured.space.room == old @tenured.space.room + more_bytes / 8
+  claim @tenured.room() == (old @tenured).room() + more_bytes / 8
   claim @only_adds_to(old self) and @has_grown_by(old self, 0, 0)
   claim never panics
 
@@ -359,13 +357,13 @@ pub fn ObjectHeap.usage(self) -> Usage {
   claim result.young_used_bytes == 8 * @young.extents.size
     and result.old_used_bytes == 8 * @tenured.space.extents.size
   claim result.young_used_bytes + result.young_free_bytes == 8 * @young.room
-    and result.old_used_bytes + result.old_free_bytes == 8 * @tenured.space.room
+    and result.old_used_bytes + result.old_free_bytes == 8 * @tenured.room()
 
   Usage {
     young_used_bytes: @young.top * word_bytes,
     young_free_bytes: @young.free_words() * word_bytes,
     old_used_bytes: @tenured.space.top * word_bytes,
-    old_free_bytes: @tenured.space.free_words() * word_bytes,
+    old_free_bytes: @tenured.free_words() * word_bytes,
   }
 }
 

@@ -149,6 +149,15 @@ test "a new heap asks for no more memory than its sizes call for" {
   expect asked <= young_bytes * 9 / 4 + old_bytes + old_bytes / 240 + 10_000
 }
 
+test "a collection asks for no memory, however much it promotes and however old memory grew" {
+  var heap = small_heap(64 << 10, each(0, 5000, 1 << 20, 32 << 20), 0), roots: List<Ref?> = [none]
+  for round in 0..20 {
+    if round == 3 { heap.grow_old(each(0, 8, 300_000)) }
+    while heap.usage().young_free_bytes >= 24 { roots[0] = heap.young_cell(round, roots[0]) }
+    expect sim.bytes_allocated(() => { heap.collect(edit roots) }) == 0
+  }
+}
+
 test "a nursery that is cleared a stretch at a time starts every object empty" {
   words = each(0, 6, 255, 256, 257, 511, 512, 513, 1500)
   var heap = small_heap(young_bytes: 32_000), roots: List<Ref?> = [heap.young_cell(1)]

@@ -270,7 +270,7 @@ spec fn ObjectHeap.has_aged(self, now: Ref, earlier: ObjectHeap, was: Ref) -> Bo
     was.is_old() or is_due
   } else {
     @age_of(now) == min(earlier.age_of(was) + 1, 15)
-      and (not is_due or @shape_of(now).words() > @tenured.space.room - @tenured.space.top)
+      and (not is_due or @shape_of(now).words() > @tenured.room() - @tenured.space.top)
   }
 }
 

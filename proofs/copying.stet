@@ -70,6 +70,7 @@ spec fn Copying.is_valid(self) -> Bool {
     and @has_true_copies(:spare)
     and @has_true_copies(:tenured)
     and @promotes_by_age()
+    and @provides_for_due()
     and @began.reaches_all_forwarded(@young)
     and forwarded_words(@young) == @spare.top + @tenured.top - @first_copy(:tenured)
 }
@@ -142,8 +143,23 @@ spec fn Copying.promotes_by_age(self) -> Bool {
   })
     and every extent in @spare.extents {
       @began.age_at(extent.origin) < @began.promotion_age
-        or extent.end - extent.start > @tenured.free_words()
+        or (@has_whole_room() and extent.end - extent.start > @tenured.free_words())
     }
+}
+
+// None of old memory is still only reserved.
+spec fn Copying.has_whole_room(self) -> Bool { @tenured.room == @began.tenured.room() }
+
+// So no survivor is stranded for want of room that could have been provided.
+spec fn Copying.provides_for_due(self) -> Bool {
+  opaque
+
+  @has_whole_room() or @young.extents.count(extent => @is_waiting(extent)) <= @tenured.free_words()
+}
+
+// The object is due, and hasn't been copied.
+spec fn Copying.is_waiting(self, extent: Extent) -> Bool {
+  @began.age_at(extent.start) >= @began.promotion_age and not is_forwarded(@young, extent)
 }
 
 // The size of the young objects that have been copied.
@@ -288,6 +304,32 @@ spec fn Copying.has_copied(self, was: Copying, at: Int, shape: Shape, side: Side
     }
 }
 
+proof fn copying_uses_provided_room(was: Copying, now: Copying, at: Int, shape: Shape, side: Side) {
+  spec is_due = was.began.age_at(at) >= was.began.promotion_age
+
+  require was.provides_for_due(), now.has_copied(was, at, shape, side)
+  require was.young.extents[at].end == at + shape.words(), now.young.words[at] < 0
+  require is_due == (header.age_of(was.young.words[at]) >= was.began.promotion_age)
+
+  claim now.provides_for_due()
+  claim if is_due and side is :spare { now.has_whole_room() }
+
+  if is_due {
+    count_one_more_object(
+      was.young.extents,
+      was.young.extents[at],
+      extent => now.is_waiting(extent),
+      extent => was.is_waiting(extent),
+    )
+  } else {
+    count_same(
+      was.young.extents,
+      extent => now.is_waiting(extent),
+      extent => was.is_waiting(extent),
+    )
+  }
+}
+
 proof fn copying_an_object(was: Copying, now: Copying, at: Int, shape: Shape, side: Side) {
   require was.is_valid(),
     now.has_copied(was, at, shape, side),
@@ -305,6 +347,7 @@ proof fn copying_an_object(was: Copying, now: Copying, at: Int, shape: Shape, si
   prove now.forwards_to_copies()
   prove now.has_true_copies(:spare)
   prove now.has_true_copies(:tenured)
+  copying_uses_provided_room(was, now, at, shape, side)
   prove now.promotes_by_age()
   prove now.began.reaches_all_forwarded(now.young)
 }

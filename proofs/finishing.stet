@@ -13,6 +13,7 @@ spec fn is_collection(earlier: ObjectHeap, scanned: ObjectHeap, later: ObjectHea
     and later.tenured.space.base == scanned.tenured.space.base
     and later.tenured.space.top == scanned.tenured.space.top
     and later.tenured.space.room == scanned.tenured.space.room
+    and later.tenured.room() == earlier.tenured.room()
     and later.tenured.space.starts_with(scanned.tenured.space)
     and identical(later.tenured.flags, scanned.tenured.flags)
     and identical(later.tenured.listed, scanned.tenured.listed)

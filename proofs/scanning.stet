@@ -69,9 +69,12 @@ spec fn ObjectHeap.is_scanning(self) -> Bool {
 proof fn nothing_is_copied_yet(heap: ObjectHeap) {
   spec began = heap.copying().began
 
-  require began.is_valid(),
-    identical(began.young, heap.young),
-    identical(began.tenured.space, heap.tenured.space)
+  require began.is_valid(), identical(began.young, heap.young), heap.tenured.has_true_tables()
+  require heap.tenured.space.starts_with(began.tenured.space)
+  require heap.tenured.space.top == began.tenured.space.top
+  require heap.tenured.space.base == began.tenured.space.base
+  require heap.copying().has_whole_room()
+    or began.words_from_age(began.promotion_age) <= heap.tenured.space.free_words()
   require heap.tenured.space.is_blank_from(heap.tenured.space.top),
     heap.promotion_age == began.promotion_age
   require heap.spare.top == 0, heap.spare.base == heap.young.base + heap.young.top
@@ -80,6 +83,9 @@ proof fn nothing_is_copied_yet(heap: ObjectHeap) {
   require identical(began.tenured.flags, heap.tenured.flags)
 
   claim heap.is_scanning()
+
+  prove every extent in heap.young.extents { not is_forwarded(heap.young, extent) }
+  prove heap.copying().provides_for_due()
 }
 
 // Some of one side's fields have been updated since, and all that lies beyond them is as it was.

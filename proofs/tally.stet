@@ -12,3 +12,26 @@ proof fn allocation_keeps_tally(tally: Tally, was: Space, now: Space, shape: Sha
   require is_tally_of(tally, was), now.has_gained_empty(was, shape)
   claim is_tally_of(tally, now)
 }
+
+// The size of the young objects that were at least this old.
+spec fn Snapshot.words_from_age(self, age: Int) -> Int {
+  @young.extents.count(extent => @age_at(extent.start) >= age)
+}
+
+proof fn tally_counts_older_words(tally: Tally, began: Snapshot, age: Int) {
+  require is_tally_of(tally, began.young), 1 <= age <= 16
+  decreases 16 - age
+  claim tally[age..].sum() == 8 * began.words_from_age(age)
+
+  if age < 16 {
+    tally_counts_older_words(tally, began, age + 1)
+    extents = began.young.extents
+    prove every end in 0..extents.size + 1 {
+      extents[..end].count(extent => began.age_at(extent.start) >= age)
+        == extents[..end].count(extent => began.age_at(extent.start) >= age + 1)
+          + extents[..end].count(extent => began.age_at(extent.start) == age)
+    }
+
+    prove tally[age] == 8 * extents.count(extent => began.age_at(extent.start) == age)
+  }
+}

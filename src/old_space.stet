@@ -3,16 +3,29 @@
 
 import ./cards { CardFlags, ObjectStarts, card_words }
 import ./field_list { FieldList }
-import ./header { Shape }
+import ./header { Shape, word_bytes }
 import ./space { Address, Space, cache_line_words }
 
 pub const first_old: Address = 1
+
+// A List of zeros is written in full if Stet's allocator makes it from memory that was freed, as it
+// soon does with every List under 32 MiB. So a smaller room is only reserved, and is cleared as
+// it's needed. A larger one is mostly new memory, where a huge array's pages can stay unwritten.
+const most_reserved_words = (32 << 20) / word_bytes - 1
+
+// Reserved memory is cleared a page ahead of need, which costs less than clearing each object.
+const provided_ahead = 512
+
+type ReservedWords = Int where 0 <= it <= most_reserved_words
 
 // A card is flagged in one of two ways. A store sets its bit in `flags`, and the next collection
 // scans all of it. If that leaves fields on it pointing at young objects, they go in `listed`, and
 // until there's another store into the card, collections only have to read those.
 pub type OldSpace {
   pub space: Space,
+  // The rest of the room, which is spare capacity of the space's words until it's provided.
+  pub readonly reserved_words: ReservedWords,
+  has_grown: Bool = false,
   pub flags: CardFlags,
   pub listed: FieldList,
   pub readonly starts: ObjectStarts,
@@ -20,8 +33,8 @@ pub type OldSpace {
 
 // Both tables cover all the room, and the table of starts describes the objects that are there.
 pub spec fn OldSpace.has_true_tables(self) -> Bool {
-  @flags.card_count() * 64 >= @space.room
-    and @starts.card_count() * 64 >= @space.room
+  @flags.card_count() * 64 >= @room()
+    and @starts.card_count() * 64 >= @room()
     and @starts.describes(@space.extents)
 }
 
@@ -33,33 +46,75 @@ pub spec fn OldSpace.is_flagged(self, field: Int) -> Bool {
 pub fn OldSpace.new(bytes: Size, list_room: Size) -> OldSpace {
   claim result.has_true_tables() and result.space.is_blank_from(0)
 
-  memory = Space.new(bytes, first_old)
-  words = memory.room
+  words = bytes / word_bytes
+  is_reserved = words <= most_reserved_words
   OldSpace {
-    space: memory,
+    space: if is_reserved {
+      Space.reserving(words, first_old)
+    } else {
+      Space.new(bytes, first_old)
+    },
+    reserved_words: if is_reserved { words } else { 0 },
     flags: CardFlags.new(words),
     listed: FieldList.new(list_room),
     starts: ObjectStarts.new(words),
   }
 }
 
+pub fn OldSpace.room(self) -> Size { @space.room + @reserved_words }
+
+pub fn OldSpace.free_words(self) -> Int { @room() - @space.top }
+
+pub fn OldSpace.has_room(self, size: Size) -> Bool { size <= @free_words() }
+
+// Gives the space at least this many free words, or all that there are. It asks for no memory.
+pub fn OldSpace.provide(edit self, words: Size) {
+  claim @space.has_room(words) or @reserved_words == 0
+  claim @room() == (old self).room() and @space.starts_with(old @space)
+  claim if (old @space).is_blank_from(@space.top) { @space.is_blank_from(@space.top) }
+
+  if @space.has_room(words) { return }
+
+  more_words = min(words - @space.free_words() + provided_ahead, @reserved_words)
+  @space.grow(more_words)
+  @reserved_words -= more_words
+}
+
 pub fn OldSpace.grow(edit self, more_words: Size) {
   claim if (old self).has_true_tables() { @has_true_tables() }
   claim every card in 0..old @flags.card_count() { @flags.has(card) == (old @flags).has(card) }
 
+  // When a List grows, its spare capacity may be copied too. So while that's most of the room, it's
+  // let go first. The capacity still doubles, and can't run out again until as much has been added.
+  edit words = @space.words
+  if not @has_grown and @reserved_words > words.size {
+    words.shrink_to_fit()
+    words.reserve_exact(@reserved_words + max(more_words, words.size + @reserved_words))
+  }
+
+  words.reserve(@reserved_words + more_words)
+  @has_grown = true
   @space.grow(more_words)
-  @flags.grow_to(@space.room)
-  @starts.grow_to(@space.room)
+  @flags.grow_to(@room())
+  @starts.grow_to(@room())
 }
 
-// Free old memory is always blank, so even a huge array needn't be cleared.
+// The space's free words are always blank, so even a huge array needn't be cleared.
 pub fn OldSpace.allocate(edit self, shape: Shape) -> Int? {
   proved require @has_true_tables()
   claim @has_true_tables()
 
+  if not @has_room(shape.words()) { return none }
+
+  @provide(shape.words())
   start = @space.top
   address = try @space.allocate(shape)
-  @starts.record(start, start + 1 + shape.references, @space.top)
+
+  // Most objects lie on one card, and testing for that is quicker than starting the table's loop.
+  if start / card_words < @space.top / card_words {
+    @starts.record(start, start + 1 + shape.references, @space.top)
+  }
+
   address
 }
 

@@ -131,6 +131,15 @@ pub fn Space.new(bytes: Size, base: Address) -> Space {
   Space { words: List.filled(room + padding, 0), room, base, cleared: room }
 }
 
+// Makes a space with no room, which can grow by `words` without asking for more memory.
+pub fn Space.reserving(words: Size, base: Address) -> Space {
+  claim result.is_blank_from(0) and result.is_clear_ahead()
+
+  var empty = Space.new(0, base)
+  empty.words.reserve_exact(words)
+  empty
+}
+
 pub fn Space.grow(edit self, more_words: Size) {
   claim every at in 0..@top { @words[at] == (old @words)[at] }
   claim if (old self).is_blank_from(@top) { @is_blank_from(@top) }

@@ -31,6 +31,17 @@ fn try_replacing(old_mib: Size) {
   verify(heaps.all(heap => heap.usage().old_free_bytes == (old_mib << 20)), "each has its room")
 }
 
+fn try_growing() {
+  var heaps = List.filled_by(200, _ => heap_of(4 << 20))
+  for edit heap in heaps { heap = heap_of(4 << 20) }
+  for _ in 0..10 {
+    for edit heap in heaps { heap.grow_old(4096) }
+  }
+
+  taken = resident_bytes()
+  verify(taken < (100 << 20), "200 grown heaps take under 100 MiB, and not {taken >> 20}")
+}
+
 // Makes a heap with any old room under 32 MiB, and uses a little of it in each way that there is.
 fn lightly_used_heap(edit rng: random.Rng) -> ObjectHeap {
   var heap = heap_of(rng.between(1 << 20, (32 << 20) - 1)), roots: List<Ref?> = [none]
@@ -58,8 +69,9 @@ fn try_any_history(seed: u64) {
     heaps.retain(_ => rng.below(2) == 0)
     while heaps.size < 100 { heaps.push(lightly_used_heap(edit rng)) }
 
-    // That's for the nursery and the tables, and for a system that provides pages of 2 MiB.
-    allowed = heaps.sum(heap => heap.usage().old_used_bytes + (5 << 19))
+    // A system may provide pages of 2 MiB: one for the old objects, and one for the heap's other
+    // Lists.
+    allowed = heaps.sum(heap => heap.usage().old_used_bytes + (4 << 20))
     taken = resident_bytes()
     verify(taken <= allowed, "the heaps take at most {allowed >> 20} MiB, and not {taken >> 20}")
   }
@@ -71,7 +83,9 @@ fn main() {
   match Env.args() {
     ["replacing", old_mib] => try_replacing(old_mib.to_int() else panic("it's a number"))
     ["history", seed] => try_any_history(seed.to_u64() else panic("it's a number"))
+    ["growing"] => try_growing()
     else => {
+      run_alone("/proc/self/exe growing")
       for seed in 0..4 { run_alone("/proc/self/exe history {seed}") }
       for old_mib in [16, 1, 31, 32, 64] { run_alone("/proc/self/exe replacing {old_mib}") }
     }
