@@ -824,3 +824,67 @@ test "a copy flags just the cards that the destination's run lies on, whatever i
   expect heap.collect(edit roots).scanned_cards == cards_flagged
   expect heap.collect(edit roots).scanned_cards == 0
 }
+
+test "cells go past a nursery that's full of a stranded array, with no more collections" {
+  (full_collections, collections, full, old_used_bytes) =
+    each((FullCollections.on_request, 2, 0, 2_400_000), (:automatic, 3, 1, 2_399_976))
+  sizes = Sizes { young_bytes: 4 << 20, old_bytes: 3 << 20, target_bytes: 1 << 20 }
+  var heap = ObjectHeap.new(sizes, full_collections), roots: List<Ref?> = [none]
+  roots[0] = heap.allocate(Shape { references: 524_287 }, edit roots)
+  for _ in 0..100_000 {
+    expect heap.allocate(cell, edit roots).is_old()
+    expect heap.totals.collections <= collections
+  }
+
+  expect heap.totals.collections == collections and heap.totals.full_collections == full
+  expect heap.usage().old_used_bytes == old_used_bytes
+}
+
+// Returns a heap whose second collection has just stranded an object of this size, and its roots.
+fn crowded_heap(bytes: Size) -> (ObjectHeap, List<Ref?>) {
+  var heap = small_heap(4096, 1024, 0)
+  var roots: List<Ref?> = [heap.allocate_young(Shape { data_words: bytes / 8 - 1 })]
+  for _ in 0..2 { heap.collect(edit roots) }
+  expect heap.last_collection.stranded_bytes == bytes
+  (heap, roots)
+}
+
+// Makes and drops some cells, and returns whether each was old.
+fn ObjectHeap.drop_cells(edit self, count: Size, edit roots: [Ref?]) -> List<Bool> {
+  List.filled_by(count, _ => @allocate(cell, edit roots).is_old())
+}
+
+test "a collection is skipped only if the last left less than a 64th of the nursery free" {
+  (bytes, is_third_old, collections) = each((4040, true, 2), (4032, false, 3))
+  var (heap, roots) = crowded_heap(bytes)
+  expect heap.drop_cells(3, edit roots) == [false, false, is_third_old]
+  expect heap.totals.collections == collections
+}
+
+test "a collection isn't skipped once old memory has room for what was stranded" {
+  (more_bytes, is_skipped) = each((4096, false), (3016, false), (3008, true))
+  var (heap, roots) = crowded_heap(4040)
+  expect heap.drop_cells(2, edit roots) == [false, false]
+
+  heap.grow_old(more_bytes)
+  expect heap.allocate(cell, edit roots).is_old() == is_skipped
+  expect heap.totals.collections == 3 - Int(is_skipped) and roots[0]?.is_old() == not is_skipped
+}
+
+test "collections are skipped until old memory is spent, even if the survivors have died" {
+  var (heap, roots) = crowded_heap(4040)
+  roots[0] = none
+  expect heap.drop_cells(44, edit roots) == List.filled_by(44, index => index >= 2)
+  expect heap.totals.collections == 2 and heap.usage().old_free_bytes == 16
+
+  expect not heap.allocate(cell, edit roots).is_old()
+  expect heap.totals.collections == 3 and heap.usage().young_used_bytes == 24
+}
+
+test "an allocation that skips its collection moves nothing, and leaves every Ref good" {
+  var (heap, roots) = crowded_heap(4040)
+  (young, tenured) = (heap.young_cell(1, heap.young_cell(2)), heap.old_cell(3))
+  earlier_roots = copy roots
+  expect heap.allocate(cell, edit roots).is_old() and roots == earlier_roots
+  expect heap.numbers(young) == [1, 2] and heap.numbers(tenured) == [3]
+}
