@@ -131,6 +131,8 @@ fn Trial.follow_collection(edit self, is_full: Bool = false) {
   }
 
   @model.young = kept
+  @model.left_free_bytes = @model.young_room()
+  @model.stranded_bytes = @model.bytes_of(stranded)
   @model.promotion_age = @model.best_promotion_age()
   @model.flagged = @model.needed_cards()
 }
@@ -149,7 +151,7 @@ fn Trial.allocate(edit self, slot: Slot, shape: Shape, is_born_old: Bool) {
     some(@heap.allocate(shape, edit @roots)) catch _ { none }
   }
 
-  should_collect = not is_born_old and @model.young_room() < bytes <= @model.young_bytes
+  should_collect = not is_born_old and @model.collects_for(bytes)
   expect @heap.totals.collections == collections + Int(should_collect)
   if should_collect { @follow_collection() }
 
@@ -314,6 +316,25 @@ test "the heap agrees with its model over a long run with copies" (seed: u64) {
   }))
 }
 
+// Two objects fill the nursery to within a few words, on either side of a 64th. Old memory may have
+// room for neither, for one or for both, and the steps may let them die.
+test "the heap agrees with its model when survivors crowd the nursery" (seed: u64) {
+  set_time_limit(120s)
+  var rng = random.new(seed)
+  (first, second) = (rng.between(20, 200), rng.between(20, 200))
+  var trial =
+    Trial.new(Room { young: 2 + first + second + rng.below(8), tenured: rng.below(300), target: 0 })
+
+  trial.run([:allocate(0, 0, first), :allocate(1, second, 0)])
+  trial.run(List.filled_by(100, _ => match rng.below(40) {
+    0 => :collect_full
+    1 => :collect
+    2 => :grow(rng.below(200))
+    3..=6 => likely_step(edit rng)
+    else => :allocate(2 + rng.below(2), rng.below(3), rng.below(3))
+  }))
+}
+
 // A runtime that starts its own collections, by the rules for automatic ones.
 type ByHand { heap: ObjectHeap, roots: List<Ref?>, strandings_to_ignore: Int = 0 }
 
@@ -332,7 +353,11 @@ fn ByHand.allocate(edit self, shape: Shape, sizes: Sizes) -> Ref? {
   bytes = shape.bytes()
   if bytes > sizes.young_bytes and bytes > sizes.old_bytes { return none }
 
-  has_stranded = @heap.usage().young_free_bytes < bytes <= sizes.young_bytes and @collect()
+  (report, before) = (@heap.last_collection, @heap.usage())
+  young_bytes = before.young_used_bytes + before.young_free_bytes
+  is_skipped = bytes <= before.old_free_bytes < report.stranded_bytes
+    and 64 * (young_bytes - report.kept_bytes) < young_bytes
+  has_stranded = before.young_free_bytes < bytes <= young_bytes and not is_skipped and @collect()
   usage = @heap.usage()
   if has_stranded or bytes > max(usage.young_free_bytes, usage.old_free_bytes) { @collect_full() }
   @heap.allocate_young(shape) else @heap.allocate_old(shape)

@@ -183,8 +183,9 @@ pub inline fn ObjectHeap.allocate(edit self, shape: Shape, edit roots: [Ref?]) -
     @has_no_field_to(result) and every root in roots { root != result }
   }
 
-  // It collects the nursery once if that could make room, and otherwise not at all.
+  // It collects the nursery once if that's likely to make room, and otherwise not at all.
   spec collects = (old self).usage().young_free_bytes < shape.bytes() <= 8 * old @young.room
+    and not (old self).bypasses_nursery(shape)
   claim if @ran_full_since(old self) {
     @last_collection.is_full
       and @totals.full_collections == old @totals.full_collections + 1
@@ -197,6 +198,12 @@ pub inline fn ObjectHeap.allocate(edit self, shape: Shape, edit roots: [Ref?]) -
 
   claim if is_ready and (collects or @ran_full_since(old self)) {
     flags_only_young_fields(@tenured)
+  }
+
+  // The harm: skipping a collection never gets an object refused, and no Ref is the worse for it.
+  claim if (old self).bypasses_nursery(shape) { succeeds and @has_not_collected_since(old self) }
+  claim if is_ready and @totals.collections == old @totals.collections {
+    roots == old roots and @only_adds_to(old self)
   }
 
   // A full collection has to be automatic, and able to help. If it's both, no object is refused

@@ -139,6 +139,15 @@ spec fn ObjectHeap.has_not_collected_since(self, earlier: ObjectHeap) -> Bool {
     and @totals == earlier.totals
 }
 
+// The object fits in old memory, and the latest collection both left less than a 64th of the
+// nursery free and stranded more than old memory could take now.
+spec fn ObjectHeap.bypasses_nursery(self, shape: Shape) -> Bool {
+  young_bytes = 8 * @young.room
+  shape.bytes() <= @usage().old_free_bytes
+    and 64 * (young_bytes - @last_collection.kept_bytes) < young_bytes
+    and @last_collection.stranded_bytes > @usage().old_free_bytes
+}
+
 spec fn ObjectHeap.ran_full_since(self, earlier: ObjectHeap) -> Bool {
   @totals.full_collections != earlier.totals.full_collections
 }

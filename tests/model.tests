@@ -27,6 +27,9 @@ pub data Model {
   young: List<Id> = [],
   promotion_age: Int = 15,
   flagged: Set<Int> = Set(),
+  // How much of the nursery the latest collection left free, and how much it stranded.
+  left_free_bytes: Int = 0,
+  stranded_bytes: Int = 0,
 }
 
 pub fn Model.bytes_of(self, ids: [Id]) -> Int { ids.sum(id => @objects[id].bytes()) }
@@ -42,6 +45,13 @@ pub fn Model.young_room(self) -> Int { @young_bytes - @bytes_of(@young) }
 pub fn Model.old_used(self) -> Int { @bytes_of(@old_ids()) }
 
 pub fn Model.old_room(self) -> Int { @old_bytes - @old_used() }
+
+// Whether an allocation of this size begins with a young collection.
+pub fn Model.collects_for(self, bytes: Int) -> Bool {
+  is_skipped =
+    bytes <= @old_room() and 64 * @left_free_bytes < @young_bytes and @stranded_bytes > @old_room()
+  @young_room() < bytes <= @young_bytes and not is_skipped
+}
 
 // Every old object, and all that those and the roots lead to.
 pub fn Model.reachable(self) -> Set<Id> { @reached_from(@old_ids()) }

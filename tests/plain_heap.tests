@@ -63,9 +63,19 @@ fn PlainHeap.add_old(edit self, header: Int, fields: [Int]) -> Int {
 
 pub fn PlainHeap.allocate(edit self, references: Int, data_words: Int, edit roots: [Int]) -> Int? {
   size = 1 + references + data_words
-  if not @young.has_room(size) and size <= @young.room { @collect(edit roots) }
+  if not @young.has_room(size) and size <= @young.room and not @skips_collection(size) {
+    @collect(edit roots)
+  }
+
   if not @young.has_room(size) { return @allocate_old(references, data_words) }
   @young.add(references + data_words * count_limit, List.filled(size - 1, 0))
+}
+
+fn PlainHeap.skips_collection(self, size: Int) -> Bool {
+  left_free = @young.room - @report.kept_bytes_by_age.sum() / 8
+  @tenured.has_room(size)
+    and 64 * left_free < @young.room
+    and not @tenured.has_room(@report.stranded_bytes / 8)
 }
 
 pub fn PlainHeap.set(edit self, object: Int, index: Int, target: Int) {
