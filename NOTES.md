@@ -26,6 +26,7 @@
 11. After a copy, the destination's run holds exactly what the source's run held before it, however
     the two overlap.
 12. A copy changes no other field or data word of any object, and one that's refused changes nothing.
+13. An allocation that skips its collection moves nothing, and leaves every reference good.
 
 They hold as long as a heap is only given its own Refs, which is the caller's job.
 

@@ -41,6 +41,9 @@ const young_bytes_per_listed_field = 64
 // another. Otherwise a heap that's full of live objects would run one after every young collection.
 const tolerated_collections = 16
 
+// A nursery is crowded if a collection leaves less than one part in this many free.
+const crowded_parts = 64
+
 // Refers to an object. Use it only with the heap that it came from.
 //
 // A collection moves the young objects, and a full one the old objects too. It updates the roots
@@ -167,8 +170,8 @@ pub fn ObjectHeap.new(sizes: Sizes, full_collections: FullCollections = :on_requ
 //
 // If the nursery is full, this collects it once, so `roots` has to hold every young Ref that the
 // caller will use again. An object that still doesn't fit goes into old memory, and one that's
-// larger than the whole nursery goes there at once. After a failure, the heap and the roots are
-// still good.
+// larger than the whole nursery goes there at once. So does one that fits there while stranded
+// survivors crowd the nursery. After a failure, the heap and the roots are still good.
 //
 // With automatic full collections, it may run one of those before it places the object, so `roots`
 // has to hold the old Refs too.
@@ -251,7 +254,7 @@ pub inline fn ObjectHeap.allocate(edit self, shape: Shape, edit roots: [Ref?]) -
 // fifth longer. The collections themselves stay out of line.
 inline fn ObjectHeap.allocate_slowly(edit self, shape: Shape, edit roots: [Ref?]) -> Ref {
   spec is_ready = (old self).is_sound() and every root in old roots { (old self).knows(root) }
-  spec collects = shape.words() <= old @young.room
+  spec collects = shape.words() <= old @young.room and not (old self).bypasses_nursery(shape)
 
   claim if is_ready and @ran_full_since(old self) { @keeps_routes(roots, old self, old roots) }
   claim if is_ready and collects and not @ran_full_since(old self) {
@@ -262,7 +265,7 @@ inline fn ObjectHeap.allocate_slowly(edit self, shape: Shape, edit roots: [Ref?]
     flags_only_young_fields(@tenured)
   }
 
-  has_stranded = shape.words() <= @young.room and @collect(edit roots).stranded_bytes > 0
+  has_stranded = @needs_young_collection(shape) and @collect(edit roots).stranded_bytes > 0
   spec (between, between_roots) = (self, copy roots)
   proof if is_ready and collects { collection_keeps_routes(old self, self, old roots, roots) }
 
@@ -287,6 +290,15 @@ inline fn ObjectHeap.allocate_slowly(edit self, shape: Shape, edit roots: [Ref?]
   }
 
   object else fail OutOfMemory { bytes: shape.bytes() }
+}
+
+// Whether `allocate` should collect the nursery, which has no room for the object. If survivors
+// crowd it and can't be promoted, a collection would most likely just copy them all again.
+fn ObjectHeap.needs_young_collection(self, shape: Shape) -> Bool {
+  left_free = @young.room * word_bytes - @last_collection.kept_bytes
+  is_crowded = left_free * crowded_parts < @young.room * word_bytes
+  is_stuck = is_crowded and @last_collection.stranded_bytes > @tenured.free_words() * word_bytes
+  shape.words() <= @young.room and not (is_stuck and @tenured.has_room(shape.words()))
 }
 
 // Whether `allocate` should run a full collection, after any young one.
