@@ -27,6 +27,8 @@
     the two overlap.
 12. A copy changes no other field or data word of any object, and one that's refused changes nothing.
 13. An allocation that skips its collection moves nothing, and leaves every reference good.
+14. An automatic heap never refuses an object if it and all that the roots lead to would fit in old
+    memory together.
 
 They hold as long as a heap is only given its own Refs, which is the caller's job.
 

@@ -231,6 +231,11 @@ pub inline fn ObjectHeap.allocate(edit self, shape: Shape, edit roots: [Ref?]) -
     shape.bytes() > max(@usage().young_free_bytes, @usage().old_free_bytes)
   }
 
+  // The harm: an automatic heap refuses no object that old memory could hold with all that's alive.
+  claim if is_ready and fails and old @full_collections is :automatic {
+    shape.bytes() + @live_bytes(roots) > 8 * @tenured.room()
+  }
+
   // Even if it fails, either nothing has moved, or nothing that could be reached is lost or
   // altered. After a full collection, that's from the roots alone, and every other Ref is stale.
   claim if is_ready and @ran_full_since(old self) { @keeps_routes(roots, old self, old roots) }
@@ -272,6 +277,8 @@ inline fn ObjectHeap.allocate_slowly(edit self, shape: Shape, edit roots: [Ref?]
   is_full = @needs_full_collection(shape, has_stranded)
   if is_full { @collect_full(edit roots) }
   spec collected = self
+  proof if is_ready and is_full { all_used_bytes_are_live(self, roots) }
+
   object = @allocate_young(shape) else @allocate_old(shape)
   proof if is_ready and is_full {
     if collects {

@@ -650,6 +650,33 @@ test "a refused allocation can succeed when it's tried again, since none promote
   expect not heap.allocate(Shape { data_words: 7 }, edit roots).is_old()
 }
 
+test "an automatic heap accepts an object that fits in old memory beside all that's alive" {
+  bytes = each(2024, 2032)
+  var heap = automatic_heap(1024, 2048)
+  _ = heap.allocate_old(large)
+  var roots: List<Ref?> = [heap.young_cell(1)]
+  heap.collect(edit roots)
+
+  made = some(heap.allocate(Shape { data_words: bytes / 8 - 1 }, edit roots)) catch _ { none }
+  expect (made is not none) == (bytes == 2024) and heap.totals.full_collections == 1
+  expect heap.usage().old_free_bytes == if bytes == 2024 { 0 } else { 2024 }
+}
+
+test "beyond that, an object can be refused seven times and accepted on the eighth" {
+  sizes = Sizes { young_bytes: 1024, old_bytes: 1024, target_bytes: 1024 }
+  var heap = ObjectHeap.new(sizes, :automatic)
+  var roots: List<Ref?> = [
+    heap.allocate_young(Shape { data_words: 74 }),
+    heap.allocate_old(Shape { data_words: 49 }),
+  ]
+  shape = Shape { data_words: 87 }
+  for _ in 0..7 {
+    expect heap.allocate(shape, edit roots) fails OutOfMemory { bytes: 704 }
+  }
+
+  expect not heap.allocate(shape, edit roots).is_old()
+}
+
 test "an object slides whole, whichever of its pages are blank, and leaves blank room behind" {
   dead_words = each(0, 511, 700, 3000)
   index = each(0, 510, 511, 1023, 1999)

@@ -447,6 +447,18 @@ spec fn ObjectHeap.has_only_live_objects(self, roots: [Ref?]) -> Bool {
   }
 }
 
+// The size of all that the roots lead to, in either generation.
+spec fn ObjectHeap.live_bytes(self, roots: [Ref?]) -> Int {
+  opaque
+
+  claim result >= 0
+
+  8 * @young.extents.count(extent => @is_alive(roots, @young.base + extent.start))
+    + 8 * @tenured.space.extents.count(
+      extent => @is_alive(roots, @tenured.space.base + extent.start)
+    )
+}
+
 // Each young object that a root led to has aged, or been promoted or stranded, by the usual rule.
 spec fn ObjectHeap.ages_live_objects(
   self,
