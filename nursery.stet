@@ -48,7 +48,7 @@ const crowded_parts = 64
 //
 // A collection moves the young objects, and a full one the old objects too. It updates the roots
 // that it's given. Any other Ref to one of those objects is then stale, and the heap panics if it's
-// asked to use one.
+// asked to use one. As a Map's key, it's only found until then.
 pub type Ref { address: Int }
 
 Ref is Equal

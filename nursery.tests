@@ -915,3 +915,19 @@ test "an allocation that skips its collection moves nothing, and leaves every Re
   expect heap.allocate(cell, edit roots).is_old() and roots == earlier_roots
   expect heap.numbers(young) == [1, 2] and heap.numbers(tenured) == [3]
 }
+
+test "a Ref is found as a key until it's stale, and a number in a data word is found for good" {
+  (is_old, is_full) = (each(false, true), each(false, true))
+  var heap = small_heap()
+  object = heap.make(cell, is_old)
+  heap.data(object)[0] = 7
+  (by_ref, by_id) = (Map.of_pairs([(object, "name")]), Map.of_pairs([(7, "name")]))
+
+  var roots: List<Ref?> = [object]
+  _ = heap.allocate(cell, edit roots)
+  expect by_ref.has(try roots[0])
+
+  if is_full { heap.collect_full(edit roots) } else { heap.collect(edit roots) }
+  expect by_ref.has(try roots[0]) == (is_old and not is_full)
+  expect by_id.has(heap.data(try roots[0])[0])
+}
