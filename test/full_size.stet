@@ -162,6 +162,33 @@ fn try_sessions() {
   }
 }
 
+// Adds 200,000 cells to a linked queue, and from then on keeps just the last 10. Returns how many
+// were accepted, up to 50 million.
+fn run_queue(clears_removed: Bool) -> Int {
+  var heap =
+    ObjectHeap.new(Sizes { young_bytes: 4 << 20, old_bytes: 256 << 20, target_bytes: 1 << 20 })
+  var ends: List<Ref?> = [none, none], length = 0
+  for number in 0..50_000_000 {
+    object = heap.allocate(cell, edit ends) catch _ { return number }
+    if ends[1] is some(tail) { heap.set(tail, 0, object) } else { ends[0] = object }
+    ends[1] = object
+    length += 1
+    while number >= 200_000 and length > 10 {
+      head = ends[0] else panic("the queue isn't empty")
+      ends[0] = heap.get(head, 0)
+      if clears_removed { heap.set(head, 0, none) }
+      length -= 1
+    }
+  }
+
+  50_000_000
+}
+
+fn try_queue() {
+  verify(run_queue(clears_removed: false) == 11_359_572, "each dead old cell keeps the next")
+  verify(run_queue(clears_removed: true) == 50_000_000, "a cleared cell keeps nothing")
+}
+
 fn list_heap() -> ObjectHeap {
   ObjectHeap.new(Sizes { young_bytes: 1024, old_bytes: 64 << 20, target_bytes: 1024 })
 }
@@ -241,6 +268,7 @@ fn main() {
   try_deep_full_collection()
   try_deep_and_wide_full_collection()
   try_sessions()
+  try_queue()
   try_growing_a_list()
   try_rotating_a_list()
   try_longest_run()
