@@ -321,12 +321,6 @@ proof fn copying_uses_provided_room(was: Copying, now: Copying, at: Int, shape: 
       extent => now.is_waiting(extent),
       extent => was.is_waiting(extent),
     )
-  } else {
-    count_same(
-      was.young.extents,
-      extent => now.is_waiting(extent),
-      extent => was.is_waiting(extent),
-    )
   }
 }
 

@@ -166,10 +166,6 @@ proof fn collection_keeps_only_live_objects(
 proof fn all_used_bytes_are_live(heap: ObjectHeap, roots: [Ref?]) {
   require heap.has_only_live_objects(roots)
   claim heap.live_bytes(roots) == 8 * (heap.young.top + heap.tenured.space.top)
-
-  (young, tenured) = (heap.young, heap.tenured.space)
-  prove every extent in young.extents { heap.has(Ref { address: young.base + extent.start }) }
-  prove every extent in tenured.extents { heap.has(Ref { address: tenured.base + extent.start }) }
 }
 
 proof fn keeping_routes_twice(

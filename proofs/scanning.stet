@@ -85,7 +85,6 @@ proof fn nothing_is_copied_yet(heap: ObjectHeap) {
   claim heap.is_scanning()
 
   prove every extent in heap.young.extents { not is_forwarded(heap.young, extent) }
-  prove heap.copying().provides_for_due()
 }
 
 // Some of one side's fields have been updated since, and all that lies beyond them is as it was.

@@ -25,13 +25,6 @@ proof fn tally_counts_older_words(tally: Tally, began: Snapshot, age: Int) {
 
   if age < 16 {
     tally_counts_older_words(tally, began, age + 1)
-    extents = began.young.extents
-    prove every end in 0..extents.size + 1 {
-      extents[..end].count(extent => began.age_at(extent.start) >= age)
-        == extents[..end].count(extent => began.age_at(extent.start) >= age + 1)
-          + extents[..end].count(extent => began.age_at(extent.start) == age)
-    }
-
-    prove tally[age] == 8 * extents.count(extent => began.age_at(extent.start) == age)
+    prove tally[age] == 8 * began.young.extents.count(extent => began.age_at(extent.start) == age)
   }
 }
