@@ -742,10 +742,52 @@ inline fn ObjectHeap.update_field(edit self, side: Side, field: Size) {
     adding_copies((old self).copying(), copied, :tenured, @progress.tenured)
     storing_into_a_field(copied, @copying(), side, field, moved)
     updating_the_next_field(copied, @copying(), @progress, side, field, moved)
+
+    // The search is far longer without this.
+    later_words_keep_flags(@began, old @tenured, @tenured, @cleared_cards, @progress.tenured)
+  }
+
+  if side is :tenured {
+    flag_if_young(edit @tenured, field, moved, @began, @cleared_cards, @progress)
   }
 
   @progress = proof_only(@progress.past(side, field))
-  if side is :tenured and moved >= first_young { @tenured.keep_flagged(field) }
+
+  // These shorten the search too.
+  prove if is_ready { @is_copying() }
+  prove if is_ready { @copying().is_updated_to(:spare, @progress.spare) }
+  prove if is_ready { @copying().is_updated_to(:tenured, @progress.tenured) }
+}
+
+// Inside `update_field`, the proof of these claims can reach the limit of the prover's search.
+inline fn flag_if_young(
+  edit tenured: OldSpace,
+  field: Size,
+  moved: Int,
+  began: ProofOnly<Snapshot>,
+  cleared_cards: ProofOnly<Int>,
+  progress: ProofOnly<Progress>,
+) {
+  spec updated = progress.tenured
+  spec is_ready = flags_updated_fields(old tenured, updated)
+    and began.explains_bits(old tenured, cleared_cards, updated)
+    and 0 <= updated
+    and has_no_young_field(old tenured.space, updated, field)
+    and (old tenured.space).is_field(field)
+    and (old tenured.space.words)[field] == moved
+
+  proved require field / 64 < tenured.flags.card_count()
+  proved require if began.is_sound { is_ready }
+  claim if is_ready {
+    flags_updated_fields(tenured, field + 1)
+      and began.explains_bits(tenured, cleared_cards, field + 1)
+  }
+
+  claim every card: Size {
+    card * 64 <= field or tenured.flags.has(card) == (old tenured.flags).has(card)
+  }
+
+  if moved >= first_young { tenured.keep_flagged(field) }
 }
 
 inline fn ObjectHeap.space(self, side: Side) -> edit Space {

@@ -248,3 +248,21 @@ proof fn taking_the_first_bit(mask: u64, holder: Space, block: Int, start: Int, 
       and is_mask_of(masks.clear_first_set_bit(mask), holder, block, first + 1, end)
   }
 }
+
+// The flags of the fields before `end` don't depend on the words from there on.
+proof fn later_words_keep_flags(
+  began: Snapshot,
+  was: OldSpace,
+  now: OldSpace,
+  cleared: Int,
+  end: Int,
+) {
+  require flags_updated_fields(was, end), began.explains_bits(was, cleared, end)
+  require identical(now.flags, was.flags), identical(now.listed, was.listed)
+  require 0 <= end <= was.space.top <= now.space.top
+  require every at in 0..end {
+    now.space.words[at] == was.space.words[at] and now.space.extents[at] == was.space.extents[at]
+  }
+
+  claim flags_updated_fields(now, end) and began.explains_bits(now, cleared, end)
+}
