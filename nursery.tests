@@ -4,39 +4,56 @@ import tasks
 // Three words: a header, a reference and a number.
 const cell = Shape { references: 1, data_words: 1 }
 
+type Generation = young | tenured
+
 fn small_heap(
   young_bytes: Size = 1024,
   old_bytes: Size = 4096,
   target_bytes: Size = 512,
+  full_collections: FullCollections = :on_request,
 ) -> ObjectHeap {
-  ObjectHeap.new(Sizes { young_bytes, old_bytes, target_bytes })
+  ObjectHeap.new(Sizes { young_bytes, old_bytes, target_bytes }, full_collections)
 }
 
-fn ObjectHeap.young_cell(edit self, number: Int, next: Ref? = none) -> Ref {
-  object = @allocate_young(cell) else panic("the test's nursery is too small")
+// Makes an object without collecting.
+fn ObjectHeap.make(edit self, generation: Generation, shape: Shape) -> Ref {
+  made = match generation {
+    :young => @allocate_young(shape)
+    :tenured => @allocate_old(shape)
+  }
+
+  made else panic("the test's heap is too small")
+}
+
+fn ObjectHeap.make_cell(edit self, generation: Generation, number: Int, next: Ref? = none) -> Ref {
+  object = @make(generation, cell)
   @data(object)[0] = number
   @set(object, 0, next)
   object
 }
 
-// Whether a call panics, when it's given a heap whose only object is a young cell.
-fn panics(call: concurrent fn(edit ObjectHeap, Ref)) -> Bool {
-  sim.allow_panics(1)
-  tasks.isolated(() => {
-    var heap = small_heap()
-    object = heap.young_cell(1)
-    call(edit heap, object)
-    false
-  }) catch _ {
-    true
-  }
-}
-
 // Makes a list of young cells.
 fn ObjectHeap.young_list(edit self, numbers: [Int]) -> Ref? {
   var first: Ref? = none
-  for number in reverse numbers { first = @young_cell(number, first) }
+  for number in reverse numbers { first = @make_cell(:young, number, first) }
   first
+}
+
+// Makes an array whose fields are empty, or point at new cells that hold these numbers. The cells
+// are in the array's generation, unless `cells` names one.
+fn ObjectHeap.make_array(
+  edit self,
+  generation: Generation,
+  numbers: [Int?],
+  cells: Generation? = none,
+) -> Ref {
+  array = @make(generation, Shape { references: numbers.size })
+  for index, entry in numbers {
+    number = entry else continue
+    @set(array, index, @make_cell(cells else generation, number))
+  }
+
+  array
 }
 
 // The numbers in a list of cells.
@@ -50,6 +67,51 @@ fn ObjectHeap.numbers(self, first: Ref?) -> List<Int> {
   numbers
 }
 
+fn ObjectHeap.fields_of(self, object: Ref) -> List<Ref?> {
+  List.filled_by(@shape(object).references, index => @get(object, index))
+}
+
+// The number in the cell that each of an array's fields points at.
+fn ObjectHeap.items(self, array: Ref) -> List<Int?> {
+  @fields_of(array).map(field => field.map(object => @data(object)[0]))
+}
+
+// Whether a call panics, when it's given a heap whose only object is a young cell.
+fn panics(call: concurrent fn(edit ObjectHeap, Ref)) -> Bool {
+  sim.allow_panics(1)
+  tasks.isolated(() => {
+    var heap = small_heap()
+    object = heap.make_cell(:young, 1)
+    call(edit heap, object)
+    false
+  }) catch _ {
+    true
+  }
+}
+
+type Use = get | set | store | data | shape | age | root | full_root
+
+// Makes one more young cell, and then uses a Ref in the given way.
+fn ObjectHeap.put_to(edit self, use: Use, object: Ref, edit roots: List<Ref?>) {
+  fresh = @make_cell(:young, 2)
+  match use {
+    :get => _ = @get(object, 0)
+    :set => @set(object, 0, fresh)
+    :store => @set(fresh, 0, object)
+    :data => @data(object)[0] = 3
+    :shape => _ = @shape(object)
+    :age => _ = @age(object)
+    :root => {
+      roots.push(object)
+      @collect(edit roots)
+    }
+    :full_root => {
+      roots.push(object)
+      @collect_full(edit roots)
+    }
+  }
+}
+
 test "an object starts empty, and holds what's stored in it" {
   var heap = small_heap()
   shape = Shape { references: 2, data_words: 3 }
@@ -57,7 +119,7 @@ test "an object starts empty, and holds what's stored in it" {
   expect heap.shape(object) == shape
   expect heap.get(object, 0) is none and heap.data(object) == [0, 0, 0]
 
-  target = heap.young_cell(9)
+  target = heap.make_cell(:young, 9)
   heap.set(object, 1, target)
   heap.data(object)[0] = -1
   expect heap.get(object, 0) is none and heap.get(object, 1) == target
@@ -66,7 +128,7 @@ test "an object starts empty, and holds what's stored in it" {
 
 test "the nursery can be filled to its last word" {
   var heap = small_heap(young_bytes: 39)
-  _ = heap.young_cell(1)
+  _ = heap.make_cell(:young, 1)
   expect heap.allocate_young(Shape { data_words: 1 }) is none
   expect heap.allocate_young(Shape {}) is not none
   expect heap.allocate_young(Shape {}) is none
@@ -80,14 +142,11 @@ test "a data word can't be used as a reference, and nor can the header" {
 
 test "an index reaches no header, data word or neighbor, however the object became old" {
   index = each(Int.min_value(), -3, -1, 0, 1, 2, 3, Int.max_value())
-  is_promoted = each(false, true)
+  born = each(Generation.all)
   is_store = each(false, true)
   did_panic = panics((edit heap, _) => {
     var roots = List<Ref?>()
-    for _ in 0..3 {
-      roots.push(if is_promoted { heap.allocate_young(cell) } else { heap.allocate_old(cell) })
-    }
-
+    for _ in 0..3 { roots.push(heap.make(born, cell)) }
     for _ in 0..16 { heap.collect(edit roots) }
     if roots[1] is some(middle) and middle.is_old() {
       if is_store { heap.set(middle, index, none) } else { _ = heap.get(middle, index) }
@@ -99,16 +158,16 @@ test "an index reaches no header, data word or neighbor, however the object beca
 
 test "a collection keeps what the roots reach, and frees the rest" {
   var heap = small_heap()
-  tail = heap.young_cell(2)
-  _ = heap.young_cell(99, tail)
-  var roots: List<Ref?> = [none, heap.young_cell(1, tail)]
+  tail = heap.make_cell(:young, 2)
+  _ = heap.make_cell(:young, 99, tail)
+  var roots: List<Ref?> = [none, heap.make_cell(:young, 1, tail)]
   expect heap.collect(edit roots) is Report { freed_bytes: 24, kept_bytes: 48, .. }
   expect roots[0] is none and heap.numbers(roots[1]) == [1, 2]
 }
 
 test "an object that is shared, or in a cycle, is copied once" {
   var heap = small_heap()
-  object = heap.young_cell(1)
+  object = heap.make_cell(:young, 1)
   heap.set(object, 0, object)
   var roots: List<Ref?> = [object, object]
   expect heap.collect(edit roots).kept_bytes == 24
@@ -117,15 +176,15 @@ test "an object that is shared, or in a cycle, is copied once" {
 
 test "data that looks like an address is neither followed nor changed" {
   var heap = small_heap()
-  garbage = heap.young_cell(1)
-  var roots: List<Ref?> = [heap.young_cell(garbage.address)]
+  garbage = heap.make_cell(:young, 1)
+  var roots: List<Ref?> = [heap.make_cell(:young, garbage.address)]
   expect heap.collect(edit roots).freed_bytes == 24
   expect heap.numbers(roots[0]) == [garbage.address]
 }
 
 test "memory that is used again starts empty" {
   var heap = small_heap(young_bytes: 48), roots = List<Ref?>()
-  _ = heap.young_cell(7, heap.young_cell(8))
+  _ = heap.make_cell(:young, 7, heap.make_cell(:young, 8))
   for _ in 0..2 { heap.collect(edit roots) }
   object = try heap.allocate_young(Shape { references: 4, data_words: 1 })
   expect heap.data(object) == [0] and [0, 1, 2, 3].all(index => heap.get(object, index) is none)
@@ -153,14 +212,14 @@ test "a collection asks for no memory, however much it promotes and however old 
   var heap = small_heap(64 << 10, each(0, 5000, 1 << 20, 32 << 20), 0), roots: List<Ref?> = [none]
   for round in 0..20 {
     if round == 3 { heap.grow_old(each(0, 8, 300_000)) }
-    while heap.usage().young_free_bytes >= 24 { roots[0] = heap.young_cell(round, roots[0]) }
+    while heap.usage().young_free_bytes >= 24 { roots[0] = heap.make_cell(:young, round, roots[0]) }
     expect sim.bytes_allocated(() => { heap.collect(edit roots) }) == 0
   }
 }
 
 test "a nursery that is cleared a stretch at a time starts every object empty" {
   words = each(0, 6, 255, 256, 257, 511, 512, 513, 1500)
-  var heap = small_heap(young_bytes: 32_000), roots: List<Ref?> = [heap.young_cell(1)]
+  var heap = small_heap(young_bytes: 32_000), roots: List<Ref?> = [heap.make_cell(:young, 1)]
   for _ in 0..4 {
     while heap.allocate_young(Shape { data_words: words }) is some(object) {
       expect heap.data(object).all(word => word == 0)
@@ -169,29 +228,6 @@ test "a nursery that is cleared a stretch at a time starts every object empty" {
 
     expect heap.usage().young_free_bytes <= 8 * words and heap.numbers(roots[0]) == [1]
     heap.collect(edit roots)
-  }
-}
-
-type Use = get | set | store | data | shape | age | root | full_root
-
-// Makes one more young cell, and then uses a Ref in the given way.
-fn ObjectHeap.put_to(edit self, use: Use, object: Ref, edit roots: List<Ref?>) {
-  fresh = @young_cell(2)
-  match use {
-    :get => _ = @get(object, 0)
-    :set => @set(object, 0, fresh)
-    :store => @set(fresh, 0, object)
-    :data => @data(object)[0] = 3
-    :shape => _ = @shape(object)
-    :age => _ = @age(object)
-    :root => {
-      roots.push(object)
-      @collect(edit roots)
-    }
-    :full_root => {
-      roots.push(object)
-      @collect_full(edit roots)
-    }
   }
 }
 
@@ -231,7 +267,7 @@ test "a nursery that has used up its addresses panics, and doesn't use them agai
   addresses_left = each(2, 3)
   did_panic = panics((edit heap, _) => {
     heap.young.reset((1 << 62) - addresses_left)
-    var roots: List<Ref?> = [heap.young_cell(1)]
+    var roots: List<Ref?> = [heap.make_cell(:young, 1)]
     heap.collect(edit roots)
   })
 
@@ -255,7 +291,7 @@ test "a collection stops if a Ref from another heap makes it take data for an im
 test "an old object keeps a young one alive, for as long as it points at it" {
   var heap = small_heap(), roots = List<Ref?>()
   holder = try heap.allocate_old(cell)
-  heap.set(holder, 0, heap.young_cell(1, heap.young_cell(2)))
+  heap.set(holder, 0, heap.make_cell(:young, 1, heap.make_cell(:young, 2)))
   for _ in 0..3 {
     expect heap.collect(edit roots) is Report { scanned_cards: 1, kept_bytes: 48, .. }
     expect heap.numbers(holder) == [0, 1, 2]
@@ -272,7 +308,7 @@ test "a store into a huge array costs one card" {
   var heap = small_heap(old_bytes: 1 << 20), roots = List<Ref?>()
   _ = heap.allocate_old(cell)
   array = try heap.allocate_old(Shape { references: length, data_words: 100 })
-  heap.set(array, index, heap.young_cell(7))
+  heap.set(array, index, heap.make_cell(:young, 7))
 
   report = heap.collect(edit roots)
   expect report.scanned_cards == 1 and report.scanned_bytes == card_bytes
@@ -282,11 +318,11 @@ test "a store into a huge array costs one card" {
 
 test "a card that starts inside an object's data doesn't take that for references" {
   var heap = small_heap(), roots = List<Ref?>()
-  garbage = heap.young_cell(1)
+  garbage = heap.make_cell(:young, 1)
   buffer = try heap.allocate_old(Shape { data_words: 100 })
   heap.data(buffer).fill(garbage.address)
   holder = try heap.allocate_old(cell)
-  heap.set(holder, 0, heap.young_cell(2))
+  heap.set(holder, 0, heap.make_cell(:young, 2))
 
   expect heap.collect(edit roots) is Report { scanned_cards: 1, freed_bytes: 24, .. }
   expect heap.numbers(holder) == [0, 2] and heap.data(buffer).all(word => word == garbage.address)
@@ -296,8 +332,8 @@ test "a card that starts inside an object's data doesn't take that for reference
 test "a card that isn't flagged isn't read" {
   var heap = small_heap(), roots = List<Ref?>()
   array = try heap.allocate_old(Shape { references: 200 })
-  heap.set(array, 100, heap.young_cell(1))
-  hidden = heap.young_cell(2)
+  heap.set(array, 100, heap.make_cell(:young, 1))
+  hidden = heap.make_cell(:young, 2)
   heap.tenured.space.words[each(63, 128)] = hidden.address
   expect heap.collect(edit roots) is Report { kept_bytes: 24, freed_bytes: 24, .. }
 }
@@ -306,10 +342,10 @@ test "a card that isn't flagged isn't read" {
 test "of a card that stays flagged with no new store, only the listed fields are read" {
   var heap = small_heap(), roots = List<Ref?>()
   array = try heap.allocate_old(Shape { references: 200 })
-  heap.set(array, 100, heap.young_cell(1))
+  heap.set(array, 100, heap.make_cell(:young, 1))
   heap.collect(edit roots)
 
-  hidden = heap.young_cell(2)
+  hidden = heap.make_cell(:young, 2)
   heap.tenured.space.words[each(64, 100, 102, 127)] = hidden.address
   expect heap.collect(edit roots) is Report { kept_bytes: 24, freed_bytes: 24, .. }
 }
@@ -317,11 +353,11 @@ test "of a card that stays flagged with no new store, only the listed fields are
 test "a store into a card whose fields are listed is found, and so are they" {
   var heap = small_heap(), roots = List<Ref?>()
   array = try heap.allocate_old(Shape { references: 200 })
-  for index in [10, 100, 199] { heap.set(array, index, heap.young_cell(index)) }
+  for index in [10, 100, 199] { heap.set(array, index, heap.make_cell(:young, index)) }
   heap.collect(edit roots)
 
   later = each(9, 11, 99, 101, 198)
-  heap.set(array, later, heap.young_cell(later))
+  heap.set(array, later, heap.make_cell(:young, later))
   for _ in 0..2 {
     expect heap.collect(edit roots)
       is Report { scanned_cards: 3, scanned_bytes: 1096, kept_bytes: 96, .. }
@@ -333,7 +369,7 @@ test "more old fields can point at young objects than there's room to list" {
   length = each(15, 16, 17, 63, 64, 400)
   var heap = small_heap(), roots = List<Ref?>()
   array = try heap.allocate_old(Shape { references: length })
-  object = heap.young_cell(7)
+  object = heap.make_cell(:young, 7)
   for index in 0..length { heap.set(array, index, object) }
 
   for _ in 0..16 {
@@ -346,7 +382,7 @@ test "more old fields can point at young objects than there's room to list" {
 
 test "a survivor that fits the target stays young for 15 collections" {
   var heap = small_heap()
-  var roots: List<Ref?> = [heap.young_cell(1)]
+  var roots: List<Ref?> = [heap.make_cell(:young, 1)]
   for age in 1..=15 {
     expect heap.collect(edit roots).kept_bytes_by_age[age] == 24
     expect heap.age(try roots[0]) == age and heap.promotion_age == 15
@@ -359,7 +395,7 @@ test "a survivor that fits the target stays young for 15 collections" {
 test "the promotion age falls when survivors overflow the target, and rises again afterward" {
   var heap = small_heap(target_bytes: 48), roots = List<Ref?>()
   for number, promotion_age in [15, 15, 3] {
-    roots.push(heap.young_cell(number))
+    roots.push(heap.make_cell(:young, number))
     expect heap.collect(edit roots).promoted_bytes == 0 and heap.promotion_age == promotion_age
   }
 
@@ -369,9 +405,9 @@ test "the promotion age falls when survivors overflow the target, and rises agai
 
 test "a promoted object that points at a young one gets a flagged card, until that's promoted too" {
   var heap = small_heap(target_bytes: 0)
-  var roots: List<Ref?> = [heap.young_cell(1)]
+  var roots: List<Ref?> = [heap.make_cell(:young, 1)]
   heap.collect(edit roots)
-  heap.set(try roots[0], 0, heap.young_cell(2))
+  heap.set(try roots[0], 0, heap.make_cell(:young, 2))
   expect heap.collect(edit roots) is Report { scanned_cards: 0, promoted_bytes: 24, .. }
   expect heap.collect(edit roots) is Report { scanned_cards: 1, promoted_bytes: 24, .. }
   expect heap.collect(edit roots).scanned_cards == 0
@@ -396,14 +432,14 @@ test "old memory can run out at any point of a collection, and nothing is lost" 
 
 test "a survivor that is too large for old memory doesn't hold back a smaller one" {
   var heap = small_heap(old_bytes: 32, target_bytes: 0)
-  var roots: List<Ref?> = [heap.allocate_young(Shape { data_words: 4 }), heap.young_cell(1)]
+  var roots: List<Ref?> = [heap.allocate_young(Shape { data_words: 4 }), heap.make_cell(:young, 1)]
   heap.collect(edit roots)
   expect heap.collect(edit roots) is Report { stranded_bytes: 40, promoted_bytes: 24, .. }
 }
 
 test "garbage can be made without end, and the totals add up the collections" {
   var heap = small_heap(young_bytes: 240)
-  var roots: List<Ref?> = [heap.young_cell(1)]
+  var roots: List<Ref?> = [heap.make_cell(:young, 1)]
   array = try heap.allocate_old(Shape { references: 127 })
   heap.set(array, 0, roots[0])
 
@@ -444,10 +480,10 @@ test "a full heap refuses an object, keeps what it has, and carries on once it's
 test "growing old memory keeps its flags, and gives the new part cards too" {
   var heap = small_heap(), roots = List<Ref?>()
   holder = try heap.allocate_old(cell)
-  heap.set(holder, 0, heap.young_cell(1))
+  heap.set(holder, 0, heap.make_cell(:young, 1))
   heap.grow_old(80_000)
   array = try heap.allocate_old(Shape { references: 10_000 })
-  heap.set(array, 9_999, heap.young_cell(2))
+  heap.set(array, 9_999, heap.make_cell(:young, 2))
   expect heap.collect(edit roots).scanned_cards == 2
   expect heap.numbers(holder) == [0, 1] and heap.numbers(heap.get(array, 9_999)) == [2]
 }
@@ -461,16 +497,9 @@ test "the largest shape is refused, even by a heap with no memory" {
 
 expect "{OutOfMemory { bytes: 24 }}" == "the heap has no room for an object of 24 bytes"
 
-fn ObjectHeap.old_cell(edit self, number: Int, next: Ref? = none) -> Ref {
-  object = @allocate_old(cell) else panic("the test's old memory is too small")
-  @data(object)[0] = number
-  @set(object, 0, next)
-  object
-}
-
 // Makes four old cells. The first points at the last, and the other two at each other.
 fn ObjectHeap.four_old_cells(edit self) -> List<Ref> {
-  cells = List.filled_by(4, index => @old_cell(index + 1))
+  cells = List.filled_by(4, index => @make_cell(:tenured, index + 1))
   for (from, to) in [(0, 3), (1, 2), (2, 1)] { @set(cells[from], 0, cells[to]) }
   cells
 }
@@ -515,7 +544,7 @@ test "old memory that has used up its addresses panics, and doesn't use them aga
   addresses_left = each(2, 3)
   did_panic = panics((edit heap, _) => {
     heap.tenured.reset(last_old_base - addresses_left)
-    var roots: List<Ref?> = [heap.old_cell(1)]
+    var roots: List<Ref?> = [heap.make_cell(:tenured, 1)]
     heap.collect_full(edit roots)
   })
 
@@ -524,8 +553,8 @@ test "old memory that has used up its addresses panics, and doesn't use them aga
 
 test "a full collection frees a young object that only a dead old one holds" {
   var heap = small_heap(1024, 1024, 1024)
-  _ = heap.old_cell(1, heap.young_cell(2))
-  var roots: List<Ref?> = [heap.young_cell(3, heap.old_cell(7))]
+  _ = heap.make_cell(:tenured, 1, heap.make_cell(:young, 2))
+  var roots: List<Ref?> = [heap.make_cell(:young, 3, heap.make_cell(:tenured, 7))]
   expect heap.collect(edit roots) is Report { is_full: false, kept_bytes: 48, freed_bytes: 0, .. }
 
   report = heap.collect_full(edit roots)
@@ -542,7 +571,7 @@ test "a huge array that slides has just the card of its young field flagged" {
   var heap = small_heap(1024, 16 << 20, 1024)
   _ = heap.allocate_old(Shape { data_words: 124 })
   var roots: List<Ref?> = [heap.allocate_old(Shape { references: 1_000_000 })]
-  heap.set(try roots[0], 777_777, heap.young_cell(42))
+  heap.set(try roots[0], 777_777, heap.make_cell(:young, 42))
 
   report = heap.collect_full(edit roots)
   expect report.freed_old_bytes == 1000
@@ -554,8 +583,12 @@ test "a huge array that slides has just the card of its young field flagged" {
 
 test "a full collection promotes into the room that it reclaims, and strands the rest" {
   var heap = small_heap(96, 48, 0)
-  _ = heap.old_cell(8, heap.old_cell(9))
-  var roots: List<Ref?> = [heap.young_cell(1), heap.young_cell(2), heap.young_cell(3)]
+  _ = heap.make_cell(:tenured, 8, heap.make_cell(:tenured, 9))
+  var roots: List<Ref?> = [
+    heap.make_cell(:young, 1),
+    heap.make_cell(:young, 2),
+    heap.make_cell(:young, 3),
+  ]
   heap.collect(edit roots)
   expect heap.collect(edit roots).stranded_bytes == 72
 
@@ -570,14 +603,10 @@ test "a full collection of a heap with no memory does nothing, and says that it 
   expect heap.collect_full(edit roots) == Report { is_full: true } and roots == [none]
 }
 
-fn automatic_heap(young_bytes: Size, old_bytes: Size) -> ObjectHeap {
-  ObjectHeap.new(Sizes { young_bytes, old_bytes, target_bytes: 0 }, :automatic)
-}
-
 const large = Shape { data_words: 99 }
 
 test "an object that fits nowhere starts a full collection, unless it could never fit" {
-  var heap = automatic_heap(96, 1024), roots: List<Ref?> = [none]
+  var heap = small_heap(96, 1024, 0, :automatic), roots: List<Ref?> = [none]
   for _ in 0..9 { _ = heap.allocate(large, edit roots) }
   roots[0] = heap.allocate(large, edit roots)
   heap.data(try roots[0]).fill(7)
@@ -619,14 +648,14 @@ fn ObjectHeap.churn(edit self, young_collections: Int, edit roots: [Ref?]) -> Li
 }
 
 test "after a full collection strands, 16 young ones can do so without starting another" {
-  var heap = automatic_heap(96, 0)
-  var roots: List<Ref?> = [heap.young_cell(1)]
+  var heap = small_heap(96, 0, 0, :automatic)
+  var roots: List<Ref?> = [heap.make_cell(:young, 1)]
   expect heap.churn(40, edit roots) == [2, 19, 36] and heap.numbers(roots[0]) == [1]
 }
 
 test "the collections that a runtime asks for count toward the 16, and never start a full one" {
-  var heap = automatic_heap(96, 0)
-  var roots: List<Ref?> = [heap.young_cell(1)]
+  var heap = small_heap(96, 0, 0, :automatic)
+  var roots: List<Ref?> = [heap.make_cell(:young, 1)]
   for _ in 0..3 { heap.collect(edit roots) }
   expect heap.totals.full_collections == 0
 
@@ -636,8 +665,8 @@ test "the collections that a runtime asks for count toward the 16, and never sta
 }
 
 test "an object that fits nowhere starts a full collection even during those 16" {
-  var heap = automatic_heap(96, 0)
-  var roots: List<Ref?> = [heap.young_cell(1)]
+  var heap = small_heap(96, 0, 0, :automatic)
+  var roots: List<Ref?> = [heap.make_cell(:young, 1)]
   expect heap.churn(5, edit roots) == [2]
   expect heap.allocate(Shape { data_words: 9 }, edit roots) fails OutOfMemory { bytes: 80 }
   expect heap.totals is Totals { collections: 8, full_collections: 2, .. }
@@ -652,9 +681,9 @@ test "a refused allocation can succeed when it's tried again, since none promote
 
 test "an automatic heap accepts an object that fits in old memory beside all that's alive" {
   bytes = each(2024, 2032)
-  var heap = automatic_heap(1024, 2048)
+  var heap = small_heap(1024, 2048, 0, :automatic)
   _ = heap.allocate_old(large)
-  var roots: List<Ref?> = [heap.young_cell(1)]
+  var roots: List<Ref?> = [heap.make_cell(:young, 1)]
   heap.collect(edit roots)
 
   made = some(heap.allocate(Shape { data_words: bytes / 8 - 1 }, edit roots)) catch _ { none }
@@ -663,8 +692,7 @@ test "an automatic heap accepts an object that fits in old memory beside all tha
 }
 
 test "beyond that, an object can be refused seven times and accepted on the eighth" {
-  sizes = Sizes { young_bytes: 1024, old_bytes: 1024, target_bytes: 1024 }
-  var heap = ObjectHeap.new(sizes, :automatic)
+  var heap = small_heap(1024, 1024, 1024, :automatic)
   var roots: List<Ref?> = [
     heap.allocate_young(Shape { data_words: 74 }),
     heap.allocate_old(Shape { data_words: 49 }),
@@ -690,35 +718,10 @@ test "an object slides whole, whichever of its pages are blank, and leaves blank
   expect heap.data(try heap.allocate_old(Shape { data_words: dead_words })).all(word => word == 0)
 }
 
-fn ObjectHeap.make(edit self, shape: Shape, is_old: Bool) -> Ref {
-  made = if is_old { @allocate_old(shape) } else { @allocate_young(shape) }
-  made else panic("the test's heap is too small")
-}
-
-// Makes an array whose fields are empty, or point at new cells that hold these numbers.
-fn ObjectHeap.array_of(edit self, numbers: [Int?], is_old: Bool, has_old_cells: Bool) -> Ref {
-  array = @make(Shape { references: numbers.size }, is_old)
-  for index, entry in numbers {
-    number = entry else continue
-    @set(array, index, if has_old_cells { @old_cell(number) } else { @young_cell(number) })
-  }
-
-  array
-}
-
-fn ObjectHeap.fields_of(self, object: Ref) -> List<Ref?> {
-  List.filled_by(@shape(object).references, index => @get(object, index))
-}
-
-// The number in the cell that each of an array's fields points at.
-fn ObjectHeap.items(self, array: Ref) -> List<Int?> {
-  @fields_of(array).map(field => field.map(object => @data(object)[0]))
-}
-
 test "a copy shares the objects of one run with another, and changes nothing else" {
   var heap = small_heap(1024, 1024, 1024)
-  source = heap.array_of([1, 2, 3, 4, 5], false, false)
-  destination = heap.make(Shape { references: 4, data_words: 1 }, false)
+  source = heap.make_array(:young, [1, 2, 3, 4, 5])
+  destination = heap.make(:young, Shape { references: 4, data_words: 1 })
   heap.data(destination)[0] = 9
 
   heap.copy_references(source, 1, destination, 2, 2)
@@ -730,27 +733,26 @@ test "a copy shares the objects of one run with another, and changes nothing els
 }
 
 test "an array can be copied onto itself, with the runs overlapping in either direction" {
-  is_old = each(true, false)
   (from, to, count, wanted) =
     each((0, 1, 4, [1, 1, 2, 3, 4]), (1, 0, 4, [2, 3, 4, 5, 5]), (0, 0, 5, [1, 2, 3, 4, 5]))
   var heap = small_heap(1024, 1024, 1024)
-  array = heap.array_of([1, 2, 3, 4, 5], is_old, is_old)
+  array = heap.make_array(each(Generation.all), [1, 2, 3, 4, 5])
   heap.copy_references(array, from, array, to, count)
   expect heap.items(array) == wanted.map(number => some(number))
 }
 
 test "a copy takes empty fields too, from either generation to either" {
   var heap = small_heap(1024, 1024, 1024)
-  source = heap.array_of([1, none, 3], each(true, false), true)
-  destination = heap.array_of([4, 5, 6], each(false, true), true)
+  source = heap.make_array(each(Generation.all), [1, none, 3], cells: :tenured)
+  destination = heap.make_array(each(Generation.all), [4, 5, 6], cells: :tenured)
   heap.copy_references(source, 0, destination, 0, 3)
   expect heap.items(destination) == [1, none, 3]
 }
 
 // Copies from five references to four. Each object has data after them.
 fn ObjectHeap.copy_between_new_objects(edit self, from: Int, to: Int, count: Int) {
-  source = @make(Shape { references: 5, data_words: 3 }, each(false, true))
-  destination = @make(Shape { references: 4, data_words: 3 }, each(false, true))
+  source = @make(each(Generation.all), Shape { references: 5, data_words: 3 })
+  destination = @make(each(Generation.all), Shape { references: 4, data_words: 3 })
   @copy_references(source, from, destination, to, count)
 }
 
@@ -784,23 +786,23 @@ test "a run can end at the last reference field, and an empty one can start afte
 }
 
 test "a stale source or destination is refused, even with a count of zero" {
-  (is_old, is_full, is_source) = (each(false, true), each(false, true), each(false, true))
+  (generation, is_full, is_source) = (each(Generation.all), each(false, true), each(false, true))
   count = each(0, 1)
   did_panic = panics((edit heap, _) => {
-    earlier = heap.array_of([1, 2], is_old, is_old)
+    earlier = heap.make_array(generation, [1, 2])
     var roots: List<Ref?> = [earlier]
     if is_full { heap.collect_full(edit roots) } else { heap.collect(edit roots) }
 
-    fresh = heap.array_of([3, 4], is_old, is_old)
+    fresh = heap.make_array(generation, [3, 4])
     (source, destination) = if is_source { (earlier, fresh) } else { (fresh, earlier) }
     heap.copy_references(source, 0, destination, 0, count)
   })
 
-  expect did_panic == (is_full or not is_old)
+  expect did_panic == (is_full or generation is :young)
 }
 
 test "a copy needs no room, and starts no collection even on a full automatic heap" {
-  var heap = automatic_heap(0, 96), roots = List<Ref?>()
+  var heap = small_heap(0, 96, 0, :automatic), roots = List<Ref?>()
   source = heap.allocate(Shape { references: 3 }, edit roots)
   destination = heap.allocate(Shape { references: 3 }, edit roots)
   first = heap.allocate(Shape { data_words: 1 }, edit roots)
@@ -814,10 +816,10 @@ test "a copy needs no room, and starts no collection even on a full automatic he
 
 test "a young object lives on when only a copy in an old array points at it" {
   var heap = small_heap(old_bytes: 1 << 20), roots = List<Ref?>()
-  source = heap.make(Shape { references: 100 }, each(false, true))
-  destination = heap.make(Shape { references: 10_000 }, true)
+  source = heap.make(each(Generation.all), Shape { references: 100 })
+  destination = heap.make(:tenured, Shape { references: 10_000 })
   (index, to) = (each(0, 50, 99), each(0, 63, 4050, 9900))
-  heap.set(source, index, heap.young_cell(7))
+  heap.set(source, index, heap.make_cell(:young, 7))
   heap.copy_references(source, 0, destination, to, 100)
   heap.set(source, index, none)
 
@@ -829,8 +831,8 @@ test "a young object lives on when only a copy in an old array points at it" {
 
 test "a copy can move a listed field's object to another card, or overwrite it" {
   var heap = small_heap(), roots = List<Ref?>()
-  array = heap.make(Shape { references: 300 }, true)
-  for index in [10, 110] { heap.set(array, index, heap.young_cell(index)) }
+  array = heap.make(:tenured, Shape { references: 300 })
+  for index in [10, 110] { heap.set(array, index, heap.make_cell(:young, index)) }
   heap.collect(edit roots)
 
   heap.copy_references(array, 100, array, 200, 20)
@@ -846,7 +848,7 @@ test "a copy flags just the cards that the destination's run lies on, whatever i
   (to, count, cards_flagged) =
     each((10, 0, 0), (63, 0, 0), (0, 63, 1), (0, 64, 2), (62, 2, 2), (63, 64, 1), (100, 9000, 142))
   var heap = small_heap(old_bytes: 1 << 20), roots = List<Ref?>()
-  array = heap.make(Shape { references: 20_000 }, true)
+  array = heap.make(:tenured, Shape { references: 20_000 })
   heap.copy_references(array, each(to, 10_000), array, to, count)
   expect heap.collect(edit roots).scanned_cards == cards_flagged
   expect heap.collect(edit roots).scanned_cards == 0
@@ -855,8 +857,7 @@ test "a copy flags just the cards that the destination's run lies on, whatever i
 test "cells go past a nursery that's full of a stranded array, with no more collections" {
   (full_collections, collections, full, old_used_bytes) =
     each((FullCollections.on_request, 2, 0, 2_400_000), (:automatic, 3, 1, 2_399_976))
-  sizes = Sizes { young_bytes: 4 << 20, old_bytes: 3 << 20, target_bytes: 1 << 20 }
-  var heap = ObjectHeap.new(sizes, full_collections), roots: List<Ref?> = [none]
+  var heap = small_heap(4 << 20, 3 << 20, 1 << 20, full_collections), roots: List<Ref?> = [none]
   roots[0] = heap.allocate(Shape { references: 524_287 }, edit roots)
   for _ in 0..100_000 {
     expect heap.allocate(cell, edit roots).is_old()
@@ -910,17 +911,17 @@ test "collections are skipped until old memory is spent, even if the survivors h
 
 test "an allocation that skips its collection moves nothing, and leaves every Ref good" {
   var (heap, roots) = crowded_heap(4040)
-  (young, tenured) = (heap.young_cell(1, heap.young_cell(2)), heap.old_cell(3))
+  (young, tenured) =
+    (heap.make_cell(:young, 1, heap.make_cell(:young, 2)), heap.make_cell(:tenured, 3))
   earlier_roots = copy roots
   expect heap.allocate(cell, edit roots).is_old() and roots == earlier_roots
   expect heap.numbers(young) == [1, 2] and heap.numbers(tenured) == [3]
 }
 
 test "a Ref is found as a key until it's stale, and a number in a data word is found for good" {
-  (is_old, is_full) = (each(false, true), each(false, true))
+  (generation, is_full) = (each(Generation.all), each(false, true))
   var heap = small_heap()
-  object = heap.make(cell, is_old)
-  heap.data(object)[0] = 7
+  object = heap.make_cell(generation, 7)
   (by_ref, by_id) = (Map.of_pairs([(object, "name")]), Map.of_pairs([(7, "name")]))
 
   var roots: List<Ref?> = [object]
@@ -928,6 +929,6 @@ test "a Ref is found as a key until it's stale, and a number in a data word is f
   expect by_ref.has(try roots[0])
 
   if is_full { heap.collect_full(edit roots) } else { heap.collect(edit roots) }
-  expect by_ref.has(try roots[0]) == (is_old and not is_full)
+  expect by_ref.has(try roots[0]) == (generation is :tenured and not is_full)
   expect by_id.has(heap.data(try roots[0])[0])
 }
