@@ -112,6 +112,33 @@ fn ObjectHeap.put_to(edit self, use: Use, object: Ref, edit roots: List<Ref?>) {
   }
 }
 
+// ## What the tests in random_runs/ read from inside the heap
+
+pub fn address_of(object: Ref?) -> Int { object?.address else 0 }
+
+pub fn young_base(heap: ObjectHeap) -> Int { heap.young.base }
+
+pub fn young_words(heap: ObjectHeap) -> [Int] { heap.young.words[..heap.young.top] }
+
+pub fn old_words(heap: ObjectHeap) -> [Int] { heap.tenured.space.words[..heap.tenured.space.top] }
+
+pub fn old_object_at(heap: ObjectHeap, offset_bytes: Int) -> Ref {
+  Ref { address: heap.tenured.space.base + offset_bytes / 8 }
+}
+
+// Whether a call would use this Ref, and not panic at it.
+pub fn accepts(heap: ObjectHeap, object: Ref) -> Bool {
+  heap.young.find(object.address) is not none or heap.tenured.space.find(object.address) is not none
+}
+
+// The cards that have their bit set, or a listed field.
+pub fn cards_with_flags(heap: ObjectHeap) -> Set<Int> {
+  cards_in_all = List.filled_by(heap.tenured.room().ceil_div(64), card => card)
+  var flagged = Set.of(cards_in_all.filter(card => heap.tenured.flags.is_flagged(card)))
+  for field in heap.tenured.listed.fields() { flagged.add(field / 64) }
+  flagged
+}
+
 test "an object starts empty, and holds what's stored in it" {
   var heap = small_heap()
   shape = Shape { references: 2, data_words: 3 }

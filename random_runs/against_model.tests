@@ -1,9 +1,8 @@
-// Runs the heap and its model through the same steps, and compares all of both after each one. Then
-// does the same with the plain heap, on loads that would be too large for the model.
+// Runs the heap and its model through the same steps, and compares all of both after each one.
 
+import nursery { ObjectHeap, Ref, Report, Shape, Sizes, Tally, Usage }
 import random
-import ./tests/model { Id, Model, Object }
-import ./tests/plain_heap { PlainHeap, PlainReport }
+import ../models/model { Id, Model, Object }
 
 type Trial { heap: ObjectHeap, roots: List<Ref?>, model: Model, stale: List<Ref> = [] }
 
@@ -64,16 +63,14 @@ fn Trial.match_objects(self, old_refs: Map<Id, Ref>) -> Map<Id, Ref> {
     for index, target in plain.references { waiting.push((target, @heap.get(object, index))) }
   }
 
-  expect Set.of(refs.values().map(object => object.address)).size == refs.size
+  expect Set.of(refs.values().map(object => nursery.address_of(object))).size == refs.size
   refs
 }
 
 fn Trial.refs(self) -> Map<Id, Ref> {
   var old_refs = Map<Id, Ref>()
   for id, object in @model.objects {
-    if object.old_offset is some(offset) {
-      old_refs[id] = Ref { address: @heap.tenured.space.base + offset / 8 }
-    }
+    if object.old_offset is some(offset) { old_refs[id] = nursery.old_object_at(@heap, offset) }
   }
 
   @match_objects(old_refs)
@@ -100,7 +97,7 @@ fn Trial.follow_collection(edit self, is_full: Bool = false) {
   // heap. They have to be due, to be packed together, and to leave no room for any other that's
   // due.
   refs = @refs()
-  promoted = survivors.filter(id => refs[id].is_old()).sorted_by(id => refs[id].address)
+  promoted = survivors.filter(id => refs[id].is_old()).sorted_by(id => nursery.address_of(refs[id]))
   for id in promoted {
     expect due.has(id)
     @model.objects[id].old_offset = @model.old_used()
@@ -163,8 +160,9 @@ fn Trial.allocate(edit self, slot: Slot, shape: Shape, is_born_old: Bool) {
 
   // The data could be mistaken for young addresses, or for the headers of objects that have moved.
   expect @heap.data(object) == plain.words
+  young_base = nursery.young_base(@heap)
   for index in 0..shape.data_words {
-    plain.words[index] = if index % 2 == 0 { @heap.young.base + id + index } else { -id - index }
+    plain.words[index] = if index % 2 == 0 { young_base + id + index } else { -id - index }
     @heap.data(object)[index] = plain.words[index]
   }
 
@@ -233,11 +231,7 @@ fn Trial.run(edit self, steps: [Step]) {
         == if @model.is_old(id) { none } else { some(@model.objects[id].age) }
     }
 
-    for object in @stale {
-      expect @heap.young.find(object.address) is none
-      expect @heap.tenured.space.find(object.address) is none
-    }
-
+    for object in @stale { expect not nursery.accepts(@heap, object) }
     expect @heap.promotion_age == @model.promotion_age
     expect @heap.usage() == Usage {
       young_used_bytes: @model.bytes_of(@model.young),
@@ -246,9 +240,7 @@ fn Trial.run(edit self, steps: [Step]) {
       old_free_bytes: @model.old_room(),
     }
 
-    cards_in_all = List.filled_by(@model.old_bytes.ceil_div(512), card => card)
-    var flagged = Set.of(cards_in_all.filter(card => @heap.tenured.flags.is_flagged(card)))
-    for field in @heap.tenured.listed.fields() { flagged.add(field / 64) }
+    flagged = nursery.cards_with_flags(@heap)
     expect flagged.has_all(@model.needed_cards())
     expect flagged == @model.flagged
   }
@@ -275,24 +267,25 @@ fn likely_step(edit rng: random.Rng) -> Step {
 }
 
 // Generated lists of steps are too short for objects to grow old, or for old memory to run out.
-test "the heap agrees with its model over a long run" (seed: u64) {
-  set_time_limit(120s)
+fn run_long(seed: u64, next_step: fn(edit random.Rng) -> Step) {
   var rng = random.new(seed)
   room = Room { young: 30 + rng.below(400), tenured: rng.below(1000), target: rng.below(120) }
   var trial = Trial.new(room)
-  trial.run(List.filled_by(300, _ => likely_step(edit rng)))
+  trial.run(List.filled_by(300, _ => next_step(edit rng)))
+}
+
+test "the heap agrees with its model over a long run" (seed: u64) {
+  set_time_limit(120s)
+  run_long(seed, likely_step)
 }
 
 test "the heap agrees with its model over a long run with full collections" (seed: u64) {
   set_time_limit(120s)
-  var rng = random.new(seed)
-  room = Room { young: 30 + rng.below(400), tenured: rng.below(1000), target: rng.below(120) }
-  var trial = Trial.new(room)
-  trial.run(List.filled_by(300, _ => if rng.below(30) == 0 {
+  run_long(seed, (edit rng) => if rng.below(30) == 0 {
     :collect_full
   } else {
     likely_step(edit rng)
-  }))
+  })
 }
 
 // Half of these copy an object onto itself.
@@ -305,15 +298,12 @@ fn likely_copy(edit rng: random.Rng) -> Step {
 
 test "the heap agrees with its model over a long run with copies" (seed: u64) {
   set_time_limit(120s)
-  var rng = random.new(seed)
-  room = Room { young: 30 + rng.below(400), tenured: rng.below(1000), target: rng.below(120) }
-  var trial = Trial.new(room)
-  trial.run(List.filled_by(300, _ => match rng.below(60) {
+  run_long(seed, (edit rng) => match rng.below(60) {
     0 => :collect_full
     1 => :allocate_old(rng.below(root_count), rng.below(200), rng.below(3))
     2..=16 => likely_copy(edit rng)
     else => likely_step(edit rng)
-  }))
+  })
 }
 
 // Two objects fill the nursery to within a few words, on either side of a 64th. Old memory may have
@@ -333,230 +323,4 @@ test "the heap agrees with its model when survivors crowd the nursery" (seed: u6
     3..=6 => likely_step(edit rng)
     else => :allocate(2 + rng.below(2), rng.below(3), rng.below(3))
   }))
-}
-
-// A runtime that starts its own collections, by the rules for automatic ones.
-type ByHand { heap: ObjectHeap, roots: List<Ref?>, strandings_to_ignore: Int = 0 }
-
-// Returns whether it stranded survivors that call for a full collection.
-fn ByHand.collect(edit self) -> Bool {
-  has_stranded = @heap.collect(edit @roots).stranded_bytes > 0
-  @strandings_to_ignore -= 1
-  has_stranded and @strandings_to_ignore < 0
-}
-
-fn ByHand.collect_full(edit self) {
-  @strandings_to_ignore = if @heap.collect_full(edit @roots).stranded_bytes > 0 { 16 } else { 0 }
-}
-
-fn ByHand.allocate(edit self, shape: Shape, sizes: Sizes) -> Ref? {
-  bytes = shape.bytes()
-  if bytes > sizes.young_bytes and bytes > sizes.old_bytes { return none }
-
-  (report, before) = (@heap.last_collection, @heap.usage())
-  young_bytes = before.young_used_bytes + before.young_free_bytes
-  is_skipped = bytes <= before.old_free_bytes < report.stranded_bytes
-    and 64 * (young_bytes - report.kept_bytes) < young_bytes
-  has_stranded = before.young_free_bytes < bytes <= young_bytes and not is_skipped and @collect()
-  usage = @heap.usage()
-  if has_stranded or bytes > max(usage.young_free_bytes, usage.old_free_bytes) { @collect_full() }
-  @heap.allocate_young(shape) else @heap.allocate_old(shape)
-}
-
-test "automatic full collections are the ones that a runtime would start by hand" (seed: u64) {
-  set_time_limit(120s)
-  var rng = random.new(seed)
-  sizes = Sizes {
-    young_bytes: rng.below(3000),
-    old_bytes: rng.below(3000),
-    target_bytes: rng.below(300),
-  }
-
-  var roots: List<Ref?> = List.filled_by(1 + rng.below(20), _ => none)
-  var heap = ObjectHeap.new(sizes, :automatic)
-  var by_hand = ByHand { heap: ObjectHeap.new(sizes), roots: copy roots }
-  for _ in 0..1000 {
-    match rng.below(200) {
-      0 => {
-        heap.collect_full(edit roots)
-        by_hand.collect_full()
-      }
-      1..=4 => {
-        heap.collect(edit roots)
-        _ = by_hand.collect()
-      }
-      else => {}
-    }
-
-    shape = mixed_shape(edit rng)
-    made = some(heap.allocate(shape, edit roots)) catch _ { none }
-    expect made == by_hand.allocate(shape, sizes) and roots == by_hand.roots
-    expect heap.totals == by_hand.heap.totals
-    expect heap.last_collection == by_hand.heap.last_collection
-
-    (slot, target) = (rng.below(roots.size), roots[rng.below(roots.size)])
-    if made is some(object) and shape.references > 0 {
-      heap.set(object, 0, target)
-      by_hand.heap.set(object, 0, target)
-    }
-
-    roots[slot] = made
-    by_hand.roots[slot] = made
-  }
-}
-
-// Adds up the objects that the roots lead to, by the heap's public calls alone.
-fn walked_bytes(heap: ObjectHeap, roots: [Ref?]) -> Int {
-  var seen = Set<Ref>(), waiting = roots.filter_map(root => root), bytes = 0
-  while waiting.pop() is some(object) {
-    if seen.has(object) { continue }
-    seen.add(object)
-    bytes += heap.shape(object).bytes()
-    for index in 0..heap.shape(object).references {
-      if heap.get(object, index) is some(target) { waiting.push(target) }
-    }
-  }
-
-  bytes
-}
-
-test "an automatic heap refuses nothing that old memory could hold with what's alive" (seed: u64) {
-  set_time_limit(120s)
-  var rng = random.new(seed)
-  (young_bytes, old_bytes) = (rng.below(2000), rng.below(4000))
-  sizes = Sizes { young_bytes, old_bytes, target_bytes: rng.below(1000) }
-  var heap = ObjectHeap.new(sizes, :automatic)
-  var roots: List<Ref?> = List.filled_by(1 + rng.below(8), _ => none)
-  for _ in 0..300 {
-    // Some of the objects take the very last word that's promised.
-    spare_words = (old_bytes - walked_bytes(heap, roots)) / 8
-    is_tight = spare_words > 0 and rng.below(5) == 0
-    shape = if is_tight { Shape { data_words: spare_words - 1 } } else { mixed_shape(edit rng) }
-    made = some(heap.allocate(shape, edit roots)) catch _ { none }
-    expect made is not none or shape.words() > spare_words
-
-    if made is some(object) and shape.references > 0 {
-      heap.set(object, 0, roots[rng.below(roots.size)])
-    }
-
-    if not is_tight { roots[rng.below(roots.size)] = made }
-  }
-}
-
-type Twins { heap: ObjectHeap, plain: PlainHeap, roots: List<Ref?>, plain_roots: List<Int> }
-
-fn address_of(object: Ref?) -> Int { object?.address else 0 }
-
-fn Twins.new(sizes: Sizes, slots: Size) -> Twins {
-  Twins {
-    heap: ObjectHeap.new(sizes),
-    plain: PlainHeap.new(sizes.young_bytes, sizes.old_bytes, sizes.target_bytes),
-    roots: List.filled_by(slots, _ => none),
-    plain_roots: List.filled(slots, 0),
-  }
-}
-
-fn Twins.compare(self) {
-  expect @roots.map(root => address_of(root)) == @plain_roots
-  expect @heap.young.words[..@heap.young.top] == @plain.young.words
-  expect @heap.tenured.space.words[..@heap.tenured.space.top] == @plain.tenured.words
-  expect @heap.promotion_age == @plain.promotion_age
-
-  report = @heap.last_collection
-  expect @plain.report == PlainReport {
-    kept_bytes_by_age: report.kept_bytes_by_age,
-    stranded_bytes: report.stranded_bytes,
-    scanned_cards: report.scanned_cards,
-    scanned_bytes: report.scanned_bytes,
-  }
-}
-
-fn Twins.allocate_old(edit self, shape: Shape) -> Ref? {
-  object = @heap.allocate_old(shape)
-  expect object?.address == @plain.allocate_old(shape.references, shape.data_words)
-  object
-}
-
-fn Twins.allocate(edit self, shape: Shape) -> Ref? {
-  collections = @heap.totals.collections
-  made = some(@heap.allocate(shape, edit @roots)) catch _ { none }
-  expect made?.address == @plain.allocate(shape.references, shape.data_words, edit @plain_roots)
-  if @heap.totals.collections > collections { @compare() }
-
-  // The data could be mistaken for a young address, or for the header of an object that has moved.
-  object = try made
-  for index, edit word in @heap.data(object) {
-    word = if index % 2 == 0 { object.address } else { -index }
-    @plain.write(object.address + 1 + shape.references + index, word)
-  }
-
-  object
-}
-
-fn Twins.store_at_random(edit self, object: Ref, target: Ref?, edit rng: random.Rng) {
-  references = @heap.shape(object).references
-  if references == 0 { return }
-
-  index = rng.below(references)
-  @heap.set(object, index, target)
-  @plain.set(object.address, index, address_of(target))
-}
-
-// Mostly small, with some on either side of any size that the heap might treat specially.
-fn mixed_shape(edit rng: random.Rng) -> Shape {
-  match rng.below(200) {
-    0 => Shape { references: rng.below(300), data_words: rng.below(300) }
-    1..=19 => Shape { references: rng.below(20), data_words: rng.below(20) }
-    else => Shape { references: rng.between(0, 6), data_words: rng.between(1, 8) }
-  }
-}
-
-// Makes objects that point at each other, and stores `percent_kept` in 100 into old ones.
-fn Twins.run(edit self, objects: Int, array_length: Int, percent_kept: Int, edit rng: random.Rng) {
-  array = @allocate_old(Shape { references: array_length }) else panic("the array has to fit")
-  var holders: List<Ref> = [array]
-  for _ in 0..objects {
-    object = @allocate(mixed_shape(edit rng)) else continue
-    for _ in 0..rng.below(2) + Int(rng.below(8) == 0) {
-      @store_at_random(object, @roots[rng.below(@roots.size)], edit rng)
-    }
-
-    slot = rng.below(@roots.size)
-    if @roots[slot] is some(root) and root.is_old() { holders.push(root) }
-    @roots[slot] = object
-    @plain_roots[slot] = object.address
-
-    if rng.below(100) >= percent_kept { continue }
-    if @allocate_old(mixed_shape(edit rng)) is some(holder) { holders.push(holder) }
-    for target in [some(object), if rng.below(2) == 0 { none } else { some(array) }] {
-      holder = if rng.below(2) == 0 { array } else { holders[rng.below(holders.size)] }
-      @store_at_random(holder, target, edit rng)
-    }
-  }
-
-  @compare()
-}
-
-test "the heap agrees with the plain heap, word for word" (seed: u64) {
-  set_time_limit(120s)
-  var rng = random.new(seed)
-  array_length = rng.below(3000)
-  young_bytes = 100 + rng.below(20_000)
-  sizes = Sizes {
-    young_bytes,
-    old_bytes: 8 + 8 * array_length + rng.below(100_000),
-    target_bytes: rng.below(young_bytes),
-  }
-
-  var twins = Twins.new(sizes, 1 + rng.below(20))
-  twins.run(2000, array_length, rng.below(10), edit rng)
-}
-
-test "the heap agrees with the plain heap, with a nursery of 4 MiB" {
-  set_time_limit(120s)
-  var rng = random.new(1)
-  sizes = Sizes { young_bytes: 4 << 20, old_bytes: 64 << 20, target_bytes: 1 << 20 }
-  var twins = Twins.new(sizes, 1000)
-  twins.run(1_200_000, 500_000, 1, edit rng)
-  expect twins.heap.totals.promoted_bytes > 0
 }
