@@ -1,5 +1,10 @@
+// Examples of the heap's calls. Those of the two collections are in collector.tests and
+// full_collector.tests, which use the helpers here too.
+
 import sim
 import tasks
+
+// ## Helpers
 
 // Three words: a header, a reference and a number.
 const cell = Shape { references: 1, data_words: 1 }
@@ -139,6 +144,8 @@ pub fn cards_with_flags(heap: ObjectHeap) -> Set<Int> {
   flagged
 }
 
+// ## New objects
+
 test "an object starts empty, and holds what's stored in it" {
   var heap = small_heap()
   shape = Shape { references: 2, data_words: 3 }
@@ -160,6 +167,48 @@ test "the nursery can be filled to its last word" {
   expect heap.allocate_young(Shape {}) is not none
   expect heap.allocate_young(Shape {}) is none
 }
+
+test "memory that is used again starts empty" {
+  var heap = small_heap(young_bytes: 48), roots = List<Ref?>()
+  _ = heap.make_cell(:young, 7, heap.make_cell(:young, 8))
+  for _ in 0..2 { heap.collect(edit roots) }
+  object = try heap.allocate_young(Shape { references: 4, data_words: 1 })
+  expect heap.data(object) == [0] and [0, 1, 2, 3].all(index => heap.get(object, index) is none)
+}
+
+test "a heap that replaces a full one starts its old objects empty" {
+  set_time_limit(120s)
+  var heap = small_heap(64 << 10, 16 << 20, 16 << 10)
+  while heap.allocate_old(Shape { data_words: 1023 }) is some(object) { heap.data(object).fill(-1) }
+  for _ in 0..each(1, 2) { heap = small_heap(64 << 10, 16 << 20, 16 << 10) }
+
+  object = try heap.allocate_old(Shape { references: 1_000_000, data_words: 1_000_000 })
+  expect heap.fields_of(object).all(field => field is none)
+  expect heap.data(object).all(word => word == 0)
+}
+
+test "a nursery that is cleared a stretch at a time starts every object empty" {
+  words = each(0, 6, 255, 256, 257, 511, 512, 513, 1500)
+  var heap = small_heap(young_bytes: 32_000), roots: List<Ref?> = [heap.make_cell(:young, 1)]
+  for _ in 0..4 {
+    while heap.allocate_young(Shape { data_words: words }) is some(object) {
+      expect heap.data(object).all(word => word == 0)
+      heap.data(object).fill(-1)
+    }
+
+    expect heap.usage().young_free_bytes <= 8 * words and heap.numbers(roots[0]) == [1]
+    heap.collect(edit roots)
+  }
+}
+
+// What a heap asks for is what counts against a memory limit, whether or not it's used.
+test "a new heap asks for no more memory than its sizes call for" {
+  (young_bytes, old_bytes) = (64 << 10, each(0, 1, 16, 31, 32, 64) << 20)
+  asked = sim.bytes_allocated(() => { _ = small_heap(young_bytes, old_bytes) })
+  expect asked <= young_bytes * 9 / 4 + old_bytes + old_bytes / 240 + 10_000
+}
+
+// ## Indexes
 
 test "a data word can't be used as a reference, and nor can the header" {
   index = each(-1, 0, 1)
@@ -183,80 +232,7 @@ test "an index reaches no header, data word or neighbor, however the object beca
   expect did_panic == (index != 0)
 }
 
-test "a collection keeps what the roots reach, and frees the rest" {
-  var heap = small_heap()
-  tail = heap.make_cell(:young, 2)
-  _ = heap.make_cell(:young, 99, tail)
-  var roots: List<Ref?> = [none, heap.make_cell(:young, 1, tail)]
-  expect heap.collect(edit roots) is Report { freed_bytes: 24, kept_bytes: 48, .. }
-  expect roots[0] is none and heap.numbers(roots[1]) == [1, 2]
-}
-
-test "an object that is shared, or in a cycle, is copied once" {
-  var heap = small_heap()
-  object = heap.make_cell(:young, 1)
-  heap.set(object, 0, object)
-  var roots: List<Ref?> = [object, object]
-  expect heap.collect(edit roots).kept_bytes == 24
-  expect roots[0] == roots[1] and heap.get(try roots[0], 0) == roots[0]
-}
-
-test "data that looks like an address is neither followed nor changed" {
-  var heap = small_heap()
-  garbage = heap.make_cell(:young, 1)
-  var roots: List<Ref?> = [heap.make_cell(:young, garbage.address)]
-  expect heap.collect(edit roots).freed_bytes == 24
-  expect heap.numbers(roots[0]) == [garbage.address]
-}
-
-test "memory that is used again starts empty" {
-  var heap = small_heap(young_bytes: 48), roots = List<Ref?>()
-  _ = heap.make_cell(:young, 7, heap.make_cell(:young, 8))
-  for _ in 0..2 { heap.collect(edit roots) }
-  object = try heap.allocate_young(Shape { references: 4, data_words: 1 })
-  expect heap.data(object) == [0] and [0, 1, 2, 3].all(index => heap.get(object, index) is none)
-}
-
-test "a heap that replaces a full one starts its old objects empty" {
-  set_time_limit(120s)
-  var heap = small_heap(64 << 10, 16 << 20, 16 << 10)
-  while heap.allocate_old(Shape { data_words: 1023 }) is some(object) { heap.data(object).fill(-1) }
-  for _ in 0..each(1, 2) { heap = small_heap(64 << 10, 16 << 20, 16 << 10) }
-
-  object = try heap.allocate_old(Shape { references: 1_000_000, data_words: 1_000_000 })
-  expect heap.fields_of(object).all(field => field is none)
-  expect heap.data(object).all(word => word == 0)
-}
-
-// What a heap asks for is what counts against a memory limit, whether or not it's used.
-test "a new heap asks for no more memory than its sizes call for" {
-  (young_bytes, old_bytes) = (64 << 10, each(0, 1, 16, 31, 32, 64) << 20)
-  asked = sim.bytes_allocated(() => { _ = small_heap(young_bytes, old_bytes) })
-  expect asked <= young_bytes * 9 / 4 + old_bytes + old_bytes / 240 + 10_000
-}
-
-test "a collection asks for no memory, however much it promotes and however old memory grew" {
-  var heap = small_heap(64 << 10, each(0, 5000, 1 << 20, 32 << 20), 0), roots: List<Ref?> = [none]
-  for round in 0..20 {
-    if round == 3 { heap.grow_old(each(0, 8, 300_000)) }
-    while heap.usage().young_free_bytes >= 24 { roots[0] = heap.make_cell(:young, round, roots[0]) }
-    expect sim.bytes_allocated(() => { heap.collect(edit roots) }) == 0
-  }
-}
-
-test "a nursery that is cleared a stretch at a time starts every object empty" {
-  words = each(0, 6, 255, 256, 257, 511, 512, 513, 1500)
-  var heap = small_heap(young_bytes: 32_000), roots: List<Ref?> = [heap.make_cell(:young, 1)]
-  for _ in 0..4 {
-    while heap.allocate_young(Shape { data_words: words }) is some(object) {
-      expect heap.data(object).all(word => word == 0)
-      heap.data(object).fill(-1)
-    }
-
-    expect heap.usage().young_free_bytes <= 8 * words and heap.numbers(roots[0]) == [1]
-    heap.collect(edit roots)
-  }
-}
+// ## Stale Refs, and those of another heap
 
 test "a stale Ref panics, even when another object has taken its place" {
   use = each(Use.all)
@@ -270,16 +246,6 @@ test "a stale Ref panics, even when another object has taken its place" {
   expect did_panic == (collections > 0)
 }
 
-test "another heap's Ref panics, if it lies beyond this heap's objects" {
-  use = each(Use.all)
-  is_old = each(false, true)
-  expect panics((edit heap, _) => {
-    var other = small_heap(), roots = List<Ref?>()
-    foreign = if is_old { other.allocate_old(cell) } else { other.young_list([1, 2, 3]) }
-    if foreign is some(object) { heap.put_to(use, object, edit roots) }
-  })
-}
-
 test "a Ref to a dead object panics, even one to the last word of a full nursery" {
   expect panics((edit heap, _) => {
     var last: Ref? = none, roots = List<Ref?>()
@@ -290,179 +256,32 @@ test "a Ref to a dead object panics, even one to the last word of a full nursery
   })
 }
 
-test "a nursery that has used up its addresses panics, and doesn't use them again" {
-  addresses_left = each(2, 3)
-  did_panic = panics((edit heap, _) => {
-    heap.young.reset((1 << 62) - addresses_left)
-    var roots: List<Ref?> = [heap.make_cell(:young, 1)]
-    heap.collect(edit roots)
+test "another heap's Ref panics, if it lies beyond this heap's objects" {
+  use = each(Use.all)
+  is_old = each(false, true)
+  expect panics((edit heap, _) => {
+    var other = small_heap(), roots = List<Ref?>()
+    foreign = if is_old { other.allocate_old(cell) } else { other.young_list([1, 2, 3]) }
+    if foreign is some(object) { heap.put_to(use, object, edit roots) }
   })
-
-  expect did_panic == (addresses_left < cell.words())
 }
 
-test "a collection stops if a Ref from another heap makes it take data for an impossible header" {
-  word = each(0, 1, 1 << 40, Int.min_value())
-  did_panic = panics((edit heap, object) => {
-    var other = small_heap()
-    _ = other.allocate_young(Shape { data_words: 1 })
-    var roots = List.filled(1, other.allocate_young(Shape {}))
-    heap.data(object)[0] = word
-    heap.collect(edit roots)
-  })
-
-  // Zero passes for the header of an empty object, which is why a mix-up isn't always noticed.
-  expect did_panic == (word != 0)
-}
-
-test "an old object keeps a young one alive, for as long as it points at it" {
-  var heap = small_heap(), roots = List<Ref?>()
-  holder = try heap.allocate_old(cell)
-  heap.set(holder, 0, heap.make_cell(:young, 1, heap.make_cell(:young, 2)))
-  for _ in 0..3 {
-    expect heap.collect(edit roots) is Report { scanned_cards: 1, kept_bytes: 48, .. }
-    expect heap.numbers(holder) == [0, 1, 2]
-  }
-
-  heap.set(holder, 0, holder)
-  expect heap.collect(edit roots) is Report { scanned_cards: 1, freed_bytes: 48, .. }
-  expect heap.collect(edit roots) is Report { scanned_cards: 0, skipped_bytes: 24, .. }
-}
-
-test "a store into a huge array costs one card" {
-  length = 100_000
-  index = each(0, 59, 60, 61, 4091, 4092, 50_000, length - 1)
-  var heap = small_heap(old_bytes: 1 << 20), roots = List<Ref?>()
-  _ = heap.allocate_old(cell)
-  array = try heap.allocate_old(Shape { references: length, data_words: 100 })
-  heap.set(array, index, heap.make_cell(:young, 7))
-
-  report = heap.collect(edit roots)
-  expect report.scanned_cards == 1 and report.scanned_bytes == card_bytes
-  expect report.skipped_bytes == 24 + heap.shape(array).bytes() - card_bytes
-  expect heap.numbers(heap.get(array, index)) == [7]
-}
-
-test "a card that starts inside an object's data doesn't take that for references" {
-  var heap = small_heap(), roots = List<Ref?>()
-  garbage = heap.make_cell(:young, 1)
-  buffer = try heap.allocate_old(Shape { data_words: 100 })
-  heap.data(buffer).fill(garbage.address)
-  holder = try heap.allocate_old(cell)
-  heap.set(holder, 0, heap.make_cell(:young, 2))
-
-  expect heap.collect(edit roots) is Report { scanned_cards: 1, freed_bytes: 24, .. }
-  expect heap.numbers(holder) == [0, 2] and heap.data(buffer).all(word => word == garbage.address)
-}
-
-// This goes behind the barrier's back, to show that the report isn't all that skips the card.
-test "a card that isn't flagged isn't read" {
-  var heap = small_heap(), roots = List<Ref?>()
-  array = try heap.allocate_old(Shape { references: 200 })
-  heap.set(array, 100, heap.make_cell(:young, 1))
-  hidden = heap.make_cell(:young, 2)
-  heap.tenured.space.words[each(63, 128)] = hidden.address
-  expect heap.collect(edit roots) is Report { kept_bytes: 24, freed_bytes: 24, .. }
-}
-
-// This goes behind the barrier's back too.
-test "of a card that stays flagged with no new store, only the listed fields are read" {
-  var heap = small_heap(), roots = List<Ref?>()
-  array = try heap.allocate_old(Shape { references: 200 })
-  heap.set(array, 100, heap.make_cell(:young, 1))
-  heap.collect(edit roots)
-
-  hidden = heap.make_cell(:young, 2)
-  heap.tenured.space.words[each(64, 100, 102, 127)] = hidden.address
-  expect heap.collect(edit roots) is Report { kept_bytes: 24, freed_bytes: 24, .. }
-}
-
-test "a store into a card whose fields are listed is found, and so are they" {
-  var heap = small_heap(), roots = List<Ref?>()
-  array = try heap.allocate_old(Shape { references: 200 })
-  for index in [10, 100, 199] { heap.set(array, index, heap.make_cell(:young, index)) }
-  heap.collect(edit roots)
-
-  later = each(9, 11, 99, 101, 198)
-  heap.set(array, later, heap.make_cell(:young, later))
-  for _ in 0..2 {
-    expect heap.collect(edit roots)
-      is Report { scanned_cards: 3, scanned_bytes: 1096, kept_bytes: 96, .. }
-    for index in [10, 100, 199, later] { expect heap.numbers(heap.get(array, index)) == [index] }
-  }
-}
-
-test "more old fields can point at young objects than there's room to list" {
-  length = each(15, 16, 17, 63, 64, 400)
-  var heap = small_heap(), roots = List<Ref?>()
-  array = try heap.allocate_old(Shape { references: length })
-  object = heap.make_cell(:young, 7)
-  for index in 0..length { heap.set(array, index, object) }
-
-  for _ in 0..16 {
-    expect heap.collect(edit roots).scanned_bytes == 8 + 8 * length
-    for index in 0..length { expect heap.numbers(heap.get(array, index)) == [7] }
-  }
-
-  expect heap.collect(edit roots).scanned_bytes == 0
-}
-
-test "a survivor that fits the target stays young for 15 collections" {
+test "a Ref is found as a key until it's stale, and a number in a data word is found for good" {
+  (generation, is_full) = (each(Generation.all), each(false, true))
   var heap = small_heap()
-  var roots: List<Ref?> = [heap.make_cell(:young, 1)]
-  for age in 1..=15 {
-    expect heap.collect(edit roots).kept_bytes_by_age[age] == 24
-    expect heap.age(try roots[0]) == age and heap.promotion_age == 15
-  }
+  object = heap.make_cell(generation, 7)
+  (by_ref, by_id) = (Map.of_pairs([(object, "name")]), Map.of_pairs([(7, "name")]))
 
-  expect heap.collect(edit roots) is Report { promoted_bytes: 24, kept_bytes: 0, .. }
-  expect (try roots[0]).is_old() and heap.numbers(roots[0]) == [1]
+  var roots: List<Ref?> = [object]
+  _ = heap.allocate(cell, edit roots)
+  expect by_ref.has(try roots[0])
+
+  if is_full { heap.collect_full(edit roots) } else { heap.collect(edit roots) }
+  expect by_ref.has(try roots[0]) == (generation is :tenured and not is_full)
+  expect by_id.has(heap.data(try roots[0])[0])
 }
 
-test "the promotion age falls when survivors overflow the target, and rises again afterward" {
-  var heap = small_heap(target_bytes: 48), roots = List<Ref?>()
-  for number, promotion_age in [15, 15, 3] {
-    roots.push(heap.make_cell(:young, number))
-    expect heap.collect(edit roots).promoted_bytes == 0 and heap.promotion_age == promotion_age
-  }
-
-  expect heap.collect(edit roots).promoted_bytes == 24 and heap.promotion_age == 15
-  expect roots.map(root => root?.is_old()) == [true, false, false]
-}
-
-test "a promoted object that points at a young one gets a flagged card, until that's promoted too" {
-  var heap = small_heap(target_bytes: 0)
-  var roots: List<Ref?> = [heap.make_cell(:young, 1)]
-  heap.collect(edit roots)
-  heap.set(try roots[0], 0, heap.make_cell(:young, 2))
-  expect heap.collect(edit roots) is Report { scanned_cards: 0, promoted_bytes: 24, .. }
-  expect heap.collect(edit roots) is Report { scanned_cards: 1, promoted_bytes: 24, .. }
-  expect heap.collect(edit roots).scanned_cards == 0
-  expect heap.numbers(roots[0]) == [1, 2]
-}
-
-test "old memory can run out at any point of a collection, and nothing is lost" {
-  numbers = [1, 2, 3, 4, 5]
-  old_bytes = 8 * each(0..15)
-  var heap = small_heap(old_bytes: old_bytes, target_bytes: 0)
-  var roots = List.filled(1, heap.young_list(numbers))
-  heap.collect(edit roots)
-
-  report = heap.collect(edit roots)
-  expect report.promoted_bytes == old_bytes / 24 * 24
-  expect report.stranded_bytes == 120 - report.promoted_bytes == report.kept_bytes
-  for _ in 0..20 {
-    expect heap.numbers(roots[0]) == numbers
-    expect heap.collect(edit roots).freed_bytes == 0
-  }
-}
-
-test "a survivor that is too large for old memory doesn't hold back a smaller one" {
-  var heap = small_heap(old_bytes: 32, target_bytes: 0)
-  var roots: List<Ref?> = [heap.allocate_young(Shape { data_words: 4 }), heap.make_cell(:young, 1)]
-  heap.collect(edit roots)
-  expect heap.collect(edit roots) is Report { stranded_bytes: 40, promoted_bytes: 24, .. }
-}
+// ## Where `allocate` puts an object, and when it refuses one
 
 test "garbage can be made without end, and the totals add up the collections" {
   var heap = small_heap(young_bytes: 240)
@@ -504,15 +323,11 @@ test "a full heap refuses an object, keeps what it has, and carries on once it's
     == Usage { young_used_bytes: 24, young_free_bytes: 48, old_used_bytes: 96, old_free_bytes: 8 }
 }
 
-test "growing old memory keeps its flags, and gives the new part cards too" {
-  var heap = small_heap(), roots = List<Ref?>()
-  holder = try heap.allocate_old(cell)
-  heap.set(holder, 0, heap.make_cell(:young, 1))
-  heap.grow_old(80_000)
-  array = try heap.allocate_old(Shape { references: 10_000 })
-  heap.set(array, 9_999, heap.make_cell(:young, 2))
-  expect heap.collect(edit roots).scanned_cards == 2
-  expect heap.numbers(holder) == [0, 1] and heap.numbers(heap.get(array, 9_999)) == [2]
+test "a refused allocation can succeed when it's tried again, since none promotes early" {
+  var heap = small_heap(96, 56, 0)
+  var roots = List.filled(1, heap.young_list([1, 2]))
+  expect heap.allocate(Shape { data_words: 7 }, edit roots) fails OutOfMemory { bytes: 64 }
+  expect not heap.allocate(Shape { data_words: 7 }, edit roots).is_old()
 }
 
 test "the largest shape is refused, even by a heap with no memory" {
@@ -524,226 +339,73 @@ test "the largest shape is refused, even by a heap with no memory" {
 
 expect "{OutOfMemory { bytes: 24 }}" == "the heap has no room for an object of 24 bytes"
 
-// Makes four old cells. The first points at the last, and the other two at each other.
-fn ObjectHeap.four_old_cells(edit self) -> List<Ref> {
-  cells = List.filled_by(4, index => @make_cell(:tenured, index + 1))
-  for (from, to) in [(0, 3), (1, 2), (2, 1)] { @set(cells[from], 0, cells[to]) }
-  cells
+// ## A crowded nursery
+
+// Returns a heap whose second collection has just stranded an object of this size, and its roots.
+fn crowded_heap(bytes: Size) -> (ObjectHeap, List<Ref?>) {
+  var heap = small_heap(4096, 1024, 0)
+  var roots: List<Ref?> = [heap.allocate_young(Shape { data_words: bytes / 8 - 1 })]
+  for _ in 0..2 { heap.collect(edit roots) }
+  expect heap.last_collection.stranded_bytes == bytes
+  (heap, roots)
 }
 
-test "a full collection frees an old cycle, and leaves the free room in one empty piece" {
-  var heap = small_heap(1024, 1024, 1024)
-  var roots: List<Ref?> = [heap.four_old_cells()[0]]
-  expect heap.collect_full(edit roots)
-    == Report { is_full: true, freed_old_bytes: 48, scanned_cards: 1, scanned_bytes: 96 }
-  expect heap.numbers(roots[0]) == [1, 4]
-
-  rest = try heap.allocate_old(Shape { data_words: 121 })
-  expect heap.data(rest).all(word => word == 0) and heap.usage().old_free_bytes == 0
+// Makes and drops some cells, and returns whether each was old.
+fn ObjectHeap.drop_cells(edit self, count: Size, edit roots: [Ref?]) -> List<Bool> {
+  List.filled_by(count, _ => @allocate(cell, edit roots).is_old())
 }
 
-test "a full collection makes every old Ref stale for good, even if its object didn't move" {
-  use = each(Use.all)
-  index = each(0..4)
-  collections = each(0..3)
-  did_panic = panics((edit heap, _) => {
-    cells = heap.four_old_cells()
-    var roots: List<Ref?> = [cells[0]]
-    for _ in 0..collections { heap.collect_full(edit roots) }
-    _ = heap.four_old_cells()
-    heap.collect(edit roots)
-    heap.put_to(use, cells[index], edit roots)
-  })
-
-  expect did_panic == (collections > 0)
-}
-
-test "a full collection makes a young Ref stale too" {
-  use = each(Use.all)
-  expect panics((edit heap, object) => {
-    var roots: List<Ref?> = [object]
-    heap.collect_full(edit roots)
-    heap.put_to(use, object, edit roots)
-  })
-}
-
-test "old memory that has used up its addresses panics, and doesn't use them again" {
-  addresses_left = each(2, 3)
-  did_panic = panics((edit heap, _) => {
-    heap.tenured.reset(last_old_base - addresses_left)
-    var roots: List<Ref?> = [heap.make_cell(:tenured, 1)]
-    heap.collect_full(edit roots)
-  })
-
-  expect did_panic == (addresses_left < cell.words())
-}
-
-test "a full collection frees a young object that only a dead old one holds" {
-  var heap = small_heap(1024, 1024, 1024)
-  _ = heap.make_cell(:tenured, 1, heap.make_cell(:young, 2))
-  var roots: List<Ref?> = [heap.make_cell(:young, 3, heap.make_cell(:tenured, 7))]
-  expect heap.collect(edit roots) is Report { is_full: false, kept_bytes: 48, freed_bytes: 0, .. }
-
-  report = heap.collect_full(edit roots)
-  expect report is Report { freed_bytes: 24, freed_old_bytes: 24, kept_bytes: 24, .. }
-  expect report.kept_bytes_by_age[2] == 24
-  expect heap.totals
-    == Totals { collections: 2, full_collections: 1, freed_old_bytes: 24, scanned_bytes: 96 }
-
-  expect heap.collect(edit roots) is Report { scanned_cards: 0, skipped_bytes: 24, .. }
-  expect heap.numbers(roots[0]) == [3, 7]
-}
-
-test "a huge array that slides has just the card of its young field flagged" {
-  var heap = small_heap(1024, 16 << 20, 1024)
-  _ = heap.allocate_old(Shape { data_words: 124 })
-  var roots: List<Ref?> = [heap.allocate_old(Shape { references: 1_000_000 })]
-  heap.set(try roots[0], 777_777, heap.make_cell(:young, 42))
-
-  report = heap.collect_full(edit roots)
-  expect report.freed_old_bytes == 1000
-  expect report is Report { scanned_cards: 15_627, scanned_bytes: 8_001_008, skipped_bytes: 0, .. }
-  expect heap.collect(edit roots)
-    is Report { scanned_cards: 1, scanned_bytes: 512, skipped_bytes: 7_999_496, .. }
-  expect heap.numbers(heap.get(try roots[0], 777_777)) == [42]
-}
-
-test "a full collection promotes into the room that it reclaims, and strands the rest" {
-  var heap = small_heap(96, 48, 0)
-  _ = heap.make_cell(:tenured, 8, heap.make_cell(:tenured, 9))
-  var roots: List<Ref?> = [
-    heap.make_cell(:young, 1),
-    heap.make_cell(:young, 2),
-    heap.make_cell(:young, 3),
-  ]
-  heap.collect(edit roots)
-  expect heap.collect(edit roots).stranded_bytes == 72
-
-  report = heap.collect_full(edit roots)
-  expect report is Report { freed_old_bytes: 48, promoted_bytes: 48, stranded_bytes: 24, .. }
-  expect report.kept_bytes_by_age[3] == 24 and heap.promotion_age == 3
-  expect roots.flat_map(root => heap.numbers(root)) == [1, 2, 3]
-}
-
-test "a full collection of a heap with no memory does nothing, and says that it was full" {
-  var heap = small_heap(0, 0, 0), roots: List<Ref?> = [none]
-  expect heap.collect_full(edit roots) == Report { is_full: true } and roots == [none]
-}
-
-const large = Shape { data_words: 99 }
-
-test "an object that fits nowhere starts a full collection, unless it could never fit" {
-  var heap = small_heap(96, 1024, 0, :automatic), roots: List<Ref?> = [none]
-  for _ in 0..9 { _ = heap.allocate(large, edit roots) }
-  roots[0] = heap.allocate(large, edit roots)
-  heap.data(try roots[0]).fill(7)
-  expect heap.totals is Totals { collections: 9, full_collections: 9, .. }
-  expect heap.totals.freed_old_bytes == 7200
-
-  expect heap.allocate(large, edit roots) fails OutOfMemory { bytes: 800 }
-  expect heap.totals is Totals { collections: 10, full_collections: 10, .. }
-  expect heap.data(try roots[0]) == List.filled(99, 7)
-
-  expect heap.allocate(Shape { data_words: 128 }, edit roots) fails OutOfMemory { bytes: 1032 }
-  expect heap.totals.collections == 10
-}
-
-test "a heap that isn't automatic refuses an object without a full collection" {
-  var heap = small_heap(96, 1024, 0), roots = List<Ref?>()
-  _ = heap.allocate(large, edit roots)
-  expect heap.allocate(large, edit roots) fails OutOfMemory { bytes: 800 }
-  expect heap.totals.collections == 0
-}
-
-// Makes and drops cells until there have been this many young collections in all, and returns the
-// numbers of those that a full one followed.
-fn ObjectHeap.churn(edit self, young_collections: Int, edit roots: [Ref?]) -> List<Int> {
-  var followed = List<Int>()
-  while @totals.collections - @totals.full_collections < young_collections {
-    earlier = @totals
-    _ = @allocate(cell, edit roots)
-    if @totals.collections > max(earlier.collections, 1) {
-      expect @last_collection.stranded_bytes == 24
-    }
-
-    if @totals.full_collections > earlier.full_collections {
-      followed.push(@totals.collections - @totals.full_collections)
-    }
+test "cells go past a nursery that's full of a stranded array, with no more collections" {
+  (full_collections, collections, full, old_used_bytes) =
+    each((FullCollections.on_request, 2, 0, 2_400_000), (:automatic, 3, 1, 2_399_976))
+  var heap = small_heap(4 << 20, 3 << 20, 1 << 20, full_collections), roots: List<Ref?> = [none]
+  roots[0] = heap.allocate(Shape { references: 524_287 }, edit roots)
+  for _ in 0..100_000 {
+    expect heap.allocate(cell, edit roots).is_old()
+    expect heap.totals.collections <= collections
   }
 
-  followed
+  expect heap.totals.collections == collections and heap.totals.full_collections == full
+  expect heap.usage().old_used_bytes == old_used_bytes
 }
 
-test "after a full collection strands, 16 young ones can do so without starting another" {
-  var heap = small_heap(96, 0, 0, :automatic)
-  var roots: List<Ref?> = [heap.make_cell(:young, 1)]
-  expect heap.churn(40, edit roots) == [2, 19, 36] and heap.numbers(roots[0]) == [1]
+test "a collection is skipped only if the last left less than a 64th of the nursery free" {
+  (bytes, is_third_old, collections) = each((4040, true, 2), (4032, false, 3))
+  var (heap, roots) = crowded_heap(bytes)
+  expect heap.drop_cells(3, edit roots) == [false, false, is_third_old]
+  expect heap.totals.collections == collections
 }
 
-test "the collections that a runtime asks for count toward the 16, and never start a full one" {
-  var heap = small_heap(96, 0, 0, :automatic)
-  var roots: List<Ref?> = [heap.make_cell(:young, 1)]
-  for _ in 0..3 { heap.collect(edit roots) }
-  expect heap.totals.full_collections == 0
+test "a collection isn't skipped once old memory has room for what was stranded" {
+  (more_bytes, is_skipped) = each((4096, false), (3016, false), (3008, true))
+  var (heap, roots) = crowded_heap(4040)
+  expect heap.drop_cells(2, edit roots) == [false, false]
 
-  heap.collect_full(edit roots)
-  for _ in 0..10 { heap.collect(edit roots) }
-  expect heap.churn(30, edit roots) == [20]
+  heap.grow_old(more_bytes)
+  expect heap.allocate(cell, edit roots).is_old() == is_skipped
+  expect heap.totals.collections == 3 - Int(is_skipped) and roots[0]?.is_old() == not is_skipped
 }
 
-test "an object that fits nowhere starts a full collection even during those 16" {
-  var heap = small_heap(96, 0, 0, :automatic)
-  var roots: List<Ref?> = [heap.make_cell(:young, 1)]
-  expect heap.churn(5, edit roots) == [2]
-  expect heap.allocate(Shape { data_words: 9 }, edit roots) fails OutOfMemory { bytes: 80 }
-  expect heap.totals is Totals { collections: 8, full_collections: 2, .. }
+test "collections are skipped until old memory is spent, even if the survivors have died" {
+  var (heap, roots) = crowded_heap(4040)
+  roots[0] = none
+  expect heap.drop_cells(44, edit roots) == List.filled_by(44, index => index >= 2)
+  expect heap.totals.collections == 2 and heap.usage().old_free_bytes == 16
+
+  expect not heap.allocate(cell, edit roots).is_old()
+  expect heap.totals.collections == 3 and heap.usage().young_used_bytes == 24
 }
 
-test "a refused allocation can succeed when it's tried again, since none promotes early" {
-  var heap = small_heap(96, 56, 0)
-  var roots = List.filled(1, heap.young_list([1, 2]))
-  expect heap.allocate(Shape { data_words: 7 }, edit roots) fails OutOfMemory { bytes: 64 }
-  expect not heap.allocate(Shape { data_words: 7 }, edit roots).is_old()
+test "an allocation that skips its collection moves nothing, and leaves every Ref good" {
+  var (heap, roots) = crowded_heap(4040)
+  (young, tenured) =
+    (heap.make_cell(:young, 1, heap.make_cell(:young, 2)), heap.make_cell(:tenured, 3))
+  earlier_roots = copy roots
+  expect heap.allocate(cell, edit roots).is_old() and roots == earlier_roots
+  expect heap.numbers(young) == [1, 2] and heap.numbers(tenured) == [3]
 }
 
-test "an automatic heap accepts an object that fits in old memory beside all that's alive" {
-  bytes = each(2024, 2032)
-  var heap = small_heap(1024, 2048, 0, :automatic)
-  _ = heap.allocate_old(large)
-  var roots: List<Ref?> = [heap.make_cell(:young, 1)]
-  heap.collect(edit roots)
-
-  made = some(heap.allocate(Shape { data_words: bytes / 8 - 1 }, edit roots)) catch _ { none }
-  expect (made is not none) == (bytes == 2024) and heap.totals.full_collections == 1
-  expect heap.usage().old_free_bytes == if bytes == 2024 { 0 } else { 2024 }
-}
-
-test "beyond that, an object can be refused seven times and accepted on the eighth" {
-  var heap = small_heap(1024, 1024, 1024, :automatic)
-  var roots: List<Ref?> = [
-    heap.allocate_young(Shape { data_words: 74 }),
-    heap.allocate_old(Shape { data_words: 49 }),
-  ]
-  shape = Shape { data_words: 87 }
-  for _ in 0..7 {
-    expect heap.allocate(shape, edit roots) fails OutOfMemory { bytes: 704 }
-  }
-
-  expect not heap.allocate(shape, edit roots).is_old()
-}
-
-test "an object slides whole, whichever of its pages are blank, and leaves blank room behind" {
-  dead_words = each(0, 511, 700, 3000)
-  index = each(0, 510, 511, 1023, 1999)
-  var heap = small_heap(old_bytes: 8 * (dead_words + 2002))
-  heap.data(try heap.allocate_old(Shape { data_words: dead_words })).fill(each(0, -1))
-  var roots: List<Ref?> = [heap.allocate_old(Shape { data_words: 2000 })]
-  heap.data(try roots[0])[index] = 7
-
-  heap.collect_full(edit roots)
-  expect heap.data(try roots[0]) == List.filled_by(2000, at => if at == index { 7 } else { 0 })
-  expect heap.data(try heap.allocate_old(Shape { data_words: dead_words })).all(word => word == 0)
-}
+// ## Copying a run of references
 
 test "a copy shares the objects of one run with another, and changes nothing else" {
   var heap = small_heap(1024, 1024, 1024)
@@ -879,83 +541,4 @@ test "a copy flags just the cards that the destination's run lies on, whatever i
   heap.copy_references(array, each(to, 10_000), array, to, count)
   expect heap.collect(edit roots).scanned_cards == cards_flagged
   expect heap.collect(edit roots).scanned_cards == 0
-}
-
-test "cells go past a nursery that's full of a stranded array, with no more collections" {
-  (full_collections, collections, full, old_used_bytes) =
-    each((FullCollections.on_request, 2, 0, 2_400_000), (:automatic, 3, 1, 2_399_976))
-  var heap = small_heap(4 << 20, 3 << 20, 1 << 20, full_collections), roots: List<Ref?> = [none]
-  roots[0] = heap.allocate(Shape { references: 524_287 }, edit roots)
-  for _ in 0..100_000 {
-    expect heap.allocate(cell, edit roots).is_old()
-    expect heap.totals.collections <= collections
-  }
-
-  expect heap.totals.collections == collections and heap.totals.full_collections == full
-  expect heap.usage().old_used_bytes == old_used_bytes
-}
-
-// Returns a heap whose second collection has just stranded an object of this size, and its roots.
-fn crowded_heap(bytes: Size) -> (ObjectHeap, List<Ref?>) {
-  var heap = small_heap(4096, 1024, 0)
-  var roots: List<Ref?> = [heap.allocate_young(Shape { data_words: bytes / 8 - 1 })]
-  for _ in 0..2 { heap.collect(edit roots) }
-  expect heap.last_collection.stranded_bytes == bytes
-  (heap, roots)
-}
-
-// Makes and drops some cells, and returns whether each was old.
-fn ObjectHeap.drop_cells(edit self, count: Size, edit roots: [Ref?]) -> List<Bool> {
-  List.filled_by(count, _ => @allocate(cell, edit roots).is_old())
-}
-
-test "a collection is skipped only if the last left less than a 64th of the nursery free" {
-  (bytes, is_third_old, collections) = each((4040, true, 2), (4032, false, 3))
-  var (heap, roots) = crowded_heap(bytes)
-  expect heap.drop_cells(3, edit roots) == [false, false, is_third_old]
-  expect heap.totals.collections == collections
-}
-
-test "a collection isn't skipped once old memory has room for what was stranded" {
-  (more_bytes, is_skipped) = each((4096, false), (3016, false), (3008, true))
-  var (heap, roots) = crowded_heap(4040)
-  expect heap.drop_cells(2, edit roots) == [false, false]
-
-  heap.grow_old(more_bytes)
-  expect heap.allocate(cell, edit roots).is_old() == is_skipped
-  expect heap.totals.collections == 3 - Int(is_skipped) and roots[0]?.is_old() == not is_skipped
-}
-
-test "collections are skipped until old memory is spent, even if the survivors have died" {
-  var (heap, roots) = crowded_heap(4040)
-  roots[0] = none
-  expect heap.drop_cells(44, edit roots) == List.filled_by(44, index => index >= 2)
-  expect heap.totals.collections == 2 and heap.usage().old_free_bytes == 16
-
-  expect not heap.allocate(cell, edit roots).is_old()
-  expect heap.totals.collections == 3 and heap.usage().young_used_bytes == 24
-}
-
-test "an allocation that skips its collection moves nothing, and leaves every Ref good" {
-  var (heap, roots) = crowded_heap(4040)
-  (young, tenured) =
-    (heap.make_cell(:young, 1, heap.make_cell(:young, 2)), heap.make_cell(:tenured, 3))
-  earlier_roots = copy roots
-  expect heap.allocate(cell, edit roots).is_old() and roots == earlier_roots
-  expect heap.numbers(young) == [1, 2] and heap.numbers(tenured) == [3]
-}
-
-test "a Ref is found as a key until it's stale, and a number in a data word is found for good" {
-  (generation, is_full) = (each(Generation.all), each(false, true))
-  var heap = small_heap()
-  object = heap.make_cell(generation, 7)
-  (by_ref, by_id) = (Map.of_pairs([(object, "name")]), Map.of_pairs([(7, "name")]))
-
-  var roots: List<Ref?> = [object]
-  _ = heap.allocate(cell, edit roots)
-  expect by_ref.has(try roots[0])
-
-  if is_full { heap.collect_full(edit roots) } else { heap.collect(edit roots) }
-  expect by_ref.has(try roots[0]) == (generation is :tenured and not is_full)
-  expect by_id.has(heap.data(try roots[0])[0])
 }
