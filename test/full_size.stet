@@ -1,12 +1,9 @@
 // Runs the heap at sizes that the other tests can't afford.
 import nursery { ObjectHeap, Ref, Shape, Sizes, card_bytes }
 import random
+import ./checks { verify }
 
 const cell = Shape { references: 1, data_words: 1 }
-
-fn verify(holds: Bool, rule: Str) {
-  if not holds { panic("this doesn't hold: {rule}") }
-}
 
 fn number_in(heap: ObjectHeap, object: Ref?) -> Int? { heap.data(try object)[0] }
 

@@ -5,10 +5,7 @@ import nursery { ObjectHeap, Ref, Shape, Sizes }
 import random
 import runtime
 import tasks
-
-fn verify(holds: Bool, rule: Str) {
-  if not holds { panic("this doesn't hold: {rule}") }
-}
+import ./checks { verify }
 
 fn resident_bytes() -> Int {
   // The runtime's sample can be 10 ms old.
