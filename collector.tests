@@ -171,6 +171,18 @@ test "the promotion age falls when survivors overflow the target, and rises agai
   expect roots.map(root => root?.is_old()) == [true, false, false]
 }
 
+test "survivors of three ages are promoted together once the promotion age has fallen" {
+  var heap = small_heap(65_536, 1 << 20, 20_000), roots = List<Ref?>()
+  for (bytes, promotion_age) in [(8000, 15), (8000, 15), (24_000, 1)] {
+    roots.push(heap.make(:young, Shape { data_words: bytes / 8 - 1 }))
+    heap.collect(edit roots)
+    expect heap.promotion_age == promotion_age
+  }
+
+  expect heap.collect(edit roots) is Report { promoted_bytes: 40_000, stranded_bytes: 0, .. }
+  expect heap.promotion_age == 15
+}
+
 // ## Old memory that runs out, or has yet to be cleared
 
 test "old memory can run out at any point of a collection, and nothing is lost" {
@@ -194,6 +206,18 @@ test "a survivor that is too large for old memory doesn't hold back a smaller on
   var roots: List<Ref?> = [heap.allocate_young(Shape { data_words: 4 }), heap.make_cell(:young, 1)]
   heap.collect(edit roots)
   expect heap.collect(edit roots) is Report { stranded_bytes: 40, promoted_bytes: 24, .. }
+}
+
+test "a stranded survivor stays at age 15, and is promoted once there's room" {
+  var heap = small_heap(1024, 0, 1024)
+  var roots: List<Ref?> = [heap.make_cell(:young, 1)]
+  for _ in 0..15 { expect heap.collect(edit roots).stranded_bytes == 0 }
+  for _ in 0..5 {
+    expect heap.collect(edit roots).stranded_bytes == 24 and heap.age(try roots[0]) == 15
+  }
+
+  heap.grow_old(24)
+  expect heap.collect(edit roots).promoted_bytes == 24 and (try roots[0]).is_old()
 }
 
 test "a collection asks for no memory, however much it promotes and however old memory grew" {

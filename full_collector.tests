@@ -123,6 +123,30 @@ test "old memory that has used up its addresses panics, and doesn't use them aga
   expect did_panic == (addresses_left < cell.words())
 }
 
+test "a full collection says that the young addresses are used up, before it meets any corruption" {
+  message = panic_message((edit heap, _) => {
+    heap.young.reset((1 << 62) - 2)
+    object = heap.make_cell(:young, 1)
+    heap.young.words[1] = 77
+    var roots: List<Ref?> = [object]
+    heap.collect_full(edit roots)
+  })
+
+  expect message == "the heap has used up its addresses"
+}
+
+test "a full collection refuses another heap's root that pointed inside an object that it freed" {
+  message = panic_message((edit heap, _) => {
+    var other = small_heap()
+    _ = other.make(:tenured, Shape {})
+    var roots: List<Ref?> = [other.make(:tenured, Shape {})]
+    _ = heap.make(:tenured, Shape { data_words: 2 })
+    heap.collect_full(edit roots)
+  })
+
+  expect message == "a root is stale, or belongs to another heap"
+}
+
 // ## When `allocate` starts one
 
 const large = Shape { data_words: 99 }
@@ -141,6 +165,26 @@ test "an object that fits nowhere starts a full collection, unless it could neve
 
   expect heap.allocate(Shape { data_words: 128 }, edit roots) fails OutOfMemory { bytes: 1032 }
   expect heap.totals.collections == 10
+}
+
+test "an automatic full collection is added to the totals once, after the young one before it" {
+  var heap = small_heap(96, 1024, 0, :automatic)
+  _ = heap.make(:tenured, Shape { data_words: 124 })
+  var roots: List<Ref?> = [heap.make_cell(:tenured, 1, heap.make_cell(:young, 2))]
+  heap.collect(edit roots)
+
+  expect heap.drop_cells(4, edit roots) == [false, false, false, false]
+  expect heap.totals == Totals {
+    collections: 3,
+    full_collections: 1,
+    freed_old_bytes: 1000,
+    promoted_bytes: 24,
+    scanned_bytes: 2048,
+    skipped_bytes: 1024,
+  }
+
+  expect heap.last_collection is Report { is_full: true, scanned_cards: 2, scanned_bytes: 1024, .. }
+  expect heap.usage().old_used_bytes == 48
 }
 
 test "a heap that isn't automatic refuses an object without a full collection" {

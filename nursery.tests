@@ -1,6 +1,7 @@
 // Examples of the heap's calls. Those of the two collections are in collector.tests and
 // full_collector.tests, which use the helpers here too.
 
+import runtime
 import sim
 import tasks
 
@@ -61,6 +62,11 @@ fn ObjectHeap.make_array(
   array
 }
 
+// Makes and drops some cells, and returns whether each was old.
+fn ObjectHeap.drop_cells(edit self, count: Size, edit roots: [Ref?]) -> List<Bool> {
+  List.filled_by(count, _ => @allocate(cell, edit roots).is_old())
+}
+
 // The numbers in a list of cells.
 fn ObjectHeap.numbers(self, first: Ref?) -> List<Int> {
   var numbers = List<Int>(), next = first
@@ -81,18 +87,22 @@ fn ObjectHeap.items(self, array: Ref) -> List<Int?> {
   @fields_of(array).map(field => field.map(object => @data(object)[0]))
 }
 
-// Whether a call panics, when it's given a heap whose only object is a young cell.
-fn panics(call: concurrent fn(edit ObjectHeap, Ref)) -> Bool {
+// What a call panics with, if it does, when it's given a heap whose only object is a young cell.
+fn panic_message(call: concurrent fn(edit ObjectHeap, Ref)) -> Text? {
   sim.allow_panics(1)
   tasks.isolated(() => {
     var heap = small_heap()
     object = heap.make_cell(:young, 1)
     call(edit heap, object)
-    false
   }) catch _ {
-    true
+    stop = runtime.last_stop() else panic("the call has just been stopped")
+    return stop.message
   }
+
+  none
 }
+
+fn panics(call: concurrent fn(edit ObjectHeap, Ref)) -> Bool { panic_message(call) is not none }
 
 type Use = get | set | store | data | shape | age | root | full_root
 
@@ -208,6 +218,21 @@ test "a new heap asks for no more memory than its sizes call for" {
   expect asked <= young_bytes * 9 / 4 + old_bytes + old_bytes / 240 + 10_000
 }
 
+test "an old object can take a whole room of 32 MiB or just under, which grows by whole words" {
+  set_time_limit(120s)
+  old_bytes = each((32 << 20) - 8, 32 << 20)
+  var heap = small_heap(old_bytes: old_bytes)
+  object = heap.make(:tenured, Shape { data_words: old_bytes / 8 - 1 })
+  expect heap.data(object).all(word => word == 0)
+
+  for _ in 0..2 { heap.grow_old(7) }
+  expect heap.allocate_old(Shape {}) is none
+
+  heap.grow_old(15)
+  expect heap.allocate_old(Shape {}) is not none
+  expect heap.allocate_old(Shape {}) is none
+}
+
 // ## Indexes
 
 test "a data word can't be used as a reference, and nor can the header" {
@@ -232,6 +257,15 @@ test "an index reaches no header, data word or neighbor, however the object beca
   expect did_panic == (index != 0)
 }
 
+test "a panic says that the object has no such field, whether it's read or copied" {
+  wanted = "the object has no such reference field"
+  expect panic_message((edit heap, object) => { _ = heap.get(object, 1) }) == wanted
+  expect panic_message((edit heap, object) => {
+    destination = heap.make(:young, Shape { references: 2 })
+    heap.copy_references(object, 0, destination, 0, 2)
+  }) == wanted
+}
+
 // ## Stale Refs, and those of another heap
 
 test "a stale Ref panics, even when another object has taken its place" {
@@ -254,6 +288,35 @@ test "a Ref to a dead object panics, even one to the last word of a full nursery
     while heap.allocate_young(Shape {}) is not none {}
     if last is some(object) { _ = heap.shape(object) }
   })
+}
+
+test "a panic says that a Ref is stale" {
+  message = panic_message((edit heap, object) => {
+    var roots = List<Ref?>()
+    heap.collect(edit roots)
+    _ = heap.get(object, 0)
+  })
+
+  expect message == "this Ref is stale, or belongs to another heap"
+}
+
+test "a stale root is only refused by a call that collects" {
+  (cells, is_full, is_refused) = each((4, false, false), (5, false, true), (4, true, true))
+  message = panic_message((edit _, _) => {
+    var heap = small_heap(96, 1024, 96), roots = List<Ref?>()
+    stale = heap.make_cell(:young, 1)
+    heap.collect(edit roots)
+    roots.push(stale)
+
+    for _ in 0..cells {
+      _ = heap.allocate(cell, edit roots) catch _ { panic("a cell was refused") }
+    }
+
+    if is_full { heap.collect_full(edit roots) }
+  })
+
+  expect message
+    == if is_refused { some("a root is stale, or belongs to another heap") } else { none }
 }
 
 test "another heap's Ref panics, if it lies beyond this heap's objects" {
@@ -350,11 +413,6 @@ fn crowded_heap(bytes: Size) -> (ObjectHeap, List<Ref?>) {
   (heap, roots)
 }
 
-// Makes and drops some cells, and returns whether each was old.
-fn ObjectHeap.drop_cells(edit self, count: Size, edit roots: [Ref?]) -> List<Bool> {
-  List.filled_by(count, _ => @allocate(cell, edit roots).is_old())
-}
-
 test "cells go past a nursery that's full of a stranded array, with no more collections" {
   (full_collections, collections, full, old_used_bytes) =
     each((FullCollections.on_request, 2, 0, 2_400_000), (:automatic, 3, 1, 2_399_976))
@@ -374,6 +432,14 @@ test "a collection is skipped only if the last left less than a 64th of the nurs
   var (heap, roots) = crowded_heap(bytes)
   expect heap.drop_cells(3, edit roots) == [false, false, is_third_old]
   expect heap.totals.collections == collections
+}
+
+test "a full collection that the runtime asked for can leave the nursery crowded too" {
+  var heap = small_heap(4096, 1024, 0)
+  var roots: List<Ref?> = [heap.make(:young, Shape { data_words: 4040 / 8 - 1 })]
+  for _ in 0..2 { heap.collect_full(edit roots) }
+  expect heap.drop_cells(3, edit roots) == [false, false, true]
+  expect heap.totals is Totals { collections: 2, full_collections: 2, .. }
 }
 
 test "a collection isn't skipped once old memory has room for what was stranded" {
