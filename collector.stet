@@ -1,8 +1,7 @@
 // The young collection: Cheney's breadth-first copy, which needs no stack and asks for no memory.
 //
-// A Ref from another heap can corrupt this one, and no caller should have to prove that it has
-// none. So each function names the state that it expects `is_ready`, and its claims depend on that.
-// To read the code without them, run `stet doc collector.stet --code`.
+// checks.stet explains `is_ready` and `was_sound`. To read the code without its proofs, run
+// `stet doc collector.stet --code`.
 
 part of nursery
 
@@ -20,47 +19,6 @@ const least_batched_words = 64
 
 // The two spaces whose fields a collection updates.
 type Side = spare | tenured
-
-// What one collection did. Each young object's bytes were either freed, kept or promoted.
-pub data Report {
-  is_full: Bool = false,
-  // The young bytes that were freed, and the old ones, which only a full collection frees.
-  freed_bytes: Size = 0,
-  freed_old_bytes: Size = 0,
-  // The survivors that are still young, in all and by their new age.
-  kept_bytes: Size = 0,
-  kept_bytes_by_age: Tally = [0; max_age + 1],
-  promoted_bytes: Size = 0,
-  // The part of `kept_bytes` that was old enough to promote, but found no room in old memory.
-  stranded_bytes: Size = 0,
-  // The flagged cards, and the old objects' bytes that lay on them. A full collection counts every
-  // card that was in use.
-  scanned_cards: Size = 0,
-  scanned_bytes: Size = 0,
-  // The scanning saved: the bytes of old objects that lay on the other cards.
-  skipped_bytes: Size = 0,
-}
-
-// The sums of all the reports so far. Each collection can skip all of old memory, so a long run
-// could overflow an Int.
-pub data Totals {
-  // The collections of either kind, and how many of them were full.
-  collections: Int = 0,
-  full_collections: Int = 0,
-  freed_old_bytes: i128 = 0,
-  promoted_bytes: i128 = 0,
-  scanned_bytes: i128 = 0,
-  skipped_bytes: i128 = 0,
-}
-
-fn Totals.add(edit self, report: Report) {
-  @collections += 1
-  @full_collections += Int(report.is_full)
-  @freed_old_bytes += report.freed_old_bytes
-  @promoted_bytes += report.promoted_bytes
-  @scanned_bytes += report.scanned_bytes
-  @skipped_bytes += report.skipped_bytes
-}
 
 // Frees the young objects that no root or old object can reach, moves the rest, updates the roots,
 // and chooses the next promotion age.
@@ -123,18 +81,13 @@ pub fn ObjectHeap.collect(edit self, edit roots: [Ref?]) -> ignorable Report {
   // It can't leave a sound heap half copied. The first two panics come before anything has changed,
   // the totals are added once all is done, and `found_corruption` needs `is_ready` to be false.
   claim never panics except [refuse_root, out_of_addresses, Totals.add, found_corruption]
-  claim @began.is_sound == is_ready
+  claim @was_sound == is_ready
   claim terminates
 
   @check_roots(roots)
+  @was_sound = proof_only(is_ready)
   @began = proof_only(
-    Snapshot {
-      is_sound: is_ready,
-      young: @young,
-      tenured: @tenured,
-      roots: copy roots,
-      promotion_age: @promotion_age,
-    }
+    Snapshot { young: @young, tenured: @tenured, roots: copy roots, promotion_age: @promotion_age }
   )
 
   // No young address is ever used twice, which is how a stale Ref is known.
@@ -155,15 +108,15 @@ pub fn ObjectHeap.collect(edit self, edit roots: [Ref?]) -> ignorable Report {
   @cleared_cards = proof_only(0)
 
   proof if is_ready { nothing_is_copied_yet(self) }
-  prove if @began.is_sound { @is_scanning() }
+  prove if @was_sound { @is_scanning() }
   @update_roots(edit roots)
   @scan_flagged_cards(old_top)
   @scan_copies(old_top)
   spec scanned = self
 
   promoted_words = @tenured.space.top - old_top
-  @verify(0 <= promoted_words <= @young.top - @spare.top)
-  @verify(@last_collection.scanned_bytes <= old_top * word_bytes)
+  verify(@was_sound, 0 <= promoted_words <= @young.top - @spare.top)
+  verify(@was_sound, @last_collection.scanned_bytes <= old_top * word_bytes)
   if promoted_words > 0 { @tenured.space.clear_overrun() }
 
   edit report = @last_collection
@@ -192,70 +145,34 @@ pub fn ObjectHeap.collect(edit self, edit roots: [Ref?]) -> ignorable Report {
   @last_collection
 }
 
-fn ObjectHeap.check_roots(self, roots: [Ref?]) {
-  claim every root in roots {
-    if root is some(object) { @spans(object) }
-  }
-
-  for root in roots {
-    object = root else continue
-    if @young.find(object.address) is none and @tenured.space.find(object.address) is none {
-      refuse_root(proof_only(@has(object)))
-    }
-  }
-}
-
-// Each caller has to prove that a good root can't get here.
-fn refuse_root(_is_good: ProofOnly<Bool>) -> never {
-  proved require not _is_good
-
-  panic("a root is stale, or belongs to another heap")
-}
-
-fn out_of_addresses() -> never { panic("the heap has used up its addresses") }
-
-// Each caller has to prove that a sound heap can't get here.
-fn found_corruption(_is_sound: ProofOnly<Bool>) -> never {
-  proved require not _is_sound
-
-  panic("the heap is corrupt, since it was given a Ref from another heap")
-}
-
-// Takes the place of a guard that only a corrupt heap can fail.
-inline fn ObjectHeap.verify(self, holds: Bool) {
-  proved require if @began.is_sound { holds }
-
-  if not holds { found_corruption(proof_only(@began.is_sound)) }
-}
-
 // Returns the new address of a young object, and copies it there on the first visit.
 inline fn ObjectHeap.evacuate(edit self, address: Int) -> Int {
   spec is_ready =
     (old self).is_copying() and (old @young).has_object(address) and (old @began).reaches(address)
 
-  proved require if @began.is_sound { is_ready }
+  proved require if @was_sound { is_ready }
   claim if is_ready {
     @is_copying()
       and @copying().only_adds_to((old self).copying())
       and @copying().leads_to(address, result)
   }
 
-  at = @young.find(address) else found_corruption(proof_only(@began.is_sound))
+  at = @young.find(address) else found_corruption(@was_sound)
   first = @young.words[at]
   if first < 0 {
-    @verify(first > Int.min_value())
+    verify(@was_sound, first > Int.min_value())
     return -first
   }
 
   shape = header.shape_of(first)
   size = shape.words()
   proof if is_ready { spare_has_room(@copying(), at) }
-  @verify(at + size <= @young.top)
+  verify(@was_sound, at + size <= @young.top)
   is_due = header.age_of(first) >= @promotion_age
   moved = if is_due and @tenured.space.has_room(size) {
     @tenured.add_copy(@young, at, shape)
   } else {
-    @verify(@spare.has_room(size))
+    verify(@was_sound, @spare.has_room(size))
     if is_due { @last_collection.stranded_bytes += size * word_bytes }
     aged = header.aged(first)
     @last_collection.kept_bytes_by_age[header.age_of(aged)] += size * word_bytes
@@ -286,7 +203,7 @@ simd fn ObjectHeap.update_roots(edit self, edit roots: [Ref?]) {
       if root is some(object) { (old self).has(object) }
     }
 
-  proved require if @began.is_sound { is_ready }
+  proved require if @was_sound { is_ready }
   claim never panics except [found_corruption]
   claim never allocates
   claim roots.size == old roots.size
@@ -323,7 +240,7 @@ simd fn ObjectHeap.scan_flagged_cards(edit self, old_top: Size) {
     and (old self).has_counted_cards(0)
     and old_top == old @began.tenured.space.top
 
-  proved require if @began.is_sound { is_ready }
+  proved require if @was_sound { is_ready }
   proved require old_top <= @tenured.space.room
   claim never panics except [found_corruption]
   claim never allocates
@@ -379,7 +296,7 @@ fn ObjectHeap.scan_listed_fields(
     and splits_list(old @spare_list, position, start_card)
     and every card in start_card..end_card { not began.tenured.flags.has(card) }
 
-  proved require if @began.is_sound { is_ready }
+  proved require if @was_sound { is_ready }
   proved require old_top <= @tenured.space.room and end_card <= old_top.ceil_div(64)
   claim if is_ready {
     @has_scanned_cards(end_card) and keeps_forwarding(@young, old @young)
@@ -455,7 +372,7 @@ inline fn ObjectHeap.scan_card(edit self, card: Size, old_top: Size) {
     and (old @tenured.flags).has(card)
     and card * 64 < old_top == old @began.tenured.space.top
 
-  proved require if @began.is_sound { is_ready }
+  proved require if @was_sound { is_ready }
   proved require card * 64 < old_top <= @tenured.space.room
   claim if is_ready {
     @has_scanned_cards(card + 1)
@@ -502,7 +419,7 @@ fn ObjectHeap.count_scanned(edit self, cards: Size, last_card: Int, old_top: Siz
   proved require cards <= Size.max_items()
     and -1 <= last_card <= Size.max_items()
     and old_top <= Size.max_items()
-  proved require if @began.is_sound {
+  proved require if @was_sound {
     @last_collection.scanned_cards + cards <= old_top
       and 0 <= @last_collection.scanned_bytes + added_bytes <= 8 * old_top
   }
@@ -510,7 +427,7 @@ fn ObjectHeap.count_scanned(edit self, cards: Size, last_card: Int, old_top: Siz
   unused_words = max((last_card + 1) * card_words - old_top, 0)
   scanned_cards = @last_collection.scanned_cards + cards
   scanned_bytes = @last_collection.scanned_bytes + (cards * card_words - unused_words) * word_bytes
-  @verify(scanned_cards <= old_top and 0 <= scanned_bytes <= old_top * word_bytes)
+  verify(@was_sound, scanned_cards <= old_top and 0 <= scanned_bytes <= old_top * word_bytes)
   @last_collection.scanned_cards = scanned_cards
   @last_collection.scanned_bytes = scanned_bytes
 }
@@ -520,7 +437,7 @@ fn ObjectHeap.count_scanned(edit self, cards: Size, last_card: Int, old_top: Siz
 simd fn ObjectHeap.scan_copies(edit self, old_top: Size) {
   spec is_ready = (old self).has_scanned_objects(0, old_top)
 
-  proved require if @began.is_sound { is_ready }
+  proved require if @was_sound { is_ready }
   claim never panics except [found_corruption]
   claim never allocates
   claim if is_ready {
@@ -564,7 +481,7 @@ inline fn ObjectHeap.scan_latest_copies(edit self, side: Side, start: Size) -> S
   spec holder = (old self).space(side)
   spec is_ready = (old self).has_updated_to(side, start) and holder.is_boundary(start)
 
-  proved require if @began.is_sound { is_ready }
+  proved require if @was_sound { is_ready }
   claim result == holder.top
   claim if is_ready { @has_updated_to(side, result) and @follows(old self, side) }
 
@@ -581,7 +498,7 @@ inline fn ObjectHeap.scan_latest_copies(edit self, side: Side, start: Size) -> S
 
       shape = @space(side).shape_at(at)
       proof if is_ready { space.shape_gives_extent(holder, at, shape) }
-      @verify(at + shape.words() <= end)
+      verify(@was_sound, at + shape.words() <= end)
       for field in at + 1..at + 1 + shape.references {
         invariant if is_ready { @has_updated_to(side, field) and @follows(old self, side) }
 
@@ -615,11 +532,11 @@ inline fn ObjectHeap.batch_young_fields(edit self, side: Side, start: Size, end:
   spec holder = (old self).space(side)
   spec is_ready = (old self).has_scanned_to(side, start) and holder.has_only_fields(start, end)
 
-  proved require if @began.is_sound { is_ready }
+  proved require if @was_sound { is_ready }
   proved require start <= end
   claim if is_ready { @has_scanned_to(side, end) and @follows(old self, side) }
 
-  @verify(end <= @space(side).room)
+  verify(@was_sound, end <= @space(side).room)
   var block = start
   loop {
     invariant start <= block <= end
@@ -655,7 +572,7 @@ inline fn ObjectHeap.add_to_batch(edit self, side: Side, field: Size) {
   spec is_ready =
     (old self).has_scanned_to(side, field) and is_young_field((old self).space(side), field)
 
-  proved require if @began.is_sound { is_ready }
+  proved require if @was_sound { is_ready }
   claim if is_ready {
     @has_scanned_to(side, field + 1) and @follows(old self, side)
   }
@@ -669,7 +586,7 @@ simd fn ObjectHeap.update_batch(edit self, side: Side) {
   spec end = (old self).batched(side)
   spec is_ready = (old self).has_scanned_to(side, end)
 
-  proved require if @began.is_sound { is_ready }
+  proved require if @was_sound { is_ready }
   claim @batch.fields().is_empty()
   claim if is_ready {
     @has_scanned_to(side, end) and @updated(side) == end and @follows(old self, side)
@@ -687,7 +604,7 @@ inline fn ObjectHeap.update_batched_fields(edit self, side: Side) {
   spec end = (old self).batched(side)
   spec is_ready = (old self).has_scanned_to(side, end)
 
-  proved require if @began.is_sound { is_ready }
+  proved require if @was_sound { is_ready }
   claim if is_ready {
     @is_scanning() and @updated(side) == end and @follows(old self, side)
   }
@@ -723,7 +640,7 @@ inline fn ObjectHeap.update_field(edit self, side: Side, field: Size) {
     and has_no_young_field(holder, (old self).updated(side), field)
     and is_young_field(holder, field)
 
-  proved require if @began.is_sound { is_ready }
+  proved require if @was_sound { is_ready }
   claim if is_ready {
     @is_scanning() and @follows(old self, side) and @updated(side) == field + 1
   }
@@ -733,7 +650,7 @@ inline fn ObjectHeap.update_field(edit self, side: Side, field: Size) {
     young_field_is_reachable(@copying(), side, @updated(side), field)
   }
 
-  @verify(field < @space(side).room)
+  verify(@was_sound, field < @space(side).room)
   moved = @evacuate(@space(side).words[field])
   spec copied = @copying()
   @space(side).words[field] = moved
@@ -748,7 +665,7 @@ inline fn ObjectHeap.update_field(edit self, side: Side, field: Size) {
   }
 
   if side is :tenured {
-    flag_if_young(edit @tenured, field, moved, @began, @cleared_cards, @progress)
+    flag_if_young(edit @tenured, field, moved, @was_sound, @began, @cleared_cards, @progress)
   }
 
   @progress = proof_only(@progress.past(side, field))
@@ -764,6 +681,7 @@ inline fn flag_if_young(
   edit tenured: OldSpace,
   field: Size,
   moved: Int,
+  was_sound: ProofOnly<Bool>,
   began: ProofOnly<Snapshot>,
   cleared_cards: ProofOnly<Int>,
   progress: ProofOnly<Progress>,
@@ -777,7 +695,7 @@ inline fn flag_if_young(
     and (old tenured.space.words)[field] == moved
 
   proved require field / 64 < tenured.flags.card_count()
-  proved require if began.is_sound { is_ready }
+  proved require if was_sound { is_ready }
   claim if is_ready {
     flags_updated_fields(tenured, field + 1)
       and began.explains_bits(tenured, cleared_cards, field + 1)

@@ -1,5 +1,7 @@
 // The full collection. It marks what the roots lead to, and slides the marked old objects together.
 // Every old object is then alive, so a young collection does the rest.
+//
+// checks.stet explains `is_ready` and `was_sound`.
 
 part of nursery
 
@@ -146,57 +148,57 @@ fn ObjectHeap.compact(edit self, edit roots: [Ref?]) {
 
 // Marks every word of the objects that the roots lead to. A word's position in the marks counts
 // the old objects' words first, and then the young ones'.
-fn ObjectHeap.mark(self, roots: [Ref?], is_ready: ProofOnly<Bool>) -> Marks {
-  proved require if is_ready { @is_sound() and @has_all(roots) }
+fn ObjectHeap.mark(self, roots: [Ref?], was_sound: ProofOnly<Bool>) -> Marks {
+  proved require if was_sound { @is_sound() and @has_all(roots) }
   claim result.room() >= @word_count()
-  claim if is_ready { @has_marked(roots, result) }
+  claim if was_sound { @has_marked(roots, result) }
   claim never panics except [found_corruption]
   claim terminates
 
   old_top = @tenured.space.top
   var marks = Marks.new(old_top + @young.top), waiting = Worklist.new(old_top + @young.top)
   for index, root in roots {
-    invariant if is_ready { @is_marking(roots, marks, waiting, 0, 0) }
-    invariant if is_ready { @has_found_roots(roots, index, marks, waiting) }
+    invariant if was_sound { @is_marking(roots, marks, waiting, 0, 0) }
+    invariant if was_sound { @has_found_roots(roots, index, marks, waiting) }
 
-    proof if is_ready and root is some(object) { root_is_alive(self, roots, index) }
-    @visit(root?.address else null, marks, edit waiting, is_ready)
+    proof if was_sound and root is some(object) { root_is_alive(self, roots, index) }
+    @visit(root?.address else null, marks, edit waiting, was_sound)
   }
 
   loop {
     decreases @word_count() - marks.count_before(@word_count())
-    invariant if is_ready { @is_marking(roots, marks, waiting, 0, 0) }
-    invariant if is_ready { @has_found_roots(roots, roots.size, marks, waiting) }
+    invariant if was_sound { @is_marking(roots, marks, waiting, 0, 0) }
+    invariant if was_sound { @has_found_roots(roots, roots.size, marks, waiting) }
 
     spec (was_marked, was_waiting) = (marks, waiting)
     position = waiting.pop() else return marks
-    verify(is_ready, position < old_top + @young.top)
-    verify(is_ready, not marks.is_marked(position))
+    verify(was_sound, position < old_top + @young.top)
+    verify(was_sound, not marks.is_marked(position))
     holder = if position < old_top { @tenured.space } else { @young }
     at = if position < old_top { position } else { position - old_top }
     shape = holder.shape_at(at)
-    proof if is_ready { object_is_at(self, position, shape) }
-    verify(is_ready, at + shape.words() <= holder.top)
+    proof if was_sound { object_is_at(self, position, shape) }
+    verify(was_sound, at + shape.words() <= holder.top)
     marks.mark(position, position + shape.words())
     proof marking_adds_to_the_count(was_marked, marks, position, @word_count())
 
     spec end = position + 1 + shape.references
-    proof if is_ready {
+    proof if was_sound {
       marking_an_object(self, roots, was_marked, was_waiting, marks, waiting, position, shape)
     }
 
     for index in 0..shape.references {
-      invariant if is_ready {
+      invariant if was_sound {
         @is_marking(roots, marks, waiting, position + 1 + index, end)
       }
 
-      invariant if is_ready { @has_found_roots(roots, roots.size, marks, waiting) }
+      invariant if was_sound { @has_found_roots(roots, roots.size, marks, waiting) }
 
       address = holder.words[at + 1 + index]
       spec before = waiting
-      proof if is_ready { field_is_alive(self, roots, position, shape, index) }
-      @visit(address, marks, edit waiting, is_ready)
-      proof if is_ready {
+      proof if was_sound { field_is_alive(self, roots, position, shape, index) }
+      @visit(address, marks, edit waiting, was_sound)
+      proof if was_sound {
         visiting_a_field(self, roots, marks, before, waiting, position + 1 + index, end)
       }
     }
@@ -209,29 +211,22 @@ inline fn ObjectHeap.visit(
   address: Int,
   marks: Marks,
   edit waiting: Worklist,
-  is_ready: ProofOnly<Bool>,
+  was_sound: ProofOnly<Bool>,
 ) {
   proved require marks.room() >= @word_count() and waiting.room() >= @word_count()
-  proved require if is_ready { is_reference(address, @young, @tenured.space) }
+  proved require if was_sound { is_reference(address, @young, @tenured.space) }
   claim waiting.room() == (old waiting).room()
-  claim if is_ready { @has_visited(address, marks, old waiting, waiting) }
+  claim if was_sound { @has_visited(address, marks, old waiting, waiting) }
 
   if address == null { return }
 
   position = if @young.find(address) is some(at) {
     @tenured.space.top + at
   } else {
-    @tenured.space.find(address) else found_corruption(is_ready)
+    @tenured.space.find(address) else found_corruption(was_sound)
   }
 
   if not marks.is_marked(position) { waiting.add(position) }
-}
-
-// Takes the place of a guard that only a corrupt heap can fail.
-inline fn verify(is_ready: ProofOnly<Bool>, holds: Bool) {
-  proved require if is_ready { holds }
-
-  if not holds { found_corruption(is_ready) }
 }
 
 // Where the old objects go. They had the `top` addresses from `base`, and get those that follow.
@@ -249,12 +244,12 @@ inline fn Moves.forward(self, address: Int) -> Int {
 }
 
 // Empties old memory, and then adds each marked object again, from where it still lies.
-fn slide_survivors(edit tenured: OldSpace, moves: Moves, is_ready: ProofOnly<Bool>) {
+fn slide_survivors(edit tenured: OldSpace, moves: Moves, was_sound: ProofOnly<Bool>) {
   spec was = old tenured.space
   spec marks = moves.packing.marks
 
   proved require tenured.has_true_tables() and moves.top == tenured.space.top
-  proved require if is_ready {
+  proved require if was_sound {
     was.has_true_headers() and was.is_blank_from(was.top) and marks_whole_objects(marks, was)
   }
 
@@ -264,7 +259,7 @@ fn slide_survivors(edit tenured: OldSpace, moves: Moves, is_ready: ProofOnly<Boo
     tenured.flags.has(card) == (card * 64 >= was.top and (old tenured.flags).has(card))
   }
 
-  claim if is_ready {
+  claim if was_sound {
     has_slid(tenured.space, was, marks, was.top) and tenured.space.is_blank_from(tenured.space.top)
   }
 
@@ -275,18 +270,18 @@ fn slide_survivors(edit tenured: OldSpace, moves: Moves, is_ready: ProofOnly<Boo
   while at < moves.top {
     // The top never passes `at`, so no object is overwritten before it has slid.
     invariant tenured.space.top <= at <= moves.top
-    invariant if is_ready { is_sliding(tenured.space, was, marks, at) }
+    invariant if was_sound { is_sliding(tenured.space, was, marks, at) }
 
     shape = tenured.space.shape_at(at)
-    verify(is_ready, at + shape.words() <= moves.top)
+    verify(was_sound, at + shape.words() <= moves.top)
     spec before = tenured.space
     if moves.packing.marks.is_marked(at) {
       tenured.add_slid(at, shape)
-      proof if is_ready {
+      proof if was_sound {
         sliding_an_object(before, tenured.space, was, marks, at, shape)
       }
     } else {
-      proof if is_ready { skipping_an_object(before, was, marks, at, shape) }
+      proof if was_sound { skipping_an_object(before, was, marks, at, shape) }
     }
 
     at += shape.words()
@@ -296,22 +291,22 @@ fn slide_survivors(edit tenured: OldSpace, moves: Moves, is_ready: ProofOnly<Boo
 }
 
 // Gives each reference field of a space its object's new address.
-simd fn forward_fields(edit holder: Space, moves: Moves, is_ready: ProofOnly<Bool>) {
-  proved require if is_ready { holder.has_true_headers() }
-  claim if is_ready { moves.has_forwarded(holder, old holder, holder.top) }
+simd fn forward_fields(edit holder: Space, moves: Moves, was_sound: ProofOnly<Bool>) {
+  proved require if was_sound { holder.has_true_headers() }
+  claim if was_sound { moves.has_forwarded(holder, old holder, holder.top) }
   claim never panics except [found_corruption]
 
   var at: Size = 0
   while at < holder.top {
-    invariant if is_ready {
+    invariant if was_sound {
       holder.is_boundary(at) and moves.has_forwarded(holder, old holder, at)
     }
 
     shape = holder.shape_at(at)
-    proof if is_ready { space.shape_gives_extent(old holder, at, shape) }
-    verify(is_ready, at + shape.words() <= holder.top)
+    proof if was_sound { space.shape_gives_extent(old holder, at, shape) }
+    verify(was_sound, at + shape.words() <= holder.top)
     for field in at + 1..at + 1 + shape.references {
-      invariant if is_ready { moves.has_forwarded(holder, old holder, field) }
+      invariant if was_sound { moves.has_forwarded(holder, old holder, field) }
 
       // An empty field isn't written, since its page may never have been.
       if holder.words[field] != null { holder.words[field] = moves.forward(holder.words[field]) }

@@ -2,7 +2,7 @@
 
 pub module
 
-part collector, full_collector, rules
+part checks, collector, full_collector, reports, rules
 part proofs/copying, proofs/scanning, proofs/flagged_cards, proofs/finishing
 part proofs/paths, proofs/tally, proofs/garbage, proofs/marking, proofs/sliding
 part proofs/compacting, proofs/routes, proofs/runs
@@ -100,7 +100,8 @@ pub unique type ObjectHeap {
   // All its counts are zero until the first collection.
   pub readonly last_collection: Report = Report {},
   pub readonly totals: Totals = Totals {},
-  // Only proofs read these: how the latest collection found the heap, and how far it has got.
+  // Only proofs read these: how the young collector last found the heap, and how far it has got.
+  was_sound: ProofOnly<Bool> = proof_only(true),
   began: ProofOnly<Snapshot>,
   progress: ProofOnly<Progress> = proof_only(Progress { spare: 0, tenured: 0 }),
   cleared_cards: ProofOnly<Int> = proof_only(0),
@@ -153,9 +154,7 @@ pub fn ObjectHeap.new(sizes: Sizes, full_collections: FullCollections = :on_requ
   young = Space.new(sizes.young_bytes, first_young)
   tenured = OldSpace.new(sizes.old_bytes, list_room)
   ObjectHeap {
-    began: proof_only(
-      Snapshot { is_sound: true, young, tenured, roots: [], promotion_age: max_age }
-    ),
+    began: proof_only(Snapshot { young, tenured, roots: [], promotion_age: max_age }),
     young,
     spare: Space.new(sizes.young_bytes, first_young),
     tenured,

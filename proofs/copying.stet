@@ -2,14 +2,8 @@
 
 part of nursery
 
-// The heap as a collection began. `is_sound` says that it was sound, and that it had all the roots.
-spec data Snapshot {
-  is_sound: Bool,
-  young: Space,
-  tenured: OldSpace,
-  roots: List<Ref?>,
-  promotion_age: Int,
-}
+// The heap as a collection began.
+spec data Snapshot { young: Space, tenured: OldSpace, roots: List<Ref?>, promotion_age: Int }
 
 // The three spaces, partway through a collection.
 spec data Copying { began: Snapshot, young: Space, spare: Space, tenured: Space }
