@@ -20,6 +20,9 @@ const least_batched_words = 64
 // The two spaces whose fields a collection updates.
 type Side = spare | tenured
 
+// The flagged cards that a collection has scanned, and the old objects' bytes that lay on them.
+data Scanning { cards: Size = 0, bytes: Size = 0 }
+
 // Frees the young objects that no root or old object can reach, moves the rest, updates the roots,
 // and chooses the next promotion age.
 //
@@ -110,20 +113,22 @@ pub fn ObjectHeap.collect(edit self, edit roots: [Ref?]) -> ignorable Report {
   proof if is_ready { nothing_is_copied_yet(self) }
   prove if @was_sound { @is_scanning() }
   @update_roots(edit roots)
-  @scan_flagged_cards(old_top)
+  scanning = @scan_flagged_cards(old_top)
   @scan_copies(old_top)
   spec scanned = self
 
   promoted_words = @tenured.space.top - old_top
   verify(@was_sound, 0 <= promoted_words <= @young.top - @spare.top)
-  verify(@was_sound, @last_collection.scanned_bytes <= old_top * word_bytes)
+  verify(@was_sound, scanning.bytes <= old_top * word_bytes)
   if promoted_words > 0 { @tenured.space.clear_overrun() }
 
   edit report = @last_collection
   report.freed_bytes = (@young.top - @spare.top - promoted_words) * word_bytes
   report.kept_bytes = @spare.top * word_bytes
   report.promoted_bytes = promoted_words * word_bytes
-  report.skipped_bytes = old_top * word_bytes - report.scanned_bytes
+  report.scanned_cards = scanning.cards
+  report.scanned_bytes = scanning.bytes
+  report.skipped_bytes = old_top * word_bytes - scanning.bytes
 
   swap(edit @young, edit @spare)
   @promotion_age = ages.choose_promotion_age(@last_collection.kept_bytes_by_age, @target_bytes)
@@ -235,10 +240,8 @@ simd fn ObjectHeap.update_roots(edit self, edit roots: [Ref?]) {
 
 // Scans the flagged cards, in rising order. What's above `old_top` was promoted in this collection,
 // and is left for `scan_copies`, since no field may be evacuated twice.
-simd fn ObjectHeap.scan_flagged_cards(edit self, old_top: Size) {
-  spec is_ready = (old self).has_scanned_cards(0)
-    and (old self).has_counted_cards(0)
-    and old_top == old @began.tenured.space.top
+simd fn ObjectHeap.scan_flagged_cards(edit self, old_top: Size) -> Scanning {
+  spec is_ready = (old self).has_scanned_cards(0) and old_top == old @began.tenured.space.top
 
   proved require if @was_sound { is_ready }
   proved require old_top <= @tenured.space.room
@@ -249,11 +252,11 @@ simd fn ObjectHeap.scan_flagged_cards(edit self, old_top: Size) {
   }
 
   claim if is_ready {
-    @has_counted_cards(old_top.ceil_div(64)) and @has_cleared_to(old_top.ceil_div(64))
+    result.counts(@began, old_top.ceil_div(64)) and @has_cleared_to(old_top.ceil_div(64))
   }
 
   card_count = old_top.ceil_div(card_words)
-  var next = 0, prefetched = 0, position = 0
+  var next = 0, prefetched = 0, position = 0, scanning = Scanning {}
   for _ in 0..cards_ahead {
     prefetched = @tenured.prefetch_flagged(prefetched, card_count)
   }
@@ -265,18 +268,19 @@ simd fn ObjectHeap.scan_flagged_cards(edit self, old_top: Size) {
     }
 
     invariant if is_ready {
-      splits_list(@spare_list, position, next) and @has_counted_cards(next)
+      splits_list(@spare_list, position, next) and scanning.counts(@began, next)
     }
 
     prefetched = @tenured.prefetch_flagged(prefetched, card_count)
-    position = @scan_listed_fields(position, proof_only(next), card, old_top)
-    @scan_card(card, old_top)
+    position = @scan_listed_fields(position, proof_only(next), card, old_top, edit scanning)
+    @scan_card(card, old_top, edit scanning)
     next = card + 1
   }
 
-  _ = @scan_listed_fields(position, proof_only(next), card_count, old_top)
+  _ = @scan_listed_fields(position, proof_only(next), card_count, old_top, edit scanning)
   @update_batch(:tenured)
   proof if is_ready { old_top_is_a_boundary(@copying()) }
+  scanning
 }
 
 // Scans the fields that the last collection listed, from `position` up to the start of `end_card`.
@@ -287,10 +291,11 @@ fn ObjectHeap.scan_listed_fields(
   start_card: ProofOnly<Int>,
   end_card: Size,
   old_top: Size,
+  edit scanning: Scanning,
 ) -> Size {
   spec began = old @began
   spec is_ready = (old self).has_scanned_cards(start_card)
-    and (old self).has_counted_cards(start_card)
+    and (old scanning).counts(began, start_card)
     and old_top == began.tenured.space.top
     and 0 <= start_card <= end_card
     and splits_list(old @spare_list, position, start_card)
@@ -303,7 +308,7 @@ fn ObjectHeap.scan_listed_fields(
   }
 
   claim if is_ready {
-    splits_list(@spare_list, result, end_card + 1) and @has_counted_cards(end_card)
+    splits_list(@spare_list, result, end_card + 1) and scanning.counts(began, end_card)
   }
 
   proof if is_ready { list_is_in_order(began) }
@@ -361,14 +366,14 @@ fn ObjectHeap.scan_listed_fields(
     clean_cards_add_nothing(began.tenured, max(counted_card + 1, start_card), end_card)
   }
 
-  @count_scanned(cards, counted_card, old_top)
+  scanning.add(cards, counted_card, old_top, @was_sound)
   next
 }
 
-inline fn ObjectHeap.scan_card(edit self, card: Size, old_top: Size) {
+inline fn ObjectHeap.scan_card(edit self, card: Size, old_top: Size, edit scanning: Scanning) {
   spec holder = old @tenured.space
   spec is_ready = (old self).has_scanned_cards(card)
-    and (old self).has_counted_cards(card)
+    and (old scanning).counts(old @began, card)
     and (old @tenured.flags).has(card)
     and card * 64 < old_top == old @began.tenured.space.top
 
@@ -376,7 +381,7 @@ inline fn ObjectHeap.scan_card(edit self, card: Size, old_top: Size) {
   proved require card * 64 < old_top <= @tenured.space.room
   claim if is_ready {
     @has_scanned_cards(card + 1)
-      and @has_counted_cards(card + 1)
+      and scanning.counts(@began, card + 1)
       and keeps_forwarding(@young, old @young)
   }
 
@@ -409,27 +414,26 @@ inline fn ObjectHeap.scan_card(edit self, card: Size, old_top: Size) {
     at += shape.words()
   }
 
-  @count_scanned(1, card, old_top)
+  scanning.add(1, card, old_top, @was_sound)
 }
 
 // A card counts in full, however little of it had to be read. Only the last can pass `old_top`.
-fn ObjectHeap.count_scanned(edit self, cards: Size, last_card: Int, old_top: Size) {
+fn Scanning.add(edit self, cards: Size, last_card: Int, old_top: Size, was_sound: ProofOnly<Bool>) {
   spec added_bytes = 8 * (cards * 64 - max((last_card + 1) * 64 - old_top, 0))
 
   proved require cards <= Size.max_items()
     and -1 <= last_card <= Size.max_items()
     and old_top <= Size.max_items()
-  proved require if @was_sound {
-    @last_collection.scanned_cards + cards <= old_top
-      and 0 <= @last_collection.scanned_bytes + added_bytes <= 8 * old_top
+  proved require if was_sound {
+    @cards + cards <= old_top and 0 <= @bytes + added_bytes <= 8 * old_top
   }
 
   unused_words = max((last_card + 1) * card_words - old_top, 0)
-  scanned_cards = @last_collection.scanned_cards + cards
-  scanned_bytes = @last_collection.scanned_bytes + (cards * card_words - unused_words) * word_bytes
-  verify(@was_sound, scanned_cards <= old_top and 0 <= scanned_bytes <= old_top * word_bytes)
-  @last_collection.scanned_cards = scanned_cards
-  @last_collection.scanned_bytes = scanned_bytes
+  all_cards = @cards + cards
+  all_bytes = @bytes + (cards * card_words - unused_words) * word_bytes
+  verify(was_sound, all_cards <= old_top and 0 <= all_bytes <= old_top * word_bytes)
+  @cards = all_cards
+  @bytes = all_bytes
 }
 
 // Evacuates what the copies point at, until that makes no more copies. The promoted ones start at

@@ -102,10 +102,9 @@ proof fn old_top_is_a_boundary(copying: Copying) {
   claim copying.tenured.is_boundary(copying.began.tenured.space.top)
 }
 
-// The report has counted each flagged card before this one, once.
-spec fn ObjectHeap.has_counted_cards(self, card: Int) -> Bool {
-  @last_collection.scanned_cards == flagged_cards(@began.tenured, card)
-    and @last_collection.scanned_bytes == flagged_bytes(@began.tenured, card)
+// Each flagged card before this one has been counted, once.
+spec fn Scanning.counts(self, began: Snapshot, card: Int) -> Bool {
+  @cards == flagged_cards(began.tenured, card) and @bytes == flagged_bytes(began.tenured, card)
 }
 
 // This many of the cards in `start..end` are flagged, and the last of them is `last`, or else -1.
