@@ -9,6 +9,16 @@
 
 part of nursery
 
+// A collection calls this before it changes anything, so that neither panic can stop it halfway.
+fn ObjectHeap.check_can_collect(self, roots: [Ref?]) {
+  claim never allocates
+
+  @check_roots(roots)
+
+  // The survivors' new addresses start where the nursery's end.
+  if Address.of(@young.base + @young.top) is none { out_of_addresses() }
+}
+
 fn ObjectHeap.check_roots(self, roots: [Ref?]) {
   claim every root in roots {
     if root is some(object) { @spans(object) }

@@ -87,21 +87,67 @@ pub fn ObjectHeap.collect(edit self, edit roots: [Ref?]) -> ignorable Report {
   claim @was_sound == is_ready
   claim terminates
 
-  @check_roots(roots)
-  @was_sound = proof_only(is_ready)
+  @check_can_collect(roots)
+  old_top = @tenured.space.top
+  @begin_collection(roots, proof_only(is_ready))
+  scanning = @copy_survivors(edit roots)
+  spec scanned = self
+
+  verify(@was_sound, scanning.bytes <= old_top * word_bytes)
+  @finish_collection(old_top, Report {
+    scanned_cards: scanning.cards,
+    scanned_bytes: scanning.bytes,
+    skipped_bytes: old_top * word_bytes - scanning.bytes,
+  })
+
+  proof if is_ready {
+    collection_is_right(old self, scanned, self, old roots, roots)
+    collection_keeps_reachable(old self, self, old roots, roots)
+  }
+
+  @last_collection
+}
+
+// Clears as much of old memory's reserved room as this collection could promote into.
+//
+// It's the one step of a young collection that can't claim `never allocates`, since the compiler
+// counts any lengthening of a List, even within its capacity. A test shows that it asks for
+// nothing.
+fn ObjectHeap.begin_collection(edit self, roots: [Ref?], was_sound: ProofOnly<Bool>) {
+  proved require if was_sound { @is_sound() and @has_all(roots) }
+  claim if was_sound { @has_begun(roots) }
+
+  @was_sound = was_sound
   @began = proof_only(
     Snapshot { young: @young, tenured: @tenured, roots: copy roots, promotion_age: @promotion_age }
   )
 
-  // No young address is ever used twice, which is how a stale Ref is known.
-  @spare.reset(Address.of(@young.base + @young.top) else out_of_addresses())
-
   // The last tally says how much is due for promotion, if all of it is still alive.
   @tenured.provide(@last_collection.kept_bytes_by_age[@promotion_age..].sum() / word_bytes)
-  proof if is_ready {
+  proof if was_sound {
     tally_counts_older_words(@last_collection.kept_bytes_by_age, @began, @promotion_age)
   }
+}
 
+// Copies each survivor to the spare space or to old memory, and updates all that points at it.
+// It tallies those that stay young in `last_collection`.
+fn ObjectHeap.copy_survivors(edit self, edit roots: [Ref?]) -> Scanning {
+  spec is_ready = (old self).has_begun(old roots)
+
+  proved require if @was_sound { is_ready }
+  proved require @young.base + @young.top <= 1 << 62
+  claim roots.size == old roots.size
+  claim @spare.base == @young.base + @young.top and @spare.is_clear_ahead()
+  claim @last_collection.kept_bytes == 0
+  claim if is_ready {
+    @has_copied_all(roots) and result.counts(@began, @began.tenured.space.top.ceil_div(64))
+  }
+
+  claim never panics except [found_corruption]
+  claim never allocates
+
+  // No young address is ever used twice, which is how a stale Ref is known.
+  @spare.reset(@young.base + @young.top)
   @last_collection = Report {}
   old_top = @tenured.space.top
 
@@ -111,43 +157,36 @@ pub fn ObjectHeap.collect(edit self, edit roots: [Ref?]) -> ignorable Report {
   @cleared_cards = proof_only(0)
 
   proof if is_ready { nothing_is_copied_yet(self) }
-  prove if @was_sound { @is_scanning() }
   @update_roots(edit roots)
   scanning = @scan_flagged_cards(old_top)
   @scan_copies(old_top)
-  spec scanned = self
+  scanning
+}
+
+// Makes the spare space the nursery, chooses the next promotion age, and records the collection.
+// `old_part` is what the report should say of old memory, and the promoted objects start at
+// `old_top`.
+fn ObjectHeap.finish_collection(edit self, old_top: Size, old_part: Report) {
+  proved require if @was_sound { 0 <= @tenured.space.top - old_top <= @young.top - @spare.top }
+  proved require @spare.base >= first_young and @last_collection.kept_bytes == 0
+  claim never allocates
 
   promoted_words = @tenured.space.top - old_top
   verify(@was_sound, 0 <= promoted_words <= @young.top - @spare.top)
-  verify(@was_sound, scanning.bytes <= old_top * word_bytes)
   if promoted_words > 0 { @tenured.space.clear_overrun() }
 
-  edit report = @last_collection
-  report.freed_bytes = (@young.top - @spare.top - promoted_words) * word_bytes
-  report.kept_bytes = @spare.top * word_bytes
-  report.promoted_bytes = promoted_words * word_bytes
-  report.scanned_cards = scanning.cards
-  report.scanned_bytes = scanning.bytes
-  report.skipped_bytes = old_top * word_bytes - scanning.bytes
+  @last_collection = Report {
+    ..old_part,
+    freed_bytes: (@young.top - @spare.top - promoted_words) * word_bytes,
+    kept_bytes: @spare.top * word_bytes,
+    kept_bytes_by_age: @last_collection.kept_bytes_by_age,
+    promoted_bytes: promoted_words * word_bytes,
+    stranded_bytes: @last_collection.stranded_bytes,
+  }
 
   swap(edit @young, edit @spare)
   @promotion_age = ages.choose_promotion_age(@last_collection.kept_bytes_by_age, @target_bytes)
   @totals.add(@last_collection)
-  proof if is_ready {
-    fields_are_sound(old self, scanned, self)
-    survivors_are_kept(old self, scanned, self)
-    garbage_is_freed(old self, scanned, self)
-    flags_are_needed(old self, scanned, self)
-    stranded_bytes_are_true(old self, scanned, self)
-    collection_keeps_reachable(old self, self, old roots, roots)
-    prove every age in 0..16 {
-      @last_collection.kept_bytes_by_age[age] == bytes_of_age(@young, age)
-    } by {
-      tally_is_true(scanned, age)
-    }
-  }
-
-  @last_collection
 }
 
 // Returns the new address of a young object, and copies it there on the first visit.

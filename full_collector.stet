@@ -55,38 +55,34 @@ pub fn ObjectHeap.collect_full(edit self, edit roots: [Ref?]) -> ignorable Repor
   claim never panics except [refuse_root, out_of_addresses, Totals.add, found_corruption]
   claim terminates
 
-  @check_roots(roots)
-  if Address.of(@young.base + @young.top) is none { out_of_addresses() }
-
+  @check_can_collect(roots)
   old_top = @tenured.space.top
   @compact(edit roots)
-  freed_words = old_top - @tenured.space.top
+  packed_top = @tenured.space.top
   spec (compacted, compacted_roots) = (self, copy roots)
 
-  // The totals get the whole report, in place of the young collection's part of it.
-  totals = @totals
-  report = @collect(edit roots)
-  spec collected = self
-  @last_collection = Report {
-    ..report,
+  // A root from another heap may have pointed inside an object that has just been freed.
+  @check_roots(roots)
+  @begin_collection(roots, proof_only(is_ready))
+  _ = @copy_survivors(edit roots)
+  spec scanned = self
+
+  // Compacting read all of old memory, so it doesn't matter which cards were scanned after that.
+  @finish_collection(packed_top, Report {
     is_full: true,
-    freed_old_bytes: freed_words * word_bytes,
+    freed_old_bytes: (old_top - packed_top) * word_bytes,
     scanned_cards: old_top.ceil_div(card_words),
     scanned_bytes: old_top * word_bytes,
-    skipped_bytes: 0,
-  }
+  })
 
-  @totals = totals
-  @totals.add(@last_collection)
-  @stranded_after = if report.stranded_bytes > 0 { @totals.collections } else { none }
+  @stranded_after = if @last_collection.stranded_bytes > 0 { @totals.collections } else { none }
   proof if is_ready {
-    collection_keeps_routes(compacted, collected, compacted_roots, roots)
-    collection_keeps_only_live_objects(compacted, collected, compacted_roots, roots)
-    keeping_routes_twice(old self, old roots, compacted, compacted_roots, collected, roots)
-    ages_follow_compaction(old self, old roots, compacted, compacted_roots, collected, roots)
-    due_bytes_follow_compaction(old self, compacted, collected)
-    allocation_keeps_routes(old self, old roots, collected, self, roots)
-    reporting_changes_no_object(old self, old roots, collected, self, roots)
+    collection_is_right(compacted, scanned, self, compacted_roots, roots)
+    collection_keeps_routes(compacted, self, compacted_roots, roots)
+    collection_keeps_only_live_objects(compacted, self, compacted_roots, roots)
+    keeping_routes_twice(old self, old roots, compacted, compacted_roots, self, roots)
+    ages_follow_compaction(old self, old roots, compacted, compacted_roots, self, roots)
+    due_bytes_follow_compaction(old self, compacted, self)
   }
 
   @last_collection

@@ -2,6 +2,13 @@
 
 part of nursery
 
+// Every flagged card and every copy has been scanned, and the roots have been updated.
+spec fn ObjectHeap.has_copied_all(self, roots: [Ref?]) -> Bool {
+  @has_scanned_objects(@spare.top, @tenured.space.top)
+    and @has_cleared_to(@began.tenured.space.top.ceil_div(64))
+    and @copying().has_moved_roots(@began.roots, roots, roots.size)
+}
+
 // These are the heap before a collection, once it has scanned every copy, and after it.
 spec fn is_collection(earlier: ObjectHeap, scanned: ObjectHeap, later: ObjectHeap) -> Bool {
   identical(scanned.began.young, earlier.young)
@@ -141,6 +148,42 @@ proof fn flags_are_needed(earlier: ObjectHeap, scanned: ObjectHeap, later: Objec
 
   prove every field in later.tenured.listed.fields() {
     has_young_field(later.tenured.space, field / 64)
+  }
+}
+
+// All that the two collectors need to know of the young collection that they end with.
+proof fn collection_is_right(
+  earlier: ObjectHeap,
+  scanned: ObjectHeap,
+  later: ObjectHeap,
+  from: [Ref?],
+  to: [Ref?],
+) {
+  spec tally = scanned.last_collection.kept_bytes_by_age
+
+  require earlier.is_sound(),
+    earlier.has_all(from),
+    from == scanned.began.roots,
+    to.size == from.size
+  require is_collection(earlier, scanned, later), scanned.has_copied_all(to)
+
+  claim has_collected(earlier, later, from, to) and later.keeps_no_garbage(earlier, from)
+  claim later.young.has_true_headers() and later.tenured.space.has_true_headers()
+  claim has_no_dangling_field(later.young, later.young, later.tenured.space)
+  claim has_no_dangling_field(later.tenured.space, later.young, later.tenured.space)
+  claim flags_young_fields(later.tenured) and has_true_list(later.tenured)
+  claim flags_only_young_fields(later.tenured) and flags_only_used_cards(later.tenured)
+  claim scanned.last_collection.stranded_bytes == later.due_bytes(earlier)
+  claim has_copies_of(later.young, earlier.young) and is_tally_of(tally, later.young)
+  claim every age in 0..16 { tally[age] == bytes_of_age(later.young, age) }
+
+  fields_are_sound(earlier, scanned, later)
+  survivors_are_kept(earlier, scanned, later)
+  garbage_is_freed(earlier, scanned, later)
+  flags_are_needed(earlier, scanned, later)
+  stranded_bytes_are_true(earlier, scanned, later)
+  prove every age in 0..16 { tally[age] == bytes_of_age(later.young, age) } by {
+    tally_is_true(scanned, age)
   }
 }
 

@@ -260,21 +260,3 @@ proof fn allocation_keeps_routes(
 
   keeping_routes_twice(earlier, from, collected, to, later, to)
 }
-
-proof fn reporting_changes_no_object(
-  earlier: ObjectHeap,
-  from: [Ref?],
-  collected: ObjectHeap,
-  later: ObjectHeap,
-  to: [Ref?],
-) {
-  require collected.is_sound(), collected.has_all(to)
-  require identical(later.young, collected.young), identical(later.tenured, collected.tenured)
-  require collected.has_only_live_objects(to), collected.ages_live_objects(to, earlier, from)
-  claim later.has_only_live_objects(to) and later.ages_live_objects(to, earlier, from)
-  claim later.due_bytes(earlier) == collected.due_bytes(earlier)
-
-  prove every route: Route { later.follow(to, route) == collected.follow(to, route) } by {
-    allocation_keeps_route(collected, later, to, route)
-  }
-}

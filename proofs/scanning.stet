@@ -66,21 +66,33 @@ spec fn ObjectHeap.is_scanning(self) -> Bool {
     and @began.explains_bits(@tenured, @cleared_cards, @progress.tenured)
 }
 
-proof fn nothing_is_copied_yet(heap: ObjectHeap) {
-  spec began = heap.copying().began
+// The heap is as its snapshot has it, except that old memory has provided for all that's due.
+spec fn ObjectHeap.is_as_it_began(self) -> Bool {
+  @began.is_valid()
+    and identical(@began.young, @young)
+    and identical(@began.tenured.flags, @tenured.flags)
+    and @promotion_age == @began.promotion_age
+    and @tenured.space.starts_with(@began.tenured.space)
+    and @tenured.space.top == @began.tenured.space.top
+    and @tenured.space.base == @began.tenured.space.base
+    and @tenured.space.is_blank_from(@tenured.space.top)
+    and (@copying().has_whole_room()
+      or @began.words_from_age(@promotion_age) <= @tenured.space.free_words())
+}
 
-  require began.is_valid(), identical(began.young, heap.young), heap.tenured.has_true_tables()
-  require heap.tenured.space.starts_with(began.tenured.space)
-  require heap.tenured.space.top == began.tenured.space.top
-  require heap.tenured.space.base == began.tenured.space.base
-  require heap.copying().has_whole_room()
-    or began.words_from_age(began.promotion_age) <= heap.tenured.space.free_words()
-  require heap.tenured.space.is_blank_from(heap.tenured.space.top),
-    heap.promotion_age == began.promotion_age
+spec fn ObjectHeap.has_begun(self, roots: [Ref?]) -> Bool {
+  @is_as_it_began()
+    and identical(@began.tenured.listed, @tenured.listed)
+    and @batch.fields().is_empty()
+    and roots == @began.roots
+    and @has_all(roots)
+}
+
+proof fn nothing_is_copied_yet(heap: ObjectHeap) {
+  require heap.is_as_it_began()
   require heap.spare.top == 0, heap.spare.base == heap.young.base + heap.young.top
   require heap.last_collection == Report {}, heap.tenured.listed.fields().is_empty()
   require heap.progress.spare == 0, heap.progress.tenured == 0, heap.cleared_cards == 0
-  require identical(began.tenured.flags, heap.tenured.flags)
 
   claim heap.is_scanning()
 
