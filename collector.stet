@@ -169,6 +169,7 @@ fn ObjectHeap.copy_survivors(edit self, edit roots: [Ref?]) -> Scanning {
 fn ObjectHeap.finish_collection(edit self, old_top: Size, old_part: Report) {
   proved require if @was_sound { 0 <= @tenured.space.top - old_top <= @young.top - @spare.top }
   proved require @spare.base >= first_young and @last_collection.kept_bytes == 0
+  claim never panics except [Totals.add, found_corruption]
   claim never allocates
 
   promoted_words = @tenured.space.top - old_top
@@ -213,7 +214,10 @@ inline fn ObjectHeap.evacuate(edit self, address: Int) -> Int {
   proof if is_ready { spare_has_room(@copying(), at) }
   verify(@was_sound, at + size <= @young.top)
   is_due = header.age_of(first) >= @promotion_age
-  moved = if is_due and @tenured.space.has_room(size) {
+
+  // Reserved room can be left out, since `begin_collection` provided for every survivor that's due,
+  // or else provided all that there was.
+  moved = if is_due and @tenured.has_provided(size) {
     @tenured.add_copy(@young, at, shape)
   } else {
     verify(@was_sound, @spare.has_room(size))
@@ -283,7 +287,7 @@ simd fn ObjectHeap.scan_flagged_cards(edit self, old_top: Size) -> Scanning {
   spec is_ready = (old self).has_scanned_cards(0) and old_top == old @began.tenured.space.top
 
   proved require if @was_sound { is_ready }
-  proved require old_top <= @tenured.space.room
+  proved require old_top <= @tenured.provided_words()
   claim never panics except [found_corruption]
   claim never allocates
   claim if is_ready {
@@ -341,7 +345,7 @@ fn ObjectHeap.scan_listed_fields(
     and every card in start_card..end_card { not began.tenured.flags.has(card) }
 
   proved require if @was_sound { is_ready }
-  proved require old_top <= @tenured.space.room and end_card <= old_top.ceil_div(64)
+  proved require old_top <= @tenured.provided_words() and end_card <= old_top.ceil_div(64)
   claim if is_ready {
     @has_scanned_cards(end_card) and keeps_forwarding(@young, old @young)
   }
@@ -417,7 +421,7 @@ inline fn ObjectHeap.scan_card(edit self, card: Size, old_top: Size, edit scanni
     and card * 64 < old_top == old @began.tenured.space.top
 
   proved require if @was_sound { is_ready }
-  proved require card * 64 < old_top <= @tenured.space.room
+  proved require card * 64 < old_top <= @tenured.provided_words()
   claim if is_ready {
     @has_scanned_cards(card + 1)
       and scanning.counts(@began, card + 1)

@@ -5,7 +5,8 @@ part of nursery
 // The heap as a collection began.
 spec data Snapshot { young: Space, tenured: OldSpace, roots: List<Ref?>, promotion_age: Int }
 
-// The three spaces, partway through a collection.
+// The three spaces, partway through a collection. `tenured` is just the provided part of old
+// memory.
 spec data Copying { began: Snapshot, young: Space, spare: Space, tenured: Space }
 
 spec fn ObjectHeap.copying(self) -> Copying {

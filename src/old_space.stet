@@ -1,5 +1,9 @@
 // Old memory, with its cards. Its objects only move in a full collection, which resets it and
 // slides the survivors back in.
+//
+// Its *room* is all the words that objects may take. Those are either *provided*, which means that
+// they're cleared and part of `space`, or still only *reserved*. `space` knows nothing of the
+// reserved ones, so ask the OldSpace about room, and never its `space`.
 
 import ./cards { CardFlags, ObjectStarts, card_words }
 import ./field_list { FieldList }
@@ -25,7 +29,9 @@ pub type OldSpace {
   pub space: Space,
   // The rest of the room, which is spare capacity of the space's words until it's provided.
   pub readonly reserved_words: ReservedWords,
-  has_grown: Bool = false,
+  // The words' List still has the capacity that it was made with, which is just enough for the
+  // room. A List doesn't tell its capacity, so this does.
+  has_first_capacity: Bool = true,
   pub flags: CardFlags,
   pub listed: FieldList,
   pub readonly starts: ObjectStarts,
@@ -61,42 +67,59 @@ pub fn OldSpace.new(bytes: Size, list_room: Size) -> OldSpace {
   }
 }
 
-pub fn OldSpace.room(self) -> Size { @space.room + @reserved_words }
+pub fn OldSpace.provided_words(self) -> Size { @space.room }
+
+pub fn OldSpace.room(self) -> Size { @provided_words() + @reserved_words }
 
 pub fn OldSpace.free_words(self) -> Int { @room() - @space.top }
 
 pub fn OldSpace.has_room(self, size: Size) -> Bool { size <= @free_words() }
 
-// Gives the space at least this many free words, or all that there are. It asks for no memory.
+// Whether an object of this size can be added without providing more.
+pub fn OldSpace.has_provided(self, size: Size) -> Bool { @space.has_room(size) }
+
+// Provides at least this many free words, or all that there are. It asks for no memory.
 pub fn OldSpace.provide(edit self, words: Size) {
-  claim @space.has_room(words) or @reserved_words == 0
+  claim @has_provided(words) or @reserved_words == 0
   claim @room() == (old self).room() and @space.starts_with(old @space)
   claim if (old @space).is_blank_from(@space.top) { @space.is_blank_from(@space.top) }
 
-  if @space.has_room(words) { return }
+  if @has_provided(words) { return }
 
   more_words = min(words - @space.free_words() + provided_ahead, @reserved_words)
   @space.grow(more_words)
   @reserved_words -= more_words
 }
 
+// Adds room, which is provided at once. As many words as before stay reserved.
 pub fn OldSpace.grow(edit self, more_words: Size) {
   claim if (old self).has_true_tables() { @has_true_tables() }
   claim every card in 0..old @flags.card_count() { @flags.has(card) == (old @flags).has(card) }
 
-  // When a List grows, its spare capacity may be copied too. So while that's most of the room, it's
-  // let go first. The capacity still doubles, and can't run out again until as much has been added.
-  edit words = @space.words
-  if not @has_grown and @reserved_words > words.size {
-    words.shrink_to_fit()
-    words.reserve_exact(@reserved_words + max(more_words, words.size + @reserved_words))
-  }
-
-  words.reserve(@reserved_words + more_words)
-  @has_grown = true
+  @add_capacity(more_words)
   @space.grow(more_words)
   @flags.grow_to(@room())
   @starts.grow_to(@room())
+}
+
+// Gives the words' List the capacity for a room that's `more_words` larger.
+//
+// When a List outgrows its capacity, the spare part may be copied too, and so take real memory.
+// That only matters while most of the room is reserved, and only the first time: the capacity then
+// doubles, so most of it has been provided before it runs out again.
+fn OldSpace.add_capacity(edit self, more_words: Size) {
+  edit words = @space.words
+  capacity = words.size + @reserved_words
+  needed = capacity + more_words
+  if @has_first_capacity and @reserved_words > words.size {
+    // Letting go of the spare part first keeps it from being copied.
+    words.shrink_to_fit()
+    words.reserve_exact(max(needed, 2 * capacity) - words.size)
+  } else {
+    words.reserve(needed - words.size)
+  }
+
+  @has_first_capacity = false
 }
 
 // The space's free words are always blank, so even a huge array needn't be cleared.
@@ -118,8 +141,8 @@ pub fn OldSpace.allocate(edit self, shape: Shape) -> Int? {
   address
 }
 
-// Adds a copy of an object, and returns its address. The room has to be there. No card is flagged,
-// so the caller has to `keep_flagged` each field that points at a young object.
+// Adds a copy of an object, and returns its address. Its words have to have been provided. No card
+// is flagged, so the caller has to `keep_flagged` each field that points at a young object.
 pub inline fn OldSpace.add_copy(edit self, from: Space, start: Size, shape: Shape) -> Int {
   proved require @has_true_tables()
   claim @has_true_tables()
@@ -144,7 +167,9 @@ pub fn OldSpace.reset(edit self, base: Address) {
 
 // Adds an object whose words lie at `start`, which is at or beyond the top. No card is flagged.
 pub inline fn OldSpace.add_slid(edit self, start: Size, shape: Shape) {
-  proved require @has_true_tables() and @space.top <= start and start + shape.words() <= @space.room
+  proved require @has_true_tables()
+    and @space.top <= start
+    and start + shape.words() <= @provided_words()
   claim @has_true_tables() and @space.has_slid_one(old @space, start, shape)
 
   at = @space.top
