@@ -4,7 +4,7 @@ pub module
 
 part checks, collector, full_collector, reports, rules
 part proofs/copying, proofs/scanning, proofs/flagged_cards, proofs/finishing
-part proofs/paths, proofs/tally, proofs/garbage, proofs/marking, proofs/sliding
+part proofs/tally, proofs/garbage, proofs/marking, proofs/sliding
 part proofs/compacting, proofs/routes, proofs/runs
 
 import masks
@@ -288,7 +288,9 @@ inline fn ObjectHeap.allocate_slowly(edit self, shape: Shape, edit roots: [Ref?]
   }
 
   proof if is_ready and collects and not is_full {
-    allocation_keeps_reachable(old self, collected, self, old roots, roots)
+    olds = (old self).old_objects()
+    collection_keeps_reachable(old self, collected, old roots, roots)
+    allocation_keeps_routes(old self, old roots + olds, collected, self, roots + olds)
   }
 
   proof if is_ready and (collects or is_full) {
@@ -450,7 +452,7 @@ pub inline fn ObjectHeap.set(edit self, object: Ref, index: Int, target: Ref?) {
   // In either generation, it changes the field that was asked for, and no other word.
   claim @spans(object) and 0 <= index < (old self).shape_of(object).references
   claim @word(object, 1 + index) == (target?.address else null)
-  claim @differs_only_at(old self, object, 1 + index) and @has_grown_by(old self, 0, 0)
+  claim @differs_only_in(old self, object, 1 + index, 1) and @has_grown_by(old self, 0, 0)
   claim if target is some(stored) { @spans(stored) }
   claim if (old self).is_sound() and (old self).knows(object) and (old self).knows(target) {
     @is_sound()
@@ -563,7 +565,7 @@ fn write_data(edit heap: ObjectHeap, object: Ref, index: Int, value: Int) {
   // It changes one of the object's data words, and nothing else.
   spec shape = (old heap).shape_of(object)
   claim 0 <= index < shape.data_words
-  claim heap.differs_only_at(old heap, object, 1 + shape.references + index)
+  claim heap.differs_only_in(old heap, object, 1 + shape.references + index, 1)
   claim heap.word(object, 1 + shape.references + index) == value
 
   heap.data(object)[index] = value

@@ -187,16 +187,6 @@ spec fn ObjectHeap.has_grown_by(self, earlier: ObjectHeap, young: Int, tenured: 
     and @tenured.space.top == earlier.tenured.space.top + tenured
 }
 
-// Every word of both generations is as it was, apart from one of this object's.
-spec fn ObjectHeap.differs_only_at(self, earlier: ObjectHeap, object: Ref, offset: Int) -> Bool {
-  (every at, word in earlier.young.words {
-    @young.base + at == object.address + offset or @young.words.get(at) == word
-  })
-    and every at, word in earlier.tenured.space.words {
-      @tenured.space.base + at == object.address + offset or @tenured.space.words.get(at) == word
-    }
-}
-
 // Every word of both generations is as it was, apart from a run of this object's.
 spec fn ObjectHeap.differs_only_in(
   self,
@@ -312,46 +302,6 @@ spec fn ObjectHeap.keeps_survivors_apart(self, earlier: ObjectHeap) -> Bool {
   }
 }
 
-// Following these fields, one after another, meets objects that are alike in the two heaps.
-spec fn ObjectHeap.matches_along(
-  self,
-  to: Ref?,
-  earlier: ObjectHeap,
-  from: Ref?,
-  path: [Int],
-) -> Bool {
-  decreases path.size
-
-  was = from else return to is none
-  now = to else return false
-  @has(now)
-    and @is_alike(now, earlier, was)
-    and (path.is_empty()
-      or @matches_along(@field(now, path[0]), earlier, earlier.field(was, path[0]), path[1..]))
-}
-
-// No object that a root or an old object led to has been lost or altered.
-spec fn ObjectHeap.keeps_reachable(
-  self,
-  roots: [Ref?],
-  earlier: ObjectHeap,
-  earlier_roots: [Ref?],
-) -> Bool {
-  opaque
-
-  roots.size == earlier_roots.size
-    and (every path: List<Int> {
-      every index in 0..roots.size {
-        @matches_along(roots[index], earlier, earlier_roots[index], path)
-      }
-    })
-    and every path: List<Int> {
-      every object: Ref {
-        if object.is_old() and earlier.has(object) { @matches_along(object, earlier, object, path) }
-      }
-    }
-}
-
 // A root or an old field leads to the address, by way of at most this many young objects.
 spec fn is_reached(address: Int, young: Space, tenured: Space, roots: [Ref?], steps: Int) -> Bool {
   decreases steps
@@ -437,6 +387,28 @@ spec fn ObjectHeap.keeps_routes(
           == (earlier.follow(earlier_roots, one) == earlier.follow(earlier_roots, other))
       }
     }
+}
+
+// The old objects, each of which is listed once for each of its words.
+spec fn ObjectHeap.old_objects(self) -> [Ref?] {
+  opaque
+
+  claim every entry in result { entry is some(object) and object.is_old() and @has(object) }
+  claim every object: Ref {
+    if object.is_old() and @has(object) { result[object.address - @tenured.space.base] == object }
+  }
+
+  @tenured.space.extents.map(extent => some(Ref { address: @tenured.space.base + extent.start }))
+}
+
+// The same as `keeps_routes`, with each old object as one more root, which doesn't move.
+spec fn ObjectHeap.keeps_reachable(
+  self,
+  roots: [Ref?],
+  earlier: ObjectHeap,
+  earlier_roots: [Ref?],
+) -> Bool {
+  @keeps_routes(roots + earlier.old_objects(), earlier, earlier_roots + earlier.old_objects())
 }
 
 spec fn ObjectHeap.has_only_live_objects(self, roots: [Ref?]) -> Bool {

@@ -1,9 +1,8 @@
-// What's found along every route, through the calls that make up a full collection or an
-// allocation.
+// From what a collection or an allocation does to each object, to what's found along every route.
 
 part of nursery
 
-// What `collect` claims of a sound heap and its roots.
+// What a young collection does to a sound heap and its roots.
 spec fn has_collected(earlier: ObjectHeap, later: ObjectHeap, from: [Ref?], to: [Ref?]) -> Bool {
   earlier.is_sound()
     and earlier.has_all(from)
@@ -55,6 +54,19 @@ proof fn collection_keeps_routes(earlier: ObjectHeap, later: ObjectHeap, from: [
   prove every route: Route {
     later.is_kept_as(later.follow(to, route), earlier, earlier.follow(from, route))
   }
+}
+
+// An old object is like a root that doesn't move.
+proof fn collection_keeps_reachable(
+  earlier: ObjectHeap,
+  later: ObjectHeap,
+  from: [Ref?],
+  to: [Ref?],
+) {
+  require has_collected(earlier, later, from, to)
+  claim later.keeps_reachable(to, earlier, from) and later.has_all(to + earlier.old_objects())
+
+  collection_keeps_routes(earlier, later, from + earlier.old_objects(), to + earlier.old_objects())
 }
 
 // What one of a live object's fields points at is alive too.
