@@ -5,7 +5,7 @@ pub module
 part checks, collector, full_collector, reports, rules
 part proofs/copying, proofs/scanning, proofs/flagged_cards, proofs/finishing
 part proofs/tally, proofs/garbage, proofs/marking, proofs/sliding
-part proofs/compacting, proofs/routes, proofs/runs
+part proofs/compacting, proofs/routes, proofs/runs, proofs/callers
 
 import masks
 import ./src/ages
@@ -546,64 +546,13 @@ pub fn ObjectHeap.copy_references(
 }
 
 // Lends an object's data words, to read or to change in place, as in `heap.data(object)[0] = 7`.
+// Its claims are on `write_data`, in proofs/callers.stet.
 pub inline fn ObjectHeap.data(self, object: Ref) -> edit [Int] {
   if @young.find(object.address) is some(at) {
     @young.data_at(at)
   } else {
     @tenured.space.data_at(@tenured.space.offset_of(object.address))
   }
-}
-
-// `data` lends a place, and so can't have claims. Nothing calls this, which stands for any caller
-// that changes one of the words that it's lent.
-fn write_data(edit heap: ObjectHeap, object: Ref, index: Int, value: Int) {
-  claim heap.spans(object)
-  claim if (old heap).is_sound() and (old heap).knows(object) {
-    heap.is_sound() and heap.knows_all_of(old heap)
-  }
-
-  // It changes one of the object's data words, and nothing else.
-  spec shape = (old heap).shape_of(object)
-  claim 0 <= index < shape.data_words
-  claim heap.differs_only_in(old heap, object, 1 + shape.references + index, 1)
-  claim heap.word(object, 1 + shape.references + index) == value
-
-  heap.data(object)[index] = value
-  proof if (old heap).is_sound() and (old heap).knows(object) {
-    storing_keeps_tally(heap.last_collection.kept_bytes_by_age, old heap.young, heap.young)
-  }
-}
-
-// The claims above would let a call refuse a good Ref or index by panicking. Nothing calls this
-// either, which stands for any caller whose arguments are good.
-fn use_object(edit heap: ObjectHeap, object: Ref, index: Int, target: Ref?) {
-  proved require heap.is_sound() and heap.has(object)
-  proved require if target is some(stored) { heap.has(stored) }
-  claim never panics
-
-  _ = heap.age(object)
-  shape = heap.shape(object)
-  if 0 <= index < shape.data_words { _ = heap.data(object)[index] }
-  if 0 <= index < shape.references {
-    _ = heap.get(object, index)
-    heap.set(object, index, target)
-  }
-}
-
-// The same, for a copy.
-fn copy_good_run(
-  edit heap: ObjectHeap,
-  source: Ref,
-  from: Int,
-  destination: Ref,
-  to: Int,
-  count: Int,
-) {
-  proved require heap.is_sound() and heap.has(source) and heap.has(destination)
-  proved require heap.has_run(source, from, count) and heap.has_run(destination, to, count)
-  claim never panics
-
-  heap.copy_references(source, from, destination, to, count)
 }
 
 inline fn ObjectHeap.old_field(self, object: Ref, index: Int) -> Size {
