@@ -179,121 +179,64 @@ pub inline fn ObjectHeap.allocate(edit self, shape: Shape, edit roots: [Ref?]) -
   spec is_ready = (old self).is_sound() and every root in old roots { (old self).knows(root) }
 
   claim if is_ready { @is_sound() and @knows_all_of(old self) }
-  claim if is_ready and succeeds { @is_new(result, shape) and not (old self).knows(result) }
+  claim if is_ready and succeeds { @has_made(result, shape, roots, old self) }
 
-  claim if is_ready and succeeds {
-    @has_no_field_to(result) and every root in roots { root != result }
-  }
+  // Old memory is spent only on survivors, and on an object that the nursery has no room for.
+  claim if fails or result.is_old() { shape.bytes() > @usage().young_free_bytes }
+  claim @accounts_for_old_bytes(
+    old self,
+    if succeeds and result.is_old() { shape.bytes() } else { 0 },
+  )
 
-  // It collects the nursery once if that's likely to make room, and otherwise not at all.
-  spec collects = (old self).usage().young_free_bytes < shape.bytes() <= 8 * old @young.room
-    and not (old self).bypasses_nursery(shape)
-  claim if @ran_full_since(old self) {
-    @last_collection.is_full
-      and @totals.full_collections == old @totals.full_collections + 1
-      and @totals.collections == old @totals.collections + Int(collects) + 1
-  } else if collects {
-    @totals.adds(@last_collection, old @totals)
-  } else {
-    @has_not_collected_since(old self) and @has_same_flags(old self, none)
-  }
-
-  claim if is_ready and (collects or @ran_full_since(old self)) {
-    flags_only_young_fields(@tenured)
-  }
-
-  // The harm: skipping a collection never gets an object refused, and no Ref is the worse for it.
-  claim if (old self).bypasses_nursery(shape) { succeeds and @has_not_collected_since(old self) }
-  claim if is_ready and @totals.collections == old @totals.collections {
-    roots == old roots and @only_adds_to(old self)
-  }
-
-  // A full collection has to be automatic, and able to help. If it's both, no object is refused
-  // without one. Unless there's one, every old Ref stays good.
-  spec may_collect_fully = old @full_collections is :automatic
-    and shape.words() <= max(old @young.room, (old @tenured).room())
-  claim if @ran_full_since(old self) {
-    may_collect_fully and (collects or shape.bytes() > (old self).usage().old_free_bytes)
-  } else {
-    (succeeds or not may_collect_fully) and @tenured.space.base == old @tenured.space.base
-  }
-
-  // Old memory is spent only on survivors and on an object that needs it.
-  claim if succeeds and result.is_old() { shape.bytes() > @usage().young_free_bytes }
-  claim @usage().old_used_bytes - (old self).usage().old_used_bytes
-    == @totals.promoted_bytes
-      - old @totals.promoted_bytes
-      - (@totals.freed_old_bytes - old @totals.freed_old_bytes)
-      + if succeeds and result.is_old() { shape.bytes() } else { 0 }
-  claim @ran_full_since(old self) or @totals.freed_old_bytes == old @totals.freed_old_bytes
+  // It collects only when that can help, and refuses an object only once nothing can.
+  claim @has_collected_for(shape, old self)
+  claim if is_ready and @has_collected_since(old self) { flags_only_young_fields(@tenured) }
   claim if fails {
-    shape.bytes() > max(@usage().young_free_bytes, @usage().old_free_bytes)
+    shape.bytes() > @usage().old_free_bytes
+      and @ran_full_since(old self) == (old self).may_collect_fully(shape)
   }
 
-  // The harm: an automatic heap refuses no object that old memory could hold with all that's alive.
+  // The harms: nothing is lost, even if it fails. Skipping a collection gets no object refused, and
+  // an automatic heap refuses none that old memory could hold with all that's alive.
+  claim if is_ready { @loses_nothing(roots, old self, old roots) }
+  claim if (old self).bypasses_nursery(shape) { succeeds and @has_not_collected_since(old self) }
   claim if is_ready and fails and old @full_collections is :automatic {
     shape.bytes() + @live_bytes(roots) > 8 * @tenured.room()
-  }
-
-  // Even if it fails, either nothing has moved, or nothing that could be reached is lost or
-  // altered. After a full collection, that's from the roots alone, and every other Ref is stale.
-  claim if is_ready and @ran_full_since(old self) { @keeps_routes(roots, old self, old roots) }
-  claim if is_ready and @ran_full_since(old self) {
-    every object: Ref {
-      if (old self).knows(object) { @is_stale(object) }
-    }
-  }
-
-  claim if is_ready and not @ran_full_since(old self) {
-    (roots == old roots and @only_adds_to(old self)) or @keeps_reachable(roots, old self, old roots)
   }
 
   // It panics only where its collections do.
   claim never panics except [refuse_root, out_of_addresses, Totals.add, found_corruption]
 
-  @allocate_young(shape) else @allocate_slowly(shape, edit roots)
-}
+  if @allocate_young(shape) is some(object) { return object }
 
-// Without `inline`, the loop of bench/main.stet's huge array spills its registers, and takes a
-// fifth longer. The collections themselves stay out of line.
-inline fn ObjectHeap.allocate_slowly(edit self, shape: Shape, edit roots: [Ref?]) -> Ref {
-  spec is_ready = (old self).is_sound() and every root in old roots { (old self).knows(root) }
-  spec collects = shape.words() <= old @young.room and not (old self).bypasses_nursery(shape)
-
-  claim if is_ready and @ran_full_since(old self) { @keeps_routes(roots, old self, old roots) }
-  claim if is_ready and collects and not @ran_full_since(old self) {
-    @keeps_reachable(roots, old self, old roots)
-  }
-
-  claim if is_ready and (collects or @ran_full_since(old self)) {
-    flags_only_young_fields(@tenured)
-  }
-
-  has_stranded = @needs_young_collection(shape) and @collect(edit roots).stranded_bytes > 0
+  // The rest is rare, but with it in a function that isn't `inline`, the loop of bench/main.stet's
+  // huge array spills its registers, and takes a fifth longer. The collections stay out of line.
+  collects_young = @needs_young_collection(shape)
+  has_stranded = collects_young and @collect(edit roots).stranded_bytes > 0
   spec (between, between_roots) = (self, copy roots)
-  proof if is_ready and collects { collection_keeps_routes(old self, self, old roots, roots) }
 
-  is_full = @needs_full_collection(shape, has_stranded)
-  if is_full { @collect_full(edit roots) }
+  collects_fully = @needs_full_collection(shape, has_stranded)
+  if collects_fully { @collect_full(edit roots) }
   spec collected = self
-  proof if is_ready and is_full { all_used_bytes_are_live(self, roots) }
 
   object = @allocate_young(shape) else @allocate_old(shape)
-  proof if is_ready and is_full {
-    if collects {
+  proof if is_ready and collects_fully {
+    if collects_young {
+      collection_keeps_routes(old self, between, old roots, between_roots)
       keeping_routes_twice(old self, old roots, between, between_roots, collected, roots)
     }
 
+    all_used_bytes_are_live(collected, roots)
     allocation_keeps_routes(old self, old roots, collected, self, roots)
   }
 
-  proof if is_ready and collects and not is_full {
+  proof if is_ready and collects_young and not collects_fully {
     olds = (old self).old_objects()
     collection_keeps_reachable(old self, collected, old roots, roots)
     allocation_keeps_routes(old self, old roots + olds, collected, self, roots + olds)
   }
 
-  proof if is_ready and (collects or is_full) {
+  proof if is_ready and (collects_young or collects_fully) {
     allocation_keeps_flags_needed(collected.tenured, @tenured)
   }
 

@@ -139,19 +139,6 @@ spec fn ObjectHeap.has_not_collected_since(self, earlier: ObjectHeap) -> Bool {
     and @totals == earlier.totals
 }
 
-// The object fits in old memory, and the latest collection both left less than a 64th of the
-// nursery free and stranded more than old memory could take now.
-spec fn ObjectHeap.bypasses_nursery(self, shape: Shape) -> Bool {
-  young_bytes = 8 * @young.room
-  shape.bytes() <= @usage().old_free_bytes
-    and 64 * (young_bytes - @last_collection.kept_bytes) < young_bytes
-    and @last_collection.stranded_bytes > @usage().old_free_bytes
-}
-
-spec fn ObjectHeap.ran_full_since(self, earlier: ObjectHeap) -> Bool {
-  @totals.full_collections != earlier.totals.full_collections
-}
-
 // The space that an object is in.
 spec fn ObjectHeap.home(self, object: Ref) -> Space {
   if object.is_old() { @tenured.space } else { @young }
@@ -529,4 +516,90 @@ spec fn flagged_bytes(tenured: OldSpace, end: Int) -> Int {
   card = end - 1
   used_words = min(max(tenured.space.top - card * 64, 0), 64)
   flagged_bytes(tenured, card) + if is_card_flagged(tenured, card) { 8 * used_words } else { 0 }
+}
+
+// ## The words of `allocate`'s claims
+
+// The object fits in old memory, and the latest collection both left less than a 64th of the
+// nursery free and stranded more than old memory could take now.
+spec fn ObjectHeap.bypasses_nursery(self, shape: Shape) -> Bool {
+  young_bytes = 8 * @young.room
+  shape.bytes() <= @usage().old_free_bytes
+    and 64 * (young_bytes - @last_collection.kept_bytes) < young_bytes
+    and @last_collection.stranded_bytes > @usage().old_free_bytes
+}
+
+spec fn ObjectHeap.ran_full_since(self, earlier: ObjectHeap) -> Bool {
+  @totals.full_collections != earlier.totals.full_collections
+}
+
+spec fn ObjectHeap.has_collected_since(self, earlier: ObjectHeap) -> Bool {
+  @totals.collections != earlier.totals.collections
+}
+
+// A full collection has to be automatic, and able to help.
+spec fn ObjectHeap.may_collect_fully(self, shape: Shape) -> Bool {
+  @full_collections is :automatic and shape.words() <= max(@young.room, @tenured.room())
+}
+
+// The nursery was collected once if that was likely to make room, and otherwise not at all. One
+// full collection may have followed that, or have run for an object that fitted nowhere. Unless one
+// did, no old object has been freed, and every old Ref is still good.
+spec fn ObjectHeap.has_collected_for(self, shape: Shape, earlier: ObjectHeap) -> Bool {
+  collects_young = earlier.usage().young_free_bytes < shape.bytes() <= 8 * earlier.young.room
+    and not earlier.bypasses_nursery(shape)
+  if @ran_full_since(earlier) {
+    earlier.may_collect_fully(shape)
+      and (collects_young or shape.bytes() > earlier.usage().old_free_bytes)
+      and @last_collection.is_full
+      and @totals.full_collections == earlier.totals.full_collections + 1
+      and @totals.collections == earlier.totals.collections + Int(collects_young) + 1
+  } else if collects_young {
+    @totals.adds(@last_collection, earlier.totals)
+      and @totals.freed_old_bytes == earlier.totals.freed_old_bytes
+      and @tenured.space.base == earlier.tenured.space.base
+  } else {
+    @has_not_collected_since(earlier) and @has_same_flags(earlier, none)
+  }
+}
+
+// The object is empty, has this shape, and is one that no earlier Ref, field or root points at.
+spec fn ObjectHeap.has_made(
+  self,
+  object: Ref,
+  shape: Shape,
+  roots: [Ref?],
+  earlier: ObjectHeap,
+) -> Bool {
+  @is_new(object, shape)
+    and not earlier.knows(object)
+    and @has_no_field_to(object)
+    and every root in roots { root != object }
+}
+
+// Old memory's use has changed by just what was promoted, what was freed and this many bytes more.
+spec fn ObjectHeap.accounts_for_old_bytes(self, earlier: ObjectHeap, added_bytes: Int) -> Bool {
+  promoted_bytes = @totals.promoted_bytes - earlier.totals.promoted_bytes
+  freed_bytes = @totals.freed_old_bytes - earlier.totals.freed_old_bytes
+  @usage().old_used_bytes
+    == earlier.usage().old_used_bytes + promoted_bytes - freed_bytes + added_bytes
+}
+
+// After a full collection, what the roots led to is kept, and every other Ref is stale. After a
+// young one, so is what the old objects led to. With neither, nothing has moved.
+spec fn ObjectHeap.loses_nothing(
+  self,
+  roots: [Ref?],
+  earlier: ObjectHeap,
+  earlier_roots: [Ref?],
+) -> Bool {
+  if @ran_full_since(earlier) {
+    @keeps_routes(roots, earlier, earlier_roots) and every object: Ref {
+      if earlier.knows(object) { @is_stale(object) }
+    }
+  } else if @has_collected_since(earlier) {
+    @keeps_reachable(roots, earlier, earlier_roots)
+  } else {
+    roots == earlier_roots and @only_adds_to(earlier)
+  }
 }
