@@ -31,7 +31,7 @@ data Scanning { cards: Size = 0, bytes: Size = 0 }
 pub fn ObjectHeap.collect(edit self, edit roots: [Ref?]) -> ignorable Report {
   spec is_ready = (old self).is_sound() and every root in old roots { (old self).knows(root) }
 
-  claim if is_ready { @is_sound() and @knows_all_of(old self) }
+  claim if is_ready { @is_sound() and @knows_all_of(old self) and @has_all(roots) }
 
   // The harm: following fields from a root or an old object never finds anything lost or altered.
   claim if is_ready { @keeps_reachable(roots, old self, old roots) }

@@ -7,6 +7,7 @@ part proofs/copying, proofs/scanning, proofs/flagged_cards, proofs/finishing
 part proofs/tally, proofs/garbage, proofs/marking, proofs/sliding
 part proofs/compacting, proofs/routes, proofs/runs, proofs/callers
 
+import hint
 import masks
 import ./src/ages
 import ./src/cards { card_words }
@@ -209,38 +210,40 @@ pub inline fn ObjectHeap.allocate(edit self, shape: Shape, edit roots: [Ref?]) -
 
   if @allocate_young(shape) is some(object) { return object }
 
-  // The rest is rare, but with it in a function that isn't `inline`, the loop of bench/main.stet's
-  // huge array spills its registers, and takes a fifth longer. The collections stay out of line.
-  collects_young = @needs_young_collection(shape)
-  has_stranded = collects_young and @collect(edit roots).stranded_bytes > 0
-  spec (between, between_roots) = (self, copy roots)
-
-  collects_fully = @needs_full_collection(shape, has_stranded)
-  if collects_fully { @collect_full(edit roots) }
+  @collect_for(shape, edit roots)
   spec collected = self
-
   object = @allocate_young(shape) else @allocate_old(shape)
-  proof if is_ready and collects_fully {
-    if collects_young {
-      collection_keeps_routes(old self, between, old roots, between_roots)
-      keeping_routes_twice(old self, old roots, between, between_roots, collected, roots)
-    }
-
-    all_used_bytes_are_live(collected, roots)
-    allocation_keeps_routes(old self, old roots, collected, self, roots)
-  }
-
-  proof if is_ready and collects_young and not collects_fully {
-    olds = (old self).old_objects()
-    collection_keeps_reachable(old self, collected, old roots, roots)
-    allocation_keeps_routes(old self, old roots + olds, collected, self, roots + olds)
-  }
-
-  proof if is_ready and (collects_young or collects_fully) {
+  proof if is_ready and @has_collected_since(old self) {
+    allocation_loses_nothing(old self, old roots, collected, self, roots)
     allocation_keeps_flags_needed(collected.tenured, @tenured)
+    if @ran_full_since(old self) { all_used_bytes_are_live(collected, roots) }
   }
 
   object else fail OutOfMemory { bytes: shape.bytes() }
+}
+
+// Runs the collections that an object calls for when the nursery has no room for it: a young one,
+// a full one, both or neither.
+fn ObjectHeap.collect_for(edit self, shape: Shape, edit roots: [Ref?]) {
+  spec is_ready = (old self).is_sound() and every root in old roots { (old self).knows(root) }
+
+  claim if is_ready {
+    @is_sound()
+      and @loses_nothing(roots, old self, old roots)
+      and every root in roots { @knows(root) }
+  }
+
+  // A caller's loop of allocations spills more registers if this is inlined there, and also if
+  // placing the object isn't. The huge array of bench/main.stet shows both.
+  hint.no_inline()
+
+  has_stranded = @needs_young_collection(shape) and @collect(edit roots).stranded_bytes > 0
+  spec (between, between_roots) = (self, copy roots)
+  if @needs_full_collection(shape, has_stranded) { @collect_full(edit roots) }
+  proof if is_ready and between.has_collected_since(old self) and @ran_full_since(old self) {
+    collection_keeps_routes(old self, between, old roots, between_roots)
+    keeping_routes_twice(old self, old roots, between, between_roots, self, roots)
+  }
 }
 
 // Whether `allocate` should collect the nursery, which has no room for the object. If survivors

@@ -9,6 +9,15 @@ spec fn ObjectHeap.has_copied_all(self, roots: [Ref?]) -> Bool {
     and @copying().has_moved_roots(@began.roots, roots, roots.size)
 }
 
+// The parts of `is_sound` that the last step of a collection sees to.
+spec fn ObjectHeap.is_at_rest(self) -> Bool {
+  @young.is_clear_ahead()
+    and @tenured.space.is_blank_from(@tenured.space.top)
+    and @batch.fields().is_empty()
+    and @promotion_age
+      == ages.choose_promotion_age(@last_collection.kept_bytes_by_age, @target_bytes)
+}
+
 // These are the heap before a collection, once it has scanned every copy, and after it.
 spec fn is_collection(earlier: ObjectHeap, scanned: ObjectHeap, later: ObjectHeap) -> Bool {
   identical(scanned.began.young, earlier.young)
@@ -166,15 +175,12 @@ proof fn collection_is_right(
     from == scanned.began.roots,
     to.size == from.size
   require is_collection(earlier, scanned, later), scanned.has_copied_all(to)
+  require later.is_at_rest(), later.last_collection.kept_bytes_by_age == tally
 
   claim has_collected(earlier, later, from, to) and later.keeps_no_garbage(earlier, from)
-  claim later.young.has_true_headers() and later.tenured.space.has_true_headers()
-  claim has_no_dangling_field(later.young, later.young, later.tenured.space)
-  claim has_no_dangling_field(later.tenured.space, later.young, later.tenured.space)
-  claim flags_young_fields(later.tenured) and has_true_list(later.tenured)
-  claim flags_only_young_fields(later.tenured) and flags_only_used_cards(later.tenured)
+  claim later.is_sound() and later.knows_all_of(earlier) and later.has_all(to)
+  claim flags_only_young_fields(later.tenured) and has_copies_of(later.young, earlier.young)
   claim scanned.last_collection.stranded_bytes == later.due_bytes(earlier)
-  claim has_copies_of(later.young, earlier.young) and is_tally_of(tally, later.young)
   claim every age in 0..16 { tally[age] == bytes_of_age(later.young, age) }
 
   fields_are_sound(earlier, scanned, later)

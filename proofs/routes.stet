@@ -64,7 +64,7 @@ proof fn collection_keeps_reachable(
   to: [Ref?],
 ) {
   require has_collected(earlier, later, from, to)
-  claim later.keeps_reachable(to, earlier, from) and later.has_all(to + earlier.old_objects())
+  claim later.keeps_reachable(to, earlier, from)
 
   collection_keeps_routes(earlier, later, from + earlier.old_objects(), to + earlier.old_objects())
 }
@@ -256,9 +256,17 @@ proof fn allocation_keeps_routes(
   later: ObjectHeap,
   to: [Ref?],
 ) {
-  require collected.is_sound(), later.only_adds_to(collected), collected.has_all(to)
+  require collected.is_sound(), later.only_adds_to(collected)
   require collected.keeps_routes(to, earlier, from)
   claim later.keeps_routes(to, earlier, from)
+
+  prove every index in 0..to.size {
+    collected.is_kept_as(
+      collected.follow(to, :root(index)),
+      earlier,
+      earlier.follow(from, :root(index)),
+    )
+  }
 
   prove every route: Route {
     later.follow(to, route) == collected.follow(to, route)
@@ -271,4 +279,23 @@ proof fn allocation_keeps_routes(
   }
 
   keeping_routes_twice(earlier, from, collected, to, later, to)
+}
+
+proof fn allocation_loses_nothing(
+  earlier: ObjectHeap,
+  from: [Ref?],
+  collected: ObjectHeap,
+  later: ObjectHeap,
+  to: [Ref?],
+) {
+  require collected.is_sound(), later.only_adds_to(collected), later.totals == collected.totals
+  require collected.has_collected_since(earlier), collected.loses_nothing(to, earlier, from)
+  claim later.loses_nothing(to, earlier, from)
+
+  if collected.ran_full_since(earlier) {
+    allocation_keeps_routes(earlier, from, collected, later, to)
+  } else {
+    olds = earlier.old_objects()
+    allocation_keeps_routes(earlier, from + olds, collected, later, to + olds)
+  }
 }
