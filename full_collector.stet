@@ -76,6 +76,9 @@ pub fn ObjectHeap.collect_full(edit self, edit roots: [Ref?]) -> ignorable Repor
   })
 
   @stranded_after = if @last_collection.stranded_bytes > 0 { @totals.collections } else { none }
+
+  // The search is far longer without this.
+  prove @young.base == old @young.base + old @young.top
   proof if is_ready {
     collection_is_right(compacted, scanned, self, compacted_roots, roots)
     collection_keeps_routes(compacted, self, compacted_roots, roots)
