@@ -90,14 +90,14 @@ pub fn ObjectHeap.collect(edit self, edit roots: [Ref?]) -> ignorable Report {
   @check_can_collect(roots)
   old_top = @tenured.space.top
   @begin_collection(roots, proof_only(is_ready))
-  scanning = @copy_survivors(edit roots)
+  @copy_survivors(edit roots)
   spec scanned = self
 
-  verify(@was_sound, scanning.bytes <= old_top * word_bytes)
+  verify(@was_sound, @scanning.bytes <= old_top * word_bytes)
   @finish_collection(old_top, Report {
-    scanned_cards: scanning.cards,
-    scanned_bytes: scanning.bytes,
-    skipped_bytes: old_top * word_bytes - scanning.bytes,
+    scanned_cards: @scanning.cards,
+    scanned_bytes: @scanning.bytes,
+    skipped_bytes: old_top * word_bytes - @scanning.bytes,
   })
 
   proof if is_ready {
@@ -130,8 +130,8 @@ fn ObjectHeap.begin_collection(edit self, roots: [Ref?], was_sound: ProofOnly<Bo
 }
 
 // Copies each survivor to the spare space or to old memory, and updates all that points at it.
-// It tallies those that stay young in `last_collection`.
-fn ObjectHeap.copy_survivors(edit self, edit roots: [Ref?]) -> Scanning {
+// It tallies those that stay young in `last_collection`, and counts the cards in `scanning`.
+fn ObjectHeap.copy_survivors(edit self, edit roots: [Ref?]) {
   spec is_ready = (old self).has_begun(old roots)
 
   proved require if @was_sound { is_ready }
@@ -140,7 +140,7 @@ fn ObjectHeap.copy_survivors(edit self, edit roots: [Ref?]) -> Scanning {
   claim @spare.base == @young.base + @young.top and @spare.is_clear_ahead()
   claim @last_collection.kept_bytes == 0
   claim if is_ready {
-    @has_copied_all(roots) and result.counts(@began, @began.tenured.space.top.ceil_div(64))
+    @has_copied_all(roots) and @scanning.counts(@began, @began.tenured.space.top.ceil_div(64))
   }
 
   claim never panics except [found_corruption]
@@ -149,6 +149,7 @@ fn ObjectHeap.copy_survivors(edit self, edit roots: [Ref?]) -> Scanning {
   // No young address is ever used twice, which is how a stale Ref is known.
   @spare.reset(@young.base + @young.top)
   @last_collection = Report {}
+  @scanning = Scanning {}
   old_top = @tenured.space.top
 
   swap(edit @tenured.listed, edit @spare_list)
@@ -158,9 +159,8 @@ fn ObjectHeap.copy_survivors(edit self, edit roots: [Ref?]) -> Scanning {
 
   proof if is_ready { nothing_is_copied_yet(self) }
   @update_roots(edit roots)
-  scanning = @scan_flagged_cards(old_top)
+  @scan_flagged_cards(old_top)
   @scan_copies(old_top)
-  scanning
 }
 
 // Makes the spare space the nursery, chooses the next promotion age, and records the collection.
@@ -283,8 +283,10 @@ simd fn ObjectHeap.update_roots(edit self, edit roots: [Ref?]) {
 
 // Scans the flagged cards, in rising order. What's above `old_top` was promoted in this collection,
 // and is left for `scan_copies`, since no field may be evacuated twice.
-simd fn ObjectHeap.scan_flagged_cards(edit self, old_top: Size) -> Scanning {
-  spec is_ready = (old self).has_scanned_cards(0) and old_top == old @began.tenured.space.top
+simd fn ObjectHeap.scan_flagged_cards(edit self, old_top: Size) {
+  spec is_ready = (old self).has_scanned_cards(0)
+    and (old @scanning).counts(old @began, 0)
+    and old_top == old @began.tenured.space.top
 
   proved require if @was_sound { is_ready }
   proved require old_top <= @tenured.provided_words()
@@ -295,11 +297,11 @@ simd fn ObjectHeap.scan_flagged_cards(edit self, old_top: Size) -> Scanning {
   }
 
   claim if is_ready {
-    result.counts(@began, old_top.ceil_div(64)) and @has_cleared_to(old_top.ceil_div(64))
+    @scanning.counts(@began, old_top.ceil_div(64)) and @has_cleared_to(old_top.ceil_div(64))
   }
 
   card_count = old_top.ceil_div(card_words)
-  var next = 0, prefetched = 0, position = 0, scanning = Scanning {}
+  var next = 0, prefetched = 0, position = 0
   for _ in 0..cards_ahead {
     prefetched = @tenured.prefetch_flagged(prefetched, card_count)
   }
@@ -311,19 +313,18 @@ simd fn ObjectHeap.scan_flagged_cards(edit self, old_top: Size) -> Scanning {
     }
 
     invariant if is_ready {
-      splits_list(@spare_list, position, next) and scanning.counts(@began, next)
+      splits_list(@spare_list, position, next) and @scanning.counts(@began, next)
     }
 
     prefetched = @tenured.prefetch_flagged(prefetched, card_count)
-    position = @scan_listed_fields(position, proof_only(next), card, old_top, edit scanning)
-    @scan_card(card, old_top, edit scanning)
+    position = @scan_listed_fields(position, proof_only(next), card, old_top)
+    @scan_card(card, old_top)
     next = card + 1
   }
 
-  _ = @scan_listed_fields(position, proof_only(next), card_count, old_top, edit scanning)
+  _ = @scan_listed_fields(position, proof_only(next), card_count, old_top)
   @update_batch(:tenured)
   proof if is_ready { old_top_is_a_boundary(@copying()) }
-  scanning
 }
 
 // Scans the fields that the last collection listed, from `position` up to the start of `end_card`.
@@ -334,11 +335,10 @@ fn ObjectHeap.scan_listed_fields(
   start_card: ProofOnly<Int>,
   end_card: Size,
   old_top: Size,
-  edit scanning: Scanning,
 ) -> Size {
   spec began = old @began
   spec is_ready = (old self).has_scanned_cards(start_card)
-    and (old scanning).counts(began, start_card)
+    and (old @scanning).counts(began, start_card)
     and old_top == began.tenured.space.top
     and 0 <= start_card <= end_card
     and splits_list(old @spare_list, position, start_card)
@@ -351,7 +351,7 @@ fn ObjectHeap.scan_listed_fields(
   }
 
   claim if is_ready {
-    splits_list(@spare_list, result, end_card + 1) and scanning.counts(began, end_card)
+    splits_list(@spare_list, result, end_card + 1) and @scanning.counts(began, end_card)
   }
 
   proof if is_ready { list_is_in_order(began) }
@@ -409,14 +409,14 @@ fn ObjectHeap.scan_listed_fields(
     clean_cards_add_nothing(began.tenured, max(counted_card + 1, start_card), end_card)
   }
 
-  scanning.add(cards, counted_card, old_top, @was_sound)
+  @scanning.add(cards, counted_card, old_top, @was_sound)
   next
 }
 
-inline fn ObjectHeap.scan_card(edit self, card: Size, old_top: Size, edit scanning: Scanning) {
+inline fn ObjectHeap.scan_card(edit self, card: Size, old_top: Size) {
   spec holder = old @tenured.space
   spec is_ready = (old self).has_scanned_cards(card)
-    and (old scanning).counts(old @began, card)
+    and (old @scanning).counts(old @began, card)
     and (old @tenured.flags).has(card)
     and card * 64 < old_top == old @began.tenured.space.top
 
@@ -424,7 +424,7 @@ inline fn ObjectHeap.scan_card(edit self, card: Size, old_top: Size, edit scanni
   proved require card * 64 < old_top <= @tenured.provided_words()
   claim if is_ready {
     @has_scanned_cards(card + 1)
-      and scanning.counts(@began, card + 1)
+      and @scanning.counts(@began, card + 1)
       and keeps_forwarding(@young, old @young)
   }
 
@@ -457,7 +457,7 @@ inline fn ObjectHeap.scan_card(edit self, card: Size, old_top: Size, edit scanni
     at += shape.words()
   }
 
-  scanning.add(1, card, old_top, @was_sound)
+  @scanning.add(1, card, old_top, @was_sound)
 }
 
 // A card counts in full, however little of it had to be read. Only the last can pass `old_top`.

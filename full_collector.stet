@@ -64,7 +64,7 @@ pub fn ObjectHeap.collect_full(edit self, edit roots: [Ref?]) -> ignorable Repor
   // A root from another heap may have pointed inside an object that has just been freed.
   @check_roots(roots)
   @begin_collection(roots, proof_only(is_ready))
-  _ = @copy_survivors(edit roots)
+  @copy_survivors(edit roots)
   spec scanned = self
 
   // Compacting read all of old memory, so it doesn't matter which cards were scanned after that.

@@ -92,6 +92,9 @@ pub unique type ObjectHeap {
   spare_list: FieldList,
   // The fields that a collection has found to point at young objects, and has yet to update.
   batch: FieldList,
+  // What a collection has scanned so far. As a local, it would take registers from the scan's
+  // loops.
+  scanning: Scanning = Scanning {},
   target_bytes: Size,
   full_collections: FullCollections,
   // The count of collections after the latest full one, if that one stranded survivors.
