@@ -295,6 +295,7 @@ proof fn allocation_loses_nothing(
   if collected.ran_full_since(earlier) {
     allocation_keeps_routes(earlier, from, collected, later, to)
   } else {
+    // After a young collection, the old objects count as roots too.
     olds = earlier.old_objects()
     allocation_keeps_routes(earlier, from + olds, collected, later, to + olds)
   }
