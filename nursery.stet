@@ -7,7 +7,6 @@ part proofs/copying, proofs/scanning, proofs/flagged_cards, proofs/finishing
 part proofs/tally, proofs/garbage, proofs/marking, proofs/sliding
 part proofs/compacting, proofs/routes, proofs/runs, proofs/callers
 
-import hint
 import masks
 import ./src/ages
 import ./src/cards { card_words }
@@ -227,7 +226,10 @@ pub inline fn ObjectHeap.allocate(edit self, shape: Shape, edit roots: [Ref?]) -
 
 // Runs the collections that an object calls for when the nursery has no room for it: a young one,
 // a full one, both or neither.
-fn ObjectHeap.collect_for(edit self, shape: Shape, edit roots: [Ref?]) {
+//
+// It's `simd` so that it isn't inlined. A caller's loop of allocations spills more registers if it
+// is, and also if placing the object isn't. The huge array of bench/main.stet shows the cost.
+simd fn ObjectHeap.collect_for(edit self, shape: Shape, edit roots: [Ref?]) {
   spec is_ready = (old self).is_sound() and every root in old roots { (old self).knows(root) }
 
   claim if is_ready {
@@ -235,10 +237,6 @@ fn ObjectHeap.collect_for(edit self, shape: Shape, edit roots: [Ref?]) {
       and @loses_nothing(roots, old self, old roots)
       and every root in roots { @knows(root) }
   }
-
-  // A caller's loop of allocations spills more registers if this is inlined there, and also if
-  // placing the object isn't. The huge array of bench/main.stet shows both.
-  hint.no_inline()
 
   has_stranded = @needs_young_collection(shape) and @collect(edit roots).stranded_bytes > 0
   spec (between, between_roots) = (self, copy roots)
