@@ -140,7 +140,7 @@ fn ObjectHeap.copy_survivors(edit self, edit roots: [Ref?]) {
   claim @spare.base == @young.base + @young.top and @spare.is_clear_ahead()
   claim @last_collection.kept_bytes == 0
   claim if is_ready {
-    @has_copied_all(roots) and @scanning.counts(@began, @began.tenured.space.top.ceil_div(64))
+    @has_copied_all(roots) and @scanning.counts(@began, (old @tenured.space.top).ceil_div(64))
   }
 
   claim never panics except [found_corruption]
